@@ -1,0 +1,34 @@
+import ./samples { aloft, hot_sand, still_air }
+
+test "light goes straight through still air" {
+  height = follow(still_air(), 2.0, 3.0).height_at(8) else panic("it climbs")
+  expect (height - 14.0).abs() < 0.000001
+}
+
+test "a ray ends where it meets the sand" {
+  ray = follow(still_air(), 2.0, -1.01)
+  expect ray.ending() == :sand(2.0)
+  expect ray.height_at(nearest) is none
+}
+
+// By Snell's law, 20 degrees can turn a ray of up to sqrt(2 * 0.9 * 20) = 6 milliradians.
+test "hot sand is a mirror, up to the critical angle" {
+  expect follow(hot_sand(), 8.0, -5.9).ending() is :beyond(_)
+  expect follow(hot_sand(), 8.0, -6.1).ending() is :sand(_)
+}
+
+test "a ray turns where Snell's law says that it should" {
+  angle = each(2.0, 3.0, 4.0, 5.0)
+  lowest = follow(hot_sand(), 8.0, -angle).heights.min() else panic("it has a start")
+  expect ((1.8 * hot_sand().warmth_at(lowest)).sqrt() - angle).abs() < 0.02
+}
+
+test "a warm layer turns a shallow ray back down" {
+  ray = follow(aloft(5), 6.0, 2.0)
+  expect ray.heights.all(height => height < 12.0)
+  expect ray.height_at(farthest) is some(height) and height < 6.0
+}
+
+test "a cool layer traps the light inside it" {
+  expect follow(aloft(-5), 12.0, each(-2.0, 2.0)).heights.all(height => 8.0 < height < 16.0)
+}
