@@ -1,0 +1,21 @@
+// The things that might be out there.
+import ./footings { Footing }
+import ./light { Distance }
+import ./shapes { Shape }
+import ./towers { Tower }
+
+// Its height is in meters.
+pub data Landmark { tower: Tower, footing: Footing, height: Int }
+
+// A landmark that stands at some distance from the eye.
+pub data Placed { landmark: Landmark, distance: Distance }
+
+pub fn Landmark.title(self) -> Text { "{@tower.title} {@footing.phrase}" }
+
+// Its shapes in meters, from back to front. It's no wider than it is tall.
+pub fn Landmark.shapes(self) -> List<Shape> {
+  scale = F64(@height) / 100.0
+  (@tower.shapes() + @footing.shapes()).map(shape => {
+    Shape { ..shape, corners: shape.corners.map(((x, y)) => (x * scale, y * scale)) }
+  })
+}
