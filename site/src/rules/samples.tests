@@ -1,5 +1,8 @@
-// Air that several files' tests share.
+// Air and landmarks that several files' tests share.
 import ./air { Air, Layer }
+import ./footings { Footing }
+import ./landmark { Landmark, Placed }
+import ./light { Distance }
 
 pub fn still_air() -> Air { Air { layers: [] } }
 
@@ -10,3 +13,7 @@ pub fn hot_sand() -> Air {
 
 // One layer, from 8 m to 16 m.
 pub fn aloft(warmth: Int) -> Air { Air { layers: [Layer { kind: :aloft, level: 24, warmth }] } }
+
+pub fn lighthouse(footing: Footing, height: Int = 24, distance: Distance = 9) -> Placed {
+  Placed { landmark: Landmark { tower: :lighthouse, footing, height }, distance }
+}

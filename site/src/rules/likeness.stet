@@ -1,0 +1,50 @@
+// Measures how different two landmarks look in the telescope.
+import ./air { Air }
+import ./landmark { Placed }
+import ./light { Eye, Ray, follow, km }
+import ./scene { half_field, row_angles }
+import ./shapes { Paint, paint_at, slice }
+
+const rows = 80
+const columns = 48
+const cell_angle = 2.0 * half_field / F64(rows)
+
+// The rays of one viewpoint, which can be used for any number of landmarks.
+pub type Viewpoint { rays: List<Ray> }
+
+// A coarse picture of a landmark, with none where the background shows.
+pub type Picture { cells: List<Paint?> }
+
+pub fn Viewpoint.new(air: Air, eye: Eye) -> Viewpoint {
+  Viewpoint { rays: row_angles(rows).map(angle => follow(air, F64(eye), angle)) }
+}
+
+pub fn Viewpoint.picture(self, placed: Placed) -> Picture {
+  outlines = placed.landmark.shapes()
+  cell_width = cell_angle * km(placed.distance)
+  var cells = List<Paint?>()
+  for ray in @rays {
+    spans = ray.height_at(placed.distance).map(height => slice(outlines, height)) else []
+    for column in 0..columns {
+      cells.push(paint_at(spans, (F64(column - columns / 2) + 0.5) * cell_width))
+    }
+  }
+
+  Picture { cells }
+}
+
+// Of the cells that either landmark covers, the percentage whose color differs.
+pub fn Picture.difference(self, other: Picture) -> Int {
+  var covered = 0, changed = 0
+  for i, cell in @cells {
+    if cell is not none or other.cells[i] is not none { covered += 1 }
+    if cell != other.cells[i] { changed += 1 }
+  }
+
+  if covered == 0 { 0 } else { 100 * changed / covered }
+}
+
+pub fn difference(air: Air, eye: Eye, one: Placed, other: Placed) -> Int {
+  viewpoint = Viewpoint(air, eye)
+  viewpoint.picture(one).difference(viewpoint.picture(other))
+}
