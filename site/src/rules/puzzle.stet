@@ -1,0 +1,66 @@
+// A puzzle, and what makes one fair. There's no way to build a Puzzle that isn't.
+import ./air { Air }
+import ./landmark { Placed }
+import ./light { Distance, Eye, farthest, first_eye, highest_eye, lowest_eye, nearest }
+import ./likeness { difference }
+
+// Two pictures resemble each other if they differ by at most this percentage.
+const most_for_alike = 20
+
+// They differ visibly if they differ by at least this one.
+const least_for_unlike = 45
+
+// Each decoy in the lineup is placed at the distance where it passes for the truth.
+pub type Puzzle {
+  pub readonly air: Air,
+  pub readonly lineup: List<Placed>,
+  pub readonly truth: Placed,
+}
+  // Exactly one landmark in the lineup is the true one.
+  claim @lineup.has(@truth) and @lineup.count(entry => entry.landmark == @truth.landmark) == 1
+  // Every decoy resembles it from the first viewpoint.
+  claim every entry in @lineup { difference(@air, first_eye, @truth, entry) <= most_for_alike }
+  // Every decoy differs visibly from another allowed height.
+  claim every entry in @lineup { entry == @truth or differs_somewhere(@air, @truth, entry) }
+
+spec fn differs_somewhere(air: Air, truth: Placed, other: Placed) -> Bool {
+  any eye: Eye {
+    eye != first_eye and difference(air, eye, truth, other) >= least_for_unlike
+  }
+}
+
+// This is none if the puzzle wouldn't be fair.
+pub fn Puzzle.checked(air: Air, lineup: [Placed], truth: Placed) -> Puzzle? {
+  // Nobody is marked wrong for an answer that no look could have ruled out.
+  claim if result is not none {
+    every entry in lineup {
+      every distance: Distance {
+        answer = Placed { ..entry, distance }
+        answer == truth or differs_somewhere(air, truth, answer)
+      }
+    }
+  }
+
+  if not lineup.has(truth) { return none }
+  if lineup.count(entry => entry.landmark == truth.landmark) != 1 { return none }
+  if lineup.any(entry => difference(air, first_eye, truth, entry) > most_for_alike) { return none }
+  for entry in lineup {
+    for distance in nearest..=farthest {
+      answer = Placed { ..entry, distance }
+      if answer != truth and not can_tell_apart(air, truth, answer) { return none }
+    }
+  }
+
+  Puzzle { air, lineup, truth }
+}
+
+fn can_tell_apart(air: Air, truth: Placed, other: Placed) -> Bool {
+  claim result == differs_somewhere(air, truth, other)
+
+  // The highest look is the likeliest to settle it.
+  for eye in reverse lowest_eye..=highest_eye {
+    if eye != first_eye and difference(air, eye, truth, other) >= least_for_unlike { return true }
+  }
+
+  false
+}
