@@ -5,7 +5,7 @@ import ./light { Distance, Eye, farthest, first_eye, highest_eye, lowest_eye, ne
 import ./likeness { difference }
 
 // Two pictures resemble each other if they differ by at most this percentage.
-const most_for_alike = 20
+pub const most_for_alike = 20
 
 // They differ visibly if they differ by at least this one.
 const least_for_unlike = 45
