@@ -1,0 +1,54 @@
+// Measures a model of the air against the pole, using only what the telescope shows.
+import ./air { Air }
+import ./light { Distance, Eye, follow }
+import ./pole { Stripe, stripe_at }
+import ./scene { Scene, row_angles }
+
+const rows = 160
+
+// A model fits well if its rays miss their marks by no more than this, in tenths of a meter.
+pub const good_miss = 5
+
+// A point on one of the pole's colored stripes, and the angle that it's seen at.
+pub data Reading { angle: F64, height: F64, stripe: Stripe }
+
+pub fn readings(air: Air, eye: Eye, distance: Distance) -> List<Reading> {
+  desert = Scene { air, pole: distance }
+  row_angles(rows).filter_map(angle => {
+    height = try desert.sightline(F64(eye), angle).at_pole
+    some(Reading { angle, height, stripe: try stripe_at(height) })
+  })
+}
+
+// One reading from the middle of each band of color, which is enough to draw.
+pub fn band_middles(seen: [Reading]) -> List<Reading> {
+  var middles = List<Reading>(), start = 0
+  for i, reading in seen {
+    if seen.get(i + 1) is some(next) and are_in_one_band(reading, next) { continue }
+    middles.push(seen[(start + i) / 2])
+    start = i + 1
+  }
+
+  middles
+}
+
+fn are_in_one_band(upper: Reading, lower: Reading) -> Bool {
+  row_angle = 2.0 * scene.half_field / F64(rows)
+  upper.stripe == lower.stripe and upper.angle - lower.angle < 1.5 * row_angle
+}
+
+// How far the model's rays land from the points that were seen along them, on average. It's in
+// whole tenths of a meter, so the figure that the player reads is the one that's judged.
+pub fn average_miss(air: Air, model: Air, eyes: [Eye], distance: Distance) -> Int {
+  misses = eyes.flat_map(eye => {
+    readings(air, eye, distance).map(reading => miss(model, eye, distance, reading))
+  })
+
+  (10.0 * misses.sum() / F64(max(misses.size, 1))).round().to_int_clamped()
+}
+
+// A ray that meets the sand on the way counts as landing at the pole's foot.
+fn miss(model: Air, eye: Eye, distance: Distance, reading: Reading) -> F64 {
+  height = follow(model, F64(eye), reading.angle).height_at(distance) else 0.0
+  (height - reading.height).abs()
+}
