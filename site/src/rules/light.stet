@@ -17,6 +17,7 @@ pub const lowest_eye = 1
 pub const highest_eye = 16
 pub type Eye = Int where lowest_eye <= it <= highest_eye
 pub const first_eye: Eye = 2
+pub const every_eye: List<Eye> = List.filled_by(highest_eye, i => lowest_eye + i)
 
 // The distances that something can stand at, in half kilometers.
 pub const nearest = 6
