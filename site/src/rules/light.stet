@@ -54,9 +54,4 @@ pub fn follow(air: Air, eye_height: F64, angle: F64) -> Ray {
 // This is none if the ray has met the sand by then.
 pub fn Ray.height_at(self, distance: Distance) -> F64? { @heights.get(distance * steps_per_km / 2) }
 
-pub type Ending = sand(km: F64) | beyond(height: F64)
-
-pub fn Ray.ending(self) -> Ending {
-  if @heights.get(hills_km * steps_per_km) is some(height) { return :beyond(height) }
-  :sand(F64(@heights.size) / F64(steps_per_km))
-}
+pub fn Ray.height_at_hills(self) -> F64? { @heights.get(hills_km * steps_per_km) }

@@ -7,14 +7,14 @@ test "light goes straight through still air" {
 
 test "a ray ends where it meets the sand" {
   ray = follow(still_air(), 2.0, -1.01)
-  expect ray.ending() == :sand(2.0)
+  expect ray.heights.size == 2 * steps_per_km
   expect ray.height_at(nearest) is none
 }
 
 // By Snell's law, 20 degrees can turn a ray of up to sqrt(2 * 0.9 * 20) = 6 milliradians.
 test "hot sand is a mirror, up to the critical angle" {
-  expect follow(hot_sand(), 8.0, -5.9).ending() is :beyond(_)
-  expect follow(hot_sand(), 8.0, -6.1).ending() is :sand(_)
+  expect follow(hot_sand(), 8.0, -5.9).height_at_hills() is not none
+  expect follow(hot_sand(), 8.0, -6.1).height_at_hills() is none
 }
 
 test "a ray turns where Snell's law says that it should" {

@@ -1,7 +1,7 @@
 // What's out in the desert, and what each line of sight meets there.
 import ./air { Air }
 import ./landmark { Placed }
-import ./light { Distance, Ending, follow }
+import ./light { Distance, follow }
 
 // The telescope shows this many milliradians above the level, and as many below.
 pub const half_field = 8.0
@@ -9,8 +9,8 @@ pub const half_field = 8.0
 // A scene has one air, so the pole and the landmark can't be given different ones.
 pub data Scene { air: Air, subject: Placed? = none, pole: Distance? = none }
 
-// How high one ray is as it passes the landmark and the pole, if it gets that far.
-pub data Sightline { at_subject: F64?, at_pole: F64?, ending: Ending }
+// How high one ray is as it passes the landmark, the pole and the hills, if it gets that far.
+pub data Sightline { at_subject: F64?, at_pole: F64?, at_hills: F64? }
 
 pub fn Scene.sightline(self, eye_height: F64, angle: F64) -> Sightline {
   // The pole and the landmark are seen along the very same ray, through the scene's air.
@@ -29,7 +29,7 @@ pub fn Scene.sightline(self, eye_height: F64, angle: F64) -> Sightline {
   Sightline {
     at_subject: if @subject is some(placed) { ray.height_at(placed.distance) } else { none },
     at_pole: if @pole is some(distance) { ray.height_at(distance) } else { none },
-    ending: ray.ending(),
+    at_hills: ray.height_at_hills(),
   }
 }
 

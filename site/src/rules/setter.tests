@@ -1,4 +1,3 @@
-import ./likeness { difference }
 import ./weather { last_mirage }
 
 test "every mirage can be set, and no place in the lineup is a good bet" {

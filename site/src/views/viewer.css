@@ -1,0 +1,70 @@
+.looks { display: flex; align-items: center; gap: 0.3rem; }
+.looks span { margin-left: 0.3rem; color: var(--faint); }
+.looks [aria-pressed="true"] { border-color: var(--amber); color: var(--amber); }
+
+.instrument {
+  display: grid;
+  grid-template-columns: 2.6rem;
+  grid-auto-columns: minmax(0, 1fr);
+  grid-auto-flow: column;
+  gap: 2px;
+  flex: 1;
+  min-height: clamp(17rem, 41vh, 30rem);
+}
+
+.mast {
+  display: grid;
+  grid-template-rows: auto 1fr;
+  justify-items: center;
+  gap: 0.3rem;
+  padding-right: 0.4rem;
+}
+
+.mast output { font-weight: 600; white-space: nowrap; color: var(--amber); }
+
+/* The slider is dressed as a ladder. */
+.mast input {
+  appearance: none;
+  writing-mode: vertical-lr;
+  direction: rtl;
+  width: 2rem;
+  height: 100%;
+  cursor: ns-resize;
+  touch-action: none;
+  background:
+    linear-gradient(90deg, #646b8f 2px, transparent 2px 12px, #646b8f 12px) center / 14px no-repeat,
+    linear-gradient(transparent 45%, #646b8f 45% 55%, transparent 55%) top / 14px 6.25% repeat-y;
+}
+
+.mast input::-webkit-slider-runnable-track { width: 2rem; height: 100%; background: none; }
+.mast input::-moz-range-track { background: none; }
+.mast input::-moz-range-progress { background: none; }
+.mast input::-webkit-slider-thumb { width: 2rem; height: 1.1rem; margin: 0; border-radius: 0.4rem; }
+.mast input::-moz-range-thumb { width: 2rem; height: 1.1rem; border-radius: 0.4rem; }
+
+.eyepiece { position: relative; margin: 0; overflow: hidden; border-radius: 0.5rem; }
+.eyepiece canvas { position: absolute; width: 100%; height: 100%; }
+
+.eyepiece figcaption {
+  position: absolute;
+  top: 0.4rem;
+  left: 0.4rem;
+  margin: 0;
+  padding: 0.05rem 0.5rem;
+  border-radius: 0.6rem;
+  background: rgb(17 19 31 / 0.7);
+  color: white;
+  font-size: 0.75rem;
+}
+
+.lens-cap {
+  position: absolute;
+  inset: 0;
+  display: grid;
+  place-content: center;
+  justify-items: center;
+  gap: 0.7rem;
+  padding: 0.5rem;
+  text-align: center;
+  background: radial-gradient(circle closest-side, #242840 90%, #3a4060 91%, #0b0c14 93%);
+}
