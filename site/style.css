@@ -38,6 +38,7 @@ html, body { background: var(--night); }
 
 main {
   display: grid;
+  grid-template-columns: minmax(0, 1fr) clamp(21rem, 28vw, 27rem);
   gap: 0.7rem;
   counter-reset: step;
 }
@@ -61,3 +62,18 @@ main {
   margin-right: 0.55rem;
   color: var(--amber);
 }
+
+.panel p { margin: 0; }
+.naming { grid-area: 1 / 2; }
+
+canvas { position: absolute; width: 100%; height: 100%; }
+
+.slider {
+  display: grid;
+  grid-template-columns: 4rem minmax(0, 1fr) 3.4rem;
+  align-items: center;
+  gap: 0.4rem;
+  font-weight: 400;
+}
+
+.slider .figure { text-align: right; font-variant-numeric: tabular-nums; }

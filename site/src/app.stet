@@ -1,3 +1,4 @@
+import ./views/lineup { Lineup }
 import ./views/viewer { Viewer }
 
 view Page() {
@@ -12,6 +13,7 @@ view Page() {
     </header>
     <main>
       <Viewer/>
+      <Lineup/>
     </main>
   </div>
 }

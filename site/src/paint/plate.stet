@@ -13,20 +13,38 @@ import ./surface { Extent }
 
 // These are in CSS pixels. The pole is drawn wider than life, so that its colors can be read.
 const pole_width = 10.0
-const pole_margin = 6.0
+const pole_margin = 2.0
 
 type Plate { pen: OffscreenCanvasRenderingContext2D, extent: Extent, lines: List<Sightline> }
 
-pub fn expose(desert: Scene, eye_height: F64, sky: Weather, extent: Extent) -> OffscreenCanvas {
+// A photograph shows the real desert. A sketch shows a prediction, and leaves out the scenery.
+pub type Style = photograph(Weather) | sketch
+
+pub fn expose(desert: Scene, eye_height: F64, style: Style, extent: Extent) -> OffscreenCanvas {
   canvas = OffscreenCanvas(extent.columns(), extent.rows())
   pen = canvas.get_context("2d") else return canvas
   lines = row_angles(extent.rows()).map(angle => desert.sightline(eye_height, angle))
   plate = Plate { pen, extent, lines }
-  plate.paint_scenery(sky)
-  plate.paint_ripples(sky)
+
+  // The two plates are shown side by side, and their poles meet at the seam.
+  match style {
+    :photograph(sky) => {
+      plate.paint_scenery(sky)
+      plate.paint_ripples(sky)
+      plate.paint_pole(extent.width - pole_margin - pole_width)
+    }
+    :sketch => {
+      plate.paint_paper()
+      plate.paint_pole(pole_margin)
+    }
+  }
+
   if desert.subject is some(placed) { plate.paint_landmark(placed) }
-  plate.paint_pole(extent.width - pole_margin - pole_width)
   canvas
+}
+
+fn Plate.paint_paper(self) {
+  for row, line in @lines { @paint_row(row, if line.at_hills is none { "#6d6258" } else { "#48608c" }) }
 }
 
 fn Plate.paint_row(self, row: Int, color: Str) {

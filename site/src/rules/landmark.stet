@@ -10,7 +10,7 @@ pub data Landmark { tower: Tower, footing: Footing, height: Int }
 // A landmark that stands at some distance from the eye.
 pub data Placed { landmark: Landmark, distance: Distance }
 
-pub fn Landmark.title(self) -> Text { "{@tower.title} {@footing.phrase}" }
+pub fn Landmark.description(self) -> Text { "{@tower.title} {@footing.phrase}, {@height} m tall" }
 
 // Its shapes in meters, from back to front. It's no wider than it is tall.
 pub fn Landmark.shapes(self) -> List<Shape> {

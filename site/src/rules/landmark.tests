@@ -1,3 +1,4 @@
+import ./samples { lighthouse }
 import ./shapes { slice }
 
 test "every landmark is as tall as it says, and has no gap from top to bottom" {
@@ -12,4 +13,4 @@ test "every landmark is as tall as it says, and has no gap from top to bottom" {
   }
 }
 
-expect Landmark { tower: :windmill, footing: :oasis, height: 20 }.title() == "Windmill in an oasis"
+expect lighthouse(:oasis).landmark.description() == "Lighthouse in an oasis, 24 m tall"

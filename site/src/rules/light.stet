@@ -26,6 +26,8 @@ pub type Distance = Int where nearest <= it <= farthest
 
 pub fn km(distance: Distance) -> F64 { F64(distance) / 2.0 }
 
+pub fn in_km(distance: Distance) -> Text { "{km(distance).to_fixed(1)} km" }
+
 pub fn distance_near(range: F64) -> Distance {
   (range * 2.0).round().to_int_clamped(nearest, farthest)
 }

@@ -42,19 +42,32 @@
 .mast input::-webkit-slider-thumb { width: 2rem; height: 1.1rem; margin: 0; border-radius: 0.4rem; }
 .mast input::-moz-range-thumb { width: 2rem; height: 1.1rem; border-radius: 0.4rem; }
 
-.eyepiece { position: relative; margin: 0; overflow: hidden; border-radius: 0.5rem; }
-.eyepiece canvas { position: absolute; width: 100%; height: 100%; }
+.eyepiece { position: relative; margin: 0; overflow: hidden; }
+.real { border-radius: 0.5rem 0 0 0.5rem; }
+.predicted { border-radius: 0 0.5rem 0.5rem 0; }
 
-.eyepiece figcaption {
+figcaption,
+.trace {
   position: absolute;
-  top: 0.4rem;
-  left: 0.4rem;
   margin: 0;
-  padding: 0.05rem 0.5rem;
+  padding: 0.1rem 0.5rem;
   border-radius: 0.6rem;
   background: rgb(17 19 31 / 0.7);
   color: white;
   font-size: 0.75rem;
+}
+
+.real figcaption { top: 0.4rem; left: 0.4rem; }
+.predicted figcaption { top: 0.4rem; right: 0.4rem; }
+.trace { right: 0.4rem; bottom: 0.4rem; align-items: center; }
+
+.prompt {
+  position: absolute;
+  inset: 18% 12% auto;
+  margin: 0;
+  text-align: center;
+  text-wrap: balance;
+  color: white;
 }
 
 .lens-cap {

@@ -1,10 +1,12 @@
-// The telescope, and the mast that raises and lowers it.
-import browser
+// The telescope, the mast that raises and lowers it, and the prediction to compare it with.
 import ../game
-import ../paint/eyepiece { paint_reticle, paint_shimmering }
+import ../paint/eyepiece { outlines_of, paint_outlines, paint_shimmering, paint_still }
 import ../paint/plate { expose }
-import ../paint/surface { Extent, extent_of, fresh_pen }
+import ../paint/surface { Extent, fresh_pen }
 import ../rules/light { highest_eye, lowest_eye }
+import ./controls { FittedCanvas }
+
+var is_tracing = true
 
 pub view Viewer() {
   <section class="panel viewer" aria-labelledby="look-title">
@@ -15,6 +17,7 @@ pub view Viewer() {
     <div class="instrument">
       <Mast/>
       <Telescope/>
+      <Prediction/>
     </div>
   </section>
 }
@@ -22,7 +25,14 @@ pub view Viewer() {
 view Looks() {
   <div class="looks" role="group" aria-label="Your looks">
     for height in game.notes.looks.sorted() {
-      <button class="small" aria-label="Return to {height} m" aria-pressed={height == game.eye} on.click={game.move_eye(height)}>"{height} m"</button>
+      <button
+        class="small"
+        aria-label="Return to {height} m"
+        aria-pressed={height == game.eye}
+        on.click={game.move_eye(height)}
+      >
+        "{height} m"
+      </button>
     }
     <span>"{game.notes.looks_left().with_noun("look", "looks")} left"</span>
   </div>
@@ -31,7 +41,16 @@ view Looks() {
 view Mast() {
   <div class="mast">
     <output>"{game.eye} m"</output>
-    <input id="mast" type="range" aria-label="Eye height" aria-valuetext="{game.eye} m" min={lowest_eye} max={highest_eye} value={game.eye} on.input={game.move_eye(value)}/>
+    <input
+      id="mast"
+      type="range"
+      aria-label="Eye height"
+      aria-valuetext="{game.eye} m"
+      min={lowest_eye}
+      max={highest_eye}
+      value={game.eye}
+      on.input={game.move_eye(value)}
+    />
   </div>
 }
 
@@ -42,20 +61,59 @@ view Telescope() {
     restart on @extent, game.telescope, game.eye, game.sky
 
     pen = fresh_pen("telescope", @extent) else return
-    picture = expose(game.telescope else return, F64(game.eye), game.sky, @extent)
-    pen.draw_image(picture, 0, 0, @extent.width, @extent.height)
-    paint_reticle(pen, @extent)
+    picture = expose(game.telescope else return, F64(game.eye), :photograph(game.sky), @extent)
+    paint_still(pen, picture, @extent)
     while not Window.matches_media("(prefers-reduced-motion: reduce)") {
       now = await Window.next_frame()
       paint_shimmering(pen, picture, @extent, now / 1000.0)
-      paint_reticle(pen, @extent)
     }
   }
 
-  <figure class="eyepiece">
-    <canvas id="telescope" role="img" aria-label="The view through the telescope" on.mount={ResizeObserver(_ => @extent = extent_of(element)).observe(element)}></canvas>
-    if game.telescope is none { <LensCap/> }
+  <figure class="eyepiece real">
+    <FittedCanvas id="telescope" aria-label="The view through the telescope" extent={edit @extent}/>
+    if game.telescope is none { <LensCap/> } else if @is_tracing { <Tracing/> }
     <figcaption>"Telescope"</figcaption>
+  </figure>
+}
+
+// The predicted landmark's outline, laid over the real one.
+view Tracing() {
+  var extent = Extent {}
+
+  task paint {
+    restart on @extent, game.prediction, game.eye
+
+    pen = fresh_pen("tracing", @extent) else return
+    paint_outlines(pen, outlines_of(game.prediction, F64(game.eye), @extent))
+  }
+
+  <FittedCanvas id="tracing" aria-label="The outline of your prediction" extent={edit @extent}/>
+}
+
+view Prediction() {
+  var extent = Extent {}
+
+  task paint {
+    restart on @extent, game.prediction, game.eye
+
+    pen = fresh_pen("prediction", @extent) else return
+    paint_still(pen, expose(game.prediction, F64(game.eye), :sketch, @extent), @extent)
+  }
+
+  <figure class="eyepiece predicted">
+    <FittedCanvas
+      id="prediction"
+      aria-label="The view that your model predicts"
+      extent={edit @extent}
+    />
+    if game.guess is none {
+      <p class="prompt">"Pick one from the lineup to see how it would look through your air."</p>
+    } else {
+      <label class="trace">
+        <input type="checkbox" checked={edit @is_tracing}/>"Trace on telescope"
+      </label>
+    }
+    <figcaption>"Through your air"</figcaption>
   </figure>
 }
 
@@ -63,7 +121,15 @@ view LensCap() {
   <div class="lens-cap">
     if game.notes.looks_left() > 0 {
       <p>"You haven't looked from this height."</p>
-      <button class="primary" on.click={game.look(); Window.focus("mast")}>"Look from {game.eye} m"</button>
+      <button
+        class="primary"
+        on.click={
+          game.look()
+          Window.focus("mast")
+        }
+      >
+        "Look from {game.eye} m"
+      </button>
     } else {
       <p>"Your looks are spent, but you can return to any of them."</p>
     }

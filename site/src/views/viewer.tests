@@ -1,0 +1,60 @@
+import test_tabs { BrowserTab, css, open_tab, wait }
+import ../rules/shapes { Paint }
+
+with test_tabs
+
+// The color in the middle of an eyepiece, this many milliradians above the level. The reticle's
+// lines are at the even angles, so keep off those.
+fn color_seen(tab: BrowserTab, id: Str, angle: F64) -> Text {
+  wait(50ms)
+  box = tab.bounding_box(css(id))
+  color = tab.color_at(css(id), box.width / 2.0, box.height * (0.5 - angle / 16.0))
+  "#{color.r.hex(2)}{color.g.hex(2)}{color.b.hex(2)}"
+}
+
+test "moving the eye is free, and only three looks can be spent" {
+  tab = open_tab("/")
+  tab.type("Eye height", "5")
+  expect tab.is_visible("3 looks left")
+  for height in [12, 1, 7] {
+    tab.type("Eye height", "{height}")
+    tab.click("Look from {height} m")
+  }
+
+  expect tab.texts(css(".looks > *")) == ["1 m", "2 m", "7 m", "12 m", "0 looks left"]
+  tab.type("Eye height", "9")
+  expect tab.texts(css(".lens-cap")) == ["Your looks are spent, but you can return to any of them."]
+  tab.click("Return to 12 m")
+  expect tab.value("Eye height") == "12" and tab.count(css(".lens-cap")) == 0
+}
+
+test "the telescope's canvas is blank at a height that hasn't been paid for" {
+  tab = open_tab("/")
+  expect color_seen(tab, "#telescope", -0.5) == Paint.red.color
+  tab.type("Eye height", "9")
+  expect color_seen(tab, "#telescope", -0.5) == "#000000"
+  tab.click("Look from 9 m")
+  expect color_seen(tab, "#telescope", -0.5) != "#000000"
+}
+
+// The model starts as still air. The lamp is 24 m up, which is 22 m above the first viewpoint.
+test "the prediction follows the landmark's distance and the eye's height" {
+  tab = open_tab("/")
+  tab.click("Lighthouse on a mesa, 28 m tall")
+  tab.type("How far", "8")
+  expect color_seen(tab, "#prediction", 22.0 / 4.0) == Paint.gold.color
+  tab.type("How far", "12")
+  expect color_seen(tab, "#prediction", 22.0 / 6.0) == Paint.gold.color
+  tab.type("Eye height", "14")
+  expect color_seen(tab, "#prediction", 10.0 / 6.0) == Paint.gold.color
+}
+
+test "the prediction is traced on the telescope, until that's turned off" {
+  tab = open_tab("/")
+  tab.click("Lighthouse on a mesa, 28 m tall")
+  tab.type("How far", "8")
+  expect color_seen(tab, "#tracing", -2.0 / 4.0) != "#000000"
+  expect color_seen(tab, "#tracing", -1.0) == "#000000"
+  tab.click("Trace on telescope")
+  expect tab.count(css("#tracing")) == 0
+}
