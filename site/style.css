@@ -67,6 +67,9 @@ main {
 .naming { grid-area: 1 / 2; }
 
 canvas { position: absolute; width: 100%; height: 100%; }
+canvas.grabbable { cursor: grab; }
+canvas.grabbable:active { cursor: grabbing; }
+#profile { touch-action: none; }
 
 .slider {
   display: grid;

@@ -1,3 +1,5 @@
+import ./views/charts { Charts }
+import ./views/kit { Kit }
 import ./views/lineup { Lineup }
 import ./views/viewer { Viewer }
 
@@ -13,6 +15,8 @@ view Page() {
     </header>
     <main>
       <Viewer/>
+      <Charts/>
+      <Kit/>
       <Lineup/>
     </main>
   </div>

@@ -28,3 +28,5 @@ pub fn move_guess(to: Distance) { @distance = to }
 pub fn move_eye(to: Eye) { @eye = to }
 
 pub fn look() { @notes.look(@eye) }
+
+pub fn move_layer(index: Int, meters: F64, degrees: F64) { @notes.move_layer(index, meters, degrees) }

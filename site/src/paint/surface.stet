@@ -33,10 +33,12 @@ pub fn join_points(pen: CanvasRenderingContext2D, points: [(F64, F64)]) {
   for (x, y) in points { pen.line_to(x, y) }
 }
 
-pub fn stroke_line(pen: CanvasRenderingContext2D, points: [(F64, F64)], color: Str, width: F64 = 1.0) {
+pub fn stroke_line(pen: CanvasRenderingContext2D, points: [(F64, F64)], color: Str, width: F64 = 1.0, dashes: [F64] = []) {
   join_points(pen, points)
   pen.stroke_style = color
   pen.line_width = width
   pen.line_join = :round
+  pen.set_line_dash(dashes)
   pen.stroke()
+  pen.set_line_dash(List<F64>())
 }

@@ -17,6 +17,13 @@ pub data Air { layers: List<Layer> }
 
 pub fn Layer.meters(self) -> F64 { F64(@level) / 2.0 }
 
+pub fn Layer.level_text(self) -> Text { "{@meters().to_fixed(1)} m" }
+
+pub fn Layer.warmth_text(self) -> Text {
+  sign = if @warmth > 0 { "+" } else if @warmth < 0 { "−" } else { "" }
+  "{sign}{@warmth.abs()}°"
+}
+
 // The nearest layer of the same kind to this height and warmth.
 pub fn Layer.moved_to(self, meters: F64, degrees: F64) -> Layer {
   claim result.kind == @kind

@@ -2,6 +2,7 @@
 import browser
 import ../paint/surface { Extent, extent_of }
 import ../rules/light { Distance, farthest, in_km, nearest }
+import ../rules/shapes { Point }
 
 pub view DistanceSlider(label: Str, distance: Distance, on.slide: Distance) {
   <label class="slider">
@@ -14,4 +15,37 @@ pub view DistanceSlider(label: Str, distance: Distance, on.slide: Distance) {
 // A canvas that fills its parent, and keeps `extent` up to date.
 pub view FittedCanvas(edit extent: Extent, ...canvas) {
   <canvas role="img" on.mount={ResizeObserver(_ => @extent = extent_of(element)).observe(element)} ...></canvas>
+}
+
+const grab_radius = 24.0
+
+pub data Drag { handle: Int, to: Point }
+
+// `offset` is from the pointer to the handle's middle, so that the handle doesn't jump.
+data Grip { pointer: Int, handle: Int, offset: Point }
+
+// A fitted canvas with points on it that can be dragged, one at a time.
+pub view HandledCanvas(id: Literal, label: Str, edit extent: Extent, handles: [Point], on.pull: Drag) {
+  var grip: Grip? = none
+  var is_over_handle = false
+
+  fn grip_at(event: PointerEvent) -> Grip? {
+    (x, y) = try handles.min_by(at => (at.0 - event.x).hypot(at.1 - event.y))
+    offset = (x - event.x, y - event.y)
+    if offset.0.hypot(offset.1) > grab_radius { return none }
+    Grip { pointer: event.id, handle: try handles.find((x, y)), offset }
+  }
+
+  fn follow_pointer(event: PointerEvent) {
+    @is_over_handle = grip_at(event) is some(_)
+    if @grip is some(held) and held.pointer == event.id {
+      on.pull(Drag { handle: held.handle, to: (event.x + held.offset.0, event.y + held.offset.1) })
+    }
+  }
+
+  fn let_go(event: PointerEvent) {
+    if @grip?.pointer == event.id { @grip = none }
+  }
+
+  <FittedCanvas id={id} aria-label={label} extent={edit @extent} class.grabbable={@is_over_handle or @grip is some(_)} on.pointerdown={if @grip is none and event.button == 0 { @grip = grip_at(event) }} on.pointermove={follow_pointer(event)} on.pointerup={let_go(event)} on.pointercancel={let_go(event)}/>
 }
