@@ -51,13 +51,13 @@ main {
   padding: 0.6rem 0.75rem 0.75rem;
   border-radius: 0.8rem;
   background: var(--panel);
-  counter-increment: step;
 }
 
 .panel > header { min-height: 1.9rem; }
 .panel h2 { margin: 0; font: 500 1.2rem var(--font-heading); }
 
 .panel h2::before {
+  counter-increment: step;
   content: counter(step) / "";
   margin-right: 0.55rem;
   color: var(--amber);
@@ -79,4 +79,5 @@ canvas.grabbable:active { cursor: grabbing; }
   font-weight: 400;
 }
 
+.slider > * { grid-column: auto; }
 .slider .figure { text-align: right; font-variant-numeric: tabular-nums; }

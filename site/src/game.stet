@@ -13,6 +13,9 @@ pub var eye: Eye = first_eye
 pub var choice: Int? = none
 pub var distance: Distance = nearest
 
+// Where the pole would go, until it has gone.
+pub var pole_site: Distance = 8
+
 pub var notes = Survey(weather_of(1).blank_air())
 
 pub live sky = weather_of(@number)
@@ -29,4 +32,10 @@ pub fn move_eye(to: Eye) { @eye = to }
 
 pub fn look() { @notes.look(@eye) }
 
-pub fn move_layer(index: Int, meters: F64, degrees: F64) { @notes.move_layer(index, meters, degrees) }
+pub fn move_layer(index: Int, meters: F64, degrees: F64) {
+  @notes.move_layer(index, meters, degrees)
+}
+
+pub fn move_pole_site(to: Distance) { @pole_site = to }
+
+pub fn send_pole() { @notes.send_pole(@pole_site) }

@@ -13,7 +13,12 @@ pub fn paint_still(pen: CanvasRenderingContext2D, plate: OffscreenCanvas, extent
 }
 
 // Rows only sway from side to side, so the shimmer never changes a height that someone is reading.
-pub fn paint_shimmering(pen: CanvasRenderingContext2D, plate: OffscreenCanvas, extent: Extent, seconds: F64) {
+pub fn paint_shimmering(
+  pen: CanvasRenderingContext2D,
+  plate: OffscreenCanvas,
+  extent: Extent,
+  seconds: F64,
+) {
   pen.save()
   pen.reset_transform()
   for row in 0..plate.height by strip_rows {
@@ -42,7 +47,8 @@ pub fn outlines_of(desert: Scene, eye_height: F64, extent: Extent) -> List<List<
   scale = extent.height / (2.0 * half_field * km(placed.distance))
   var images: List<List<Point>> = [[]]
   for row, angle in row_angles(extent.rows()) {
-    spans = desert.sightline(eye_height, angle).at_subject.map(height => slice(parts, height)) else []
+    spans =
+      desert.sightline(eye_height, angle).at_subject.map(height => slice(parts, height)) else []
     edges = spans.flat_map(span => [span.left, span.right]).map(x => extent.width / 2.0 + x * scale)
     if (edges.min(), edges.max()) is (some(left), some(right)) {
       y = (F64(row) + 0.5) / extent.density

@@ -44,7 +44,9 @@ pub fn expose(desert: Scene, eye_height: F64, style: Style, extent: Extent) -> O
 }
 
 fn Plate.paint_paper(self) {
-  for row, line in @lines { @paint_row(row, if line.at_hills is none { "#6d6258" } else { "#48608c" }) }
+  for row, line in @lines {
+    @paint_row(row, if line.at_hills is none { "#6d6258" } else { "#48608c" })
+  }
 }
 
 fn Plate.paint_row(self, row: Int, color: Str) {
@@ -56,7 +58,12 @@ fn Plate.paint_row(self, row: Int, color: Str) {
 fn Plate.paint_span(self, row: Int, span: Span, range: F64, color: Str) {
   scale = F64(@extent.rows()) / (2.0 * half_field * range)
   @pen.fill_style = color
-  @pen.fill_rect(F64(@extent.columns()) / 2.0 + span.left * scale, row, (span.right - span.left) * scale, 1)
+  @pen.fill_rect(
+    F64(@extent.columns()) / 2.0 + span.left * scale,
+    row,
+    (span.right - span.left) * scale,
+    1,
+  )
 }
 
 fn Plate.paint_scenery(self, sky: Weather) {
@@ -65,14 +72,16 @@ fn Plate.paint_scenery(self, sky: Weather) {
     @paint_row(row, css_color(line.at_hills.map(height => colors.sky_at(height)) else colors.sand))
     height = line.at_hills else continue
     for (outlines, color) in parts {
-      for span in slice(outlines, height) { @paint_span(row, span, F64(hills_km), css_color(color)) }
+      for span in slice(outlines, height) {
+        @paint_span(row, span, F64(hills_km), css_color(color))
+      }
     }
   }
 }
 
 // Streaks in the sand, which grow toward the viewer and fray the edge of the false lake.
 fn Plate.paint_ripples(self, sky: Weather) {
-  shore = F64(@lines.find_last_where(line => line.at_hills is some(_)) else return)
+  shore = F64(@lines.find_last_where(line => line.at_hills is not none) else return)
   (width, depth) = (F64(@extent.columns()), F64(@lines.size) - shore)
   colors = colors_of(sky)
   var rng = random.new(1)

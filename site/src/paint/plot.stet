@@ -5,7 +5,7 @@ import ../rules/air { Air }
 import ../rules/shapes { Point }
 import ./surface { Extent, stroke_line }
 
-const ceiling = 38.0  // This is in meters.
+const ceiling = 38.0     // This is in meters.
 const sand_depth = 22.0  // This is in pixels.
 pub const amber = "#f0ae55"
 

@@ -7,9 +7,33 @@ pub data Colors { horizon: Int, sky: Int, cloud: Int, sun: Int, far: Int, near: 
 
 pub fn colors_of(sky: Weather) -> Colors {
   match sky {
-    :noon => Colors { horizon: 0xf6f0dc, sky: 0x6cb2e0, cloud: 0xf2f7f8, sun: 0xffffff, far: 0xc9c0cc, near: 0xc2a398, sand: 0xe6bf83 }
-    :dusk => Colors { horizon: 0xffdc96, sky: 0xc07c9c, cloud: 0xf9bd9e, sun: 0xfff5d1, far: 0xd4918c, near: 0xa66c80, sand: 0xa9684c }
-    :dawn => Colors { horizon: 0xffe1c7, sky: 0x8096cf, cloud: 0xf4cdd2, sun: 0xff9468, far: 0xb5a6c8, near: 0x9288b3, sand: 0xb98e7a }
+    :noon => Colors {
+      horizon: 0xcbe2ea,
+      sky: 0x4f9fdc,
+      cloud: 0xf2f7f8,
+      sun: 0xffffff,
+      far: 0xaeb2cc,
+      near: 0xb39592,
+      sand: 0xe6bf83,
+    }
+    :dusk => Colors {
+      horizon: 0xffdc96,
+      sky: 0xc07c9c,
+      cloud: 0xf9bd9e,
+      sun: 0xfff5d1,
+      far: 0xd4918c,
+      near: 0xa66c80,
+      sand: 0xa9684c,
+    }
+    :dawn => Colors {
+      horizon: 0xffe1c7,
+      sky: 0x8096cf,
+      cloud: 0xf4cdd2,
+      sun: 0xff9468,
+      far: 0xb5a6c8,
+      near: 0x9288b3,
+      sand: 0xb98e7a,
+    }
   }
 }
 

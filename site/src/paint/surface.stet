@@ -33,7 +33,13 @@ pub fn join_points(pen: CanvasRenderingContext2D, points: [(F64, F64)]) {
   for (x, y) in points { pen.line_to(x, y) }
 }
 
-pub fn stroke_line(pen: CanvasRenderingContext2D, points: [(F64, F64)], color: Str, width: F64 = 1.0, dashes: [F64] = []) {
+pub fn stroke_line(
+  pen: CanvasRenderingContext2D,
+  points: [(F64, F64)],
+  color: Str,
+  width: F64 = 1.0,
+  dashes: [F64] = [],
+) {
   join_points(pen, points)
   pen.stroke_style = color
   pen.line_width = width

@@ -12,10 +12,10 @@ pub const good_miss = 5
 // A point on one of the pole's colored stripes, and the angle that it's seen at.
 pub data Reading { angle: F64, height: F64, stripe: Stripe }
 
-pub fn readings(air: Air, eye: Eye, distance: Distance) -> List<Reading> {
+pub fn readings(air: Air, eye_height: F64, distance: Distance) -> List<Reading> {
   desert = Scene { air, pole: distance }
   row_angles(rows).filter_map(angle => {
-    height = try desert.sightline(F64(eye), angle).at_pole
+    height = try desert.sightline(eye_height, angle).at_pole
     some(Reading { angle, height, stripe: try stripe_at(height) })
   })
 }
@@ -41,11 +41,13 @@ fn are_in_one_band(upper: Reading, lower: Reading) -> Bool {
 // whole tenths of a meter, so the figure that the player reads is the one that's judged.
 pub fn average_miss(air: Air, model: Air, eyes: [Eye], distance: Distance) -> Int {
   misses = eyes.flat_map(eye => {
-    readings(air, eye, distance).map(reading => miss(model, eye, distance, reading))
+    readings(air, F64(eye), distance).map(reading => miss(model, eye, distance, reading))
   })
 
   (10.0 * misses.sum() / F64(max(misses.size, 1))).round().to_int_clamped()
 }
+
+pub fn in_meters(tenths: Int) -> Text { "{tenths / 10}.{tenths % 10} m" }
 
 // A ray that meets the sand on the way counts as landing at the pole's foot.
 fn miss(model: Air, eye: Eye, distance: Distance, reading: Reading) -> F64 {

@@ -24,6 +24,6 @@ test "a layer aloft shows up best from its own height" {
 }
 
 test "each band of color gets one ray, even if its stripe shows twice" {
-  stripes = band_middles(readings(hot_sand(), 2, 8)).map(reading => reading.stripe)
+  stripes = band_middles(readings(hot_sand(), 2.0, 8)).map(reading => reading.stripe)
   expect stripes == [:pink, :violet, :blue, :cyan, :green, :green, :cyan]
 }

@@ -28,10 +28,6 @@ pub fn km(distance: Distance) -> F64 { F64(distance) / 2.0 }
 
 pub fn in_km(distance: Distance) -> Text { "{km(distance).to_fixed(1)} km" }
 
-pub fn distance_near(range: F64) -> Distance {
-  (range * 2.0).round().to_int_clamped(nearest, farthest)
-}
-
 pub fn eye_near(height: F64) -> Eye { height.round().to_int_clamped(lowest_eye, highest_eye) }
 
 // A ray's height at each step, until it meets the sand or the hills.

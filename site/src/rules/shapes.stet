@@ -36,7 +36,14 @@ pub fn symmetric(paint: Paint, side: [(Int, Int)]) -> Shape {
   polygon(paint, side + side.reversed().map(((x, y)) => (-x, y)))
 }
 
-pub fn oval(paint: Paint, x: Int, y: Int, half_width: Int, half_height: Int, sides: Size = 24) -> Shape {
+pub fn oval(
+  paint: Paint,
+  x: Int,
+  y: Int,
+  half_width: Int,
+  half_height: Int,
+  sides: Size = 24,
+) -> Shape {
   corners = List.filled_by(sides, side => {
     turn = tau * F64(side) / F64(sides)
     (F64(x) + F64(half_width) * turn.cos(), F64(y) + F64(half_height) * turn.sin())

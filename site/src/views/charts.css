@@ -13,9 +13,11 @@ figure { position: relative; margin: 0; }
 figcaption {
   position: absolute;
   top: 0.4rem;
-  right: 0.6rem;
   margin: 0;
   color: var(--faint);
   font-size: 0.75rem;
   pointer-events: none;
 }
+
+figure:first-child figcaption { left: 0.6rem; }
+figure:last-child figcaption { right: 0.6rem; }

@@ -63,3 +63,39 @@ test "the sliders set a layer, and the chart draws its curve" {
   expect tab.color_at(css("#profile"), x, y).b > 200
   expect tab.color_at(css("#profile"), x + 12.0, y).b < 100
 }
+
+// Where a range and a height are in the side view, whose mast is 40 pixels from the left.
+fn on_side(tab: BrowserTab, range: F64, meters: F64) -> (F64, F64) {
+  wait(50ms)
+  box = tab.bounding_box(css("#side"))
+  (40.0 + (box.width - 40.0) * range / 6.6, (box.height - 22.0) * (1.0 - meters / 38.0))
+}
+
+fn is_green_at(tab: BrowserTab, range: F64, meters: F64) -> Bool {
+  (x, y) = on_side(tab, range, meters)
+  color = tab.color_at(css("#side"), x, y)
+  color.g > color.r + 40 and color.g > color.b + 40
+}
+
+test "the eye can be dragged up the mast, which costs no look" {
+  tab = open_tab("/")
+  (from, to) = (on_side(tab, 0.0, 2.0), on_side(tab, 0.0, 11.0))
+  tab.point_at(css("#side"), from.0, from.1)
+  tab.pointer_down()
+  tab.point_at(css("#side"), to.0, to.1)
+  tab.pointer_up()
+  expect tab.value("Eye height") == "11" and tab.is_visible("3 looks left")
+}
+
+test "a green ray reaches the green stripe in the true air, and only from a look" {
+  tab = open_tab("/")
+  heights = List.filled_by(13, i => 11.6 + 0.2 * F64(i))
+  tab.click("Send the pole")
+  expect is_green_at(tab, 4.0, 12.3) or is_green_at(tab, 4.0, 13.7)
+  expect not heights.any(height => is_green_at(tab, 3.88, height))
+  tab.type("Warmth of layer A", "20")
+  tab.type("Depth of layer A", "11")
+  expect heights.any(height => is_green_at(tab, 3.88, height))
+  tab.type("Eye height", "3")
+  expect not heights.any(height => is_green_at(tab, 3.88, height))
+}

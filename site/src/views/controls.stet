@@ -7,14 +7,26 @@ import ../rules/shapes { Point }
 pub view DistanceSlider(label: Str, distance: Distance, on.slide: Distance) {
   <label class="slider">
     <span>{label}</span>
-    <input type="range" aria-label={label} aria-valuetext={in_km(distance)} min={nearest} max={farthest} value={distance} on.input={on.slide(value)}/>
+    <input
+      type="range"
+      aria-label={label}
+      aria-valuetext={in_km(distance)}
+      min={nearest}
+      max={farthest}
+      value={distance}
+      on.input={on.slide(value)}
+    />
     <span class="figure">{in_km(distance)}</span>
   </label>
 }
 
 // A canvas that fills its parent, and keeps `extent` up to date.
 pub view FittedCanvas(edit extent: Extent, ...canvas) {
-  <canvas role="img" on.mount={ResizeObserver(_ => @extent = extent_of(element)).observe(element)} ...></canvas>
+  <canvas
+    role="img"
+    on.mount={ResizeObserver(_ => @extent = extent_of(element)).observe(element)}
+    ...
+  ></canvas>
 }
 
 const grab_radius = 24.0
@@ -25,7 +37,13 @@ pub data Drag { handle: Int, to: Point }
 data Grip { pointer: Int, handle: Int, offset: Point }
 
 // A fitted canvas with points on it that can be dragged, one at a time.
-pub view HandledCanvas(id: Literal, label: Str, edit extent: Extent, handles: [Point], on.pull: Drag) {
+pub view HandledCanvas(
+  id: Literal,
+  label: Str,
+  edit extent: Extent,
+  handles: [Point],
+  on.pull: Drag,
+) {
   var grip: Grip? = none
   var is_over_handle = false
 
@@ -37,7 +55,7 @@ pub view HandledCanvas(id: Literal, label: Str, edit extent: Extent, handles: [P
   }
 
   fn follow_pointer(event: PointerEvent) {
-    @is_over_handle = grip_at(event) is some(_)
+    @is_over_handle = grip_at(event) is not none
     if @grip is some(held) and held.pointer == event.id {
       on.pull(Drag { handle: held.handle, to: (event.x + held.offset.0, event.y + held.offset.1) })
     }
@@ -47,5 +65,14 @@ pub view HandledCanvas(id: Literal, label: Str, edit extent: Extent, handles: [P
     if @grip?.pointer == event.id { @grip = none }
   }
 
-  <FittedCanvas id={id} aria-label={label} extent={edit @extent} class.grabbable={@is_over_handle or @grip is some(_)} on.pointerdown={if @grip is none and event.button == 0 { @grip = grip_at(event) }} on.pointermove={follow_pointer(event)} on.pointerup={let_go(event)} on.pointercancel={let_go(event)}/>
+  <FittedCanvas
+    id={id}
+    aria-label={label}
+    extent={edit @extent}
+    class.grabbable={@is_over_handle or @grip is not none}
+    on.pointerdown={if @grip is none and event.button == 0 { @grip = grip_at(event) }}
+    on.pointermove={follow_pointer(event)}
+    on.pointerup={let_go(event)}
+    on.pointercancel={let_go(event)}
+  />
 }

@@ -1,26 +1,74 @@
-// The field kit, which has sliders for each layer of the model.
+// The field kit, which has the pole, and sliders for each layer of the model.
 import ../game
 import ../paint/profile { layer_letter }
 import ../rules/air { Layer }
+import ../rules/fit { average_miss, good_miss, in_meters }
+import ../rules/light { Distance, in_km }
+import ./controls { DistanceSlider }
 
 pub view Kit() {
-  <section class="panel kit" aria-label="Field kit">
+  <section class="panel kit" aria-label="Field kit" tabindex="-1">
+    if game.notes.pole is some(distance) { <Misses distance={distance}/> } else { <PoleOrder/> }
     for i, layer in game.notes.model.layers key i { <LayerSliders index={i} layer={layer}/> }
   </section>
+}
+
+view PoleOrder() {
+  <header>
+    <h3>"Striped pole"</h3>
+    <button class="small" on.click={game.send_pole()}>"Send the pole"</button>
+  </header>
+  <p class="muted">
+    "A known target, seen through the same air in all your looks. It can go out once."
+  </p>
+  <DistanceSlider label="Pole at" distance={game.pole_site} on.slide={game.move_pole_site(value)}/>
+}
+
+view Misses(distance: Distance) {
+  <header><h3>"Striped pole at {in_km(distance)}"</h3></header>
+  <p class="muted">"Bend each ray onto the stripe of its own color. On average, yours miss by:"</p>
+  <ul class="misses">
+    for eye in game.notes.looks.sorted() {
+      miss = average_miss(game.mirage.air, game.notes.model, [eye], distance)
+      <li class.good={miss <= good_miss}>
+        <small>"from {eye} m "</small>
+        <strong>
+          {in_meters(miss)} if miss <= good_miss { " ✓" }
+        </strong>
+      </li>
+    }
+  </ul>
 }
 
 view LayerSliders(index: Int, layer: Layer) {
   letter = layer_letter(index)
   measure = if layer.kind == :ground { "Depth" } else { "Height" }
+
   <div class="layer">
     <b aria-hidden="true">{letter}</b>
     <label>
       <span>"Warmth " <span class="figure">{layer.warmth_text()}</span></span>
-      <input type="range" aria-label="Warmth of layer {letter}" aria-valuetext={layer.warmth_text()} min={layer.kind.coolest} max={layer.kind.warmest} value={layer.warmth} on.input={game.move_layer(index, layer.meters(), F64(value))}/>
+      <input
+        type="range"
+        aria-label="Warmth of layer {letter}"
+        aria-valuetext={layer.warmth_text()}
+        min={layer.kind.coolest}
+        max={layer.kind.warmest}
+        value={layer.warmth}
+        on.input={game.move_layer(index, layer.meters(), F64(value))}
+      />
     </label>
     <label>
       <span>"{measure} " <span class="figure">{layer.level_text()}</span></span>
-      <input type="range" aria-label="{measure} of layer {letter}" aria-valuetext={layer.level_text()} min={layer.kind.lowest} max={layer.kind.highest} value={layer.level} on.input={game.move_layer(index, F64(value) / 2.0, F64(layer.warmth))}/>
+      <input
+        type="range"
+        aria-label="{measure} of layer {letter}"
+        aria-valuetext={layer.level_text()}
+        min={layer.kind.lowest}
+        max={layer.kind.highest}
+        value={layer.level}
+        on.input={game.move_layer(index, F64(value) / 2.0, F64(layer.warmth))}
+      />
     </label>
   </div>
 }

@@ -10,7 +10,12 @@ pub view Lineup() {
     <header><h2 id="name-title">"Name what's there"</h2></header>
     <div class="lineup" role="group" aria-label="The lineup">
       for i, entry in game.mirage.lineup key i {
-        <button class="plain suspect" aria-label={entry.landmark.description()} aria-pressed={game.choice == i} on.click={game.choose(i)}>
+        <button
+          class="plain suspect"
+          aria-label={entry.landmark.description()}
+          aria-pressed={game.choice == i}
+          on.click={game.choose(i)}
+        >
           <Portrait subject={entry.landmark} frame={@tallest}/>
           <span>{entry.landmark.footing.phrase}</span>
           <b>"{entry.landmark.height} m"</b>
@@ -23,9 +28,16 @@ pub view Lineup() {
 
 // Portraits share a frame, which is in meters, so that their sizes can be compared.
 view Portrait(subject: Landmark, frame: Int) {
-  <svg viewBox="{-F64(frame) / 2.0} {-frame} {frame} {frame}" preserveAspectRatio="xMidYMax" aria-hidden="true">
+  <svg
+    viewBox="{-F64(frame) / 2.0} {-frame} {frame} {frame}"
+    preserveAspectRatio="xMidYMax"
+    aria-hidden="true"
+  >
     for i, shape in subject.shapes() key i {
-      <polygon fill={shape.paint.color} points={shape.corners.map(((x, y)) => "{x},{-y}").join(" ")}/>
+      <polygon
+        fill={shape.paint.color}
+        points={shape.corners.map(((x, y)) => "{x},{-y}").join(" ")}
+      />
     }
   </svg>
 }

@@ -58,3 +58,22 @@ test "the prediction is traced on the telescope, until that's turned off" {
   tab.click("Trace on telescope")
   expect tab.count(css("#tracing")) == 0
 }
+
+// How many of 20 rows have the same color on both poles, where they meet at the seam.
+fn matching_pole_rows(tab: BrowserTab) -> Int {
+  wait(50ms)
+  box = tab.bounding_box(css("#telescope"))
+  List.filled_by(20, i => box.height * (0.2 + 0.03 * F64(i))).count(y => {
+    tab.color_at(css("#telescope"), box.width - 7.0, y) == tab.color_at(css("#prediction"), 7.0, y)
+  })
+}
+
+test "the two poles line up stripe for stripe when the model is the true air" {
+  tab = open_tab("/")
+  expect matching_pole_rows(tab) == 0
+  tab.click("Send the pole")
+  expect matching_pole_rows(tab) < 10
+  tab.type("Warmth of layer A", "20")
+  tab.type("Depth of layer A", "11")
+  expect matching_pole_rows(tab) == 20
+}
