@@ -1,6 +1,8 @@
+import ./game
 import ./views/charts { Charts }
 import ./views/kit { Kit }
 import ./views/lineup { Lineup }
+import ./views/outcome { Outcome }
 import ./views/viewer { Viewer }
 
 view Page() {
@@ -16,8 +18,9 @@ view Page() {
     <main>
       <Viewer/>
       <Charts/>
-      <Kit/>
+      if not game.notes.is_over() { <Kit/> }
       <Lineup/>
+      if game.notes.verdict is some(ruling) { <Outcome ruling={ruling}/> }
     </main>
   </div>
 }

@@ -37,6 +37,11 @@ pub fn paint_handles(pen: CanvasRenderingContext2D, chart: Plot, air: Air) {
   }
 }
 
+// The player's curve, to compare with the true one.
+pub fn paint_attempt(pen: CanvasRenderingContext2D, chart: Plot, air: Air) {
+  stroke_line(pen, curve(chart, air), amber, width: 2.0, dashes: [5.0, 5.0])
+}
+
 fn curve(chart: Plot, air: Air) -> List<Point> {
   List.filled_by(160, i => chart.point(air.warmth_at(F64(i) / 4.0), F64(i) / 4.0))
 }

@@ -21,3 +21,6 @@ figcaption {
 
 figure:first-child figcaption { left: 0.6rem; }
 figure:last-child figcaption { right: 0.6rem; }
+figcaption span { display: block; text-align: right; }
+.truth { color: white; }
+.attempt { color: var(--amber); }

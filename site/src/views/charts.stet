@@ -1,6 +1,6 @@
 // The air from the side, where the player drags its layers into place.
 import ../game
-import ../paint/profile { layer_handles, paint_handles, paint_profile, profile_plot }
+import ../paint/profile { layer_handles, paint_attempt, paint_handles, paint_profile, profile_plot }
 import ../paint/side_view
 import ../paint/surface { Extent, fresh_pen }
 import ../rules/fit { band_middles, readings }
@@ -26,16 +26,16 @@ view SideView() {
 
   // The pole can only be read while the telescope is open.
   live seen = if game.telescope is some(desert) and desert.pole is some(distance) {
-    band_middles(readings(desert.air, F64(game.eye), distance))
+    band_middles(readings(desert.air, game.eye_height, distance))
   } else {
     []
   }
 
   task paint {
-    restart on @extent, @seen, game.prediction, game.eye, game.notes.looks, game.pole_site
+    restart on @extent, @seen, game.prediction, game.eye_height, game.notes.looks, game.pole_site
 
     pen = fresh_pen("side", @extent) else return
-    (air, eye_height) = (game.prediction.air, F64(game.eye))
+    (air, eye_height) = (game.prediction.air, game.eye_height)
     side_view.paint_desert(pen, @chart, air)
     if game.guess is some(placed) { side_view.paint_landmark(pen, @chart, placed) }
     side_view.paint_fan(pen, @chart, air, eye_height, if @seen.is_empty() { 0.3 } else { 0.08 })
@@ -54,7 +54,7 @@ view SideView() {
       id="side"
       label="The rays from your eye, seen from the side"
       extent={edit @extent}
-      handles={[@chart.point(0.0, F64(game.eye))]}
+      handles={[@chart.point(0.0, game.eye_height)]}
       on.pull={game.move_eye(eye_near(@chart.value_at(value.to).1))}
     />
     <figcaption>"Side view"</figcaption>
@@ -66,11 +66,15 @@ view Profile() {
   live chart = profile_plot(@extent)
 
   task paint {
-    restart on @extent, game.notes.model
+    restart on @extent, game.prediction.air, game.notes
 
     pen = fresh_pen("profile", @extent) else return
-    paint_profile(pen, @chart, game.notes.model)
-    paint_handles(pen, @chart, game.notes.model)
+    paint_profile(pen, @chart, game.prediction.air)
+    if game.notes.is_over() {
+      paint_attempt(pen, @chart, game.notes.model)
+    } else {
+      paint_handles(pen, @chart, game.notes.model)
+    }
   }
 
   fn drag_layer(drag: Drag) {
@@ -83,9 +87,15 @@ view Profile() {
       id="profile"
       label="The air's temperature at each height"
       extent={edit @extent}
-      handles={layer_handles(@chart, game.notes.model)}
+      handles={if game.notes.is_over() { [] } else { layer_handles(@chart, game.notes.model) }}
       on.pull={drag_layer(value)}
     />
-    <figcaption>"Temperature"</figcaption>
+    <figcaption>
+      "Temperature"
+      if game.notes.is_over() {
+        <span class="truth">"— true"</span>
+        <span class="attempt">"- - yours"</span>
+      }
+    </figcaption>
   </figure>
 }

@@ -38,3 +38,17 @@
 
 .suspect span { padding-top: 0.15rem; }
 .suspect b { position: absolute; top: 0.1rem; left: 0.3rem; color: var(--night); }
+
+.suspect mark {
+  position: absolute;
+  top: 0.2rem;
+  right: 0.2rem;
+  padding: 0 0.3rem;
+  border-radius: 0.3rem;
+  background: #14684a;
+  color: white;
+}
+
+.answer, .likeness { min-height: 2.25rem; }
+.likeness { align-content: center; text-align: center; }
+.likeness strong { color: var(--amber); }

@@ -1,6 +1,8 @@
 // The lineup, from which the player picks what's there and says how far off it is.
 import ../game
 import ../rules/landmark { Landmark }
+import ../rules/light { in_km }
+import ../rules/likeness { difference }
 import ./controls { DistanceSlider }
 
 pub view Lineup() {
@@ -19,11 +21,35 @@ pub view Lineup() {
           <Portrait subject={entry.landmark} frame={@tallest}/>
           <span>{entry.landmark.footing.phrase}</span>
           <b>"{entry.landmark.height} m"</b>
+          if game.notes.verdict?.truth == entry { <mark>"True"</mark> }
         </button>
       }
     </div>
     <DistanceSlider label="How far" distance={game.distance} on.slide={game.move_guess(value)}/>
+    if game.notes.is_over() { <Likeness/> } else { <AnswerButton/> }
   </section>
+}
+
+view AnswerButton() {
+  <button class="primary answer" disabled={game.guess is none} on.click={game.answer(); Window.focus("outcome")}>
+    if game.guess is some(placed) {
+      "Answer: {placed.landmark.footing.phrase}, {placed.landmark.height} m, "
+      "at {in_km(placed.distance)}"
+    } else {
+      "Pick one, and say how far"
+    }
+  </button>
+}
+
+view Likeness() {
+  <p class="likeness">
+    if game.guess is some(placed) {
+      percent = 100 - difference(game.mirage.air, game.eye, game.mirage.truth, placed)
+      "From {game.eye} m, this looks " <strong>"{percent}%"</strong> " like the truth."
+    } else {
+      "Pick a decoy to see what gives it away."
+    }
+  </p>
 }
 
 // Portraits share a frame, which is in meters, so that their sizes can be compared.

@@ -12,7 +12,7 @@ pub view Viewer() {
   <section class="panel viewer" aria-labelledby="look-title">
     <header>
       <h2 id="look-title">"Raise your eye"</h2>
-      <Looks/>
+      if game.notes.is_over() { <Ride/> } else { <Looks/> }
     </header>
     <div class="instrument">
       <Mast/>
@@ -38,6 +38,15 @@ view Looks() {
   </div>
 }
 
+view Ride() {
+  <div class="looks">
+    <button class="small" on.click={if game.is_riding { game.move_eye(game.eye) } else { game.start_ride() }}>
+      if game.is_riding { "Stop here" } else { "Ride the mast" }
+    </button>
+    <span>"Looks are free now"</span>
+  </div>
+}
+
 view Mast() {
   <div class="mast">
     <output>"{game.eye} m"</output>
@@ -58,10 +67,10 @@ view Telescope() {
   var extent = Extent {}
 
   task paint {
-    restart on @extent, game.telescope, game.eye, game.sky
+    restart on @extent, game.telescope, game.eye_height, game.sky
 
     pen = fresh_pen("telescope", @extent) else return
-    picture = expose(game.telescope else return, F64(game.eye), :photograph(game.sky), @extent)
+    picture = expose(game.telescope else return, game.eye_height, :photograph(game.sky), @extent)
     paint_still(pen, picture, @extent)
     while not Window.matches_media("(prefers-reduced-motion: reduce)") {
       now = await Window.next_frame()
@@ -81,10 +90,10 @@ view Tracing() {
   var extent = Extent {}
 
   task paint {
-    restart on @extent, game.prediction, game.eye
+    restart on @extent, game.prediction, game.eye_height
 
     pen = fresh_pen("tracing", @extent) else return
-    paint_outlines(pen, outlines_of(game.prediction, F64(game.eye), @extent))
+    paint_outlines(pen, outlines_of(game.prediction, game.eye_height, @extent))
   }
 
   <FittedCanvas id="tracing" aria-label="The outline of your prediction" extent={edit @extent}/>
@@ -94,10 +103,10 @@ view Prediction() {
   var extent = Extent {}
 
   task paint {
-    restart on @extent, game.prediction, game.eye
+    restart on @extent, game.prediction, game.eye_height
 
     pen = fresh_pen("prediction", @extent) else return
-    paint_still(pen, expose(game.prediction, F64(game.eye), :sketch, @extent), @extent)
+    paint_still(pen, expose(game.prediction, game.eye_height, :sketch, @extent), @extent)
   }
 
   <figure class="eyepiece predicted">
@@ -113,7 +122,7 @@ view Prediction() {
         <input type="checkbox" checked={edit @is_tracing}/>"Trace on telescope"
       </label>
     }
-    <figcaption>"Through your air"</figcaption>
+    <figcaption>if game.notes.is_over() { "Through the true air" } else { "Through your air" }</figcaption>
   </figure>
 }
 

@@ -1,0 +1,51 @@
+// The verdict, which takes the field kit's place once the answer is in.
+import ../game
+import ../paint/profile { layer_letter }
+import ../rules/fit { good_miss, in_meters }
+import ../rules/light { in_km }
+import ../rules/verdict { Verdict }
+
+table headline(stars: Int) -> Str {
+  3    => "Read like a book"
+  2    => "Nearly seen through"
+  1    => "A glimpse of the truth"
+  else => "The desert wins this one"
+}
+
+pub view Outcome(ruling: Verdict) {
+  <section id="outcome" class="panel outcome" aria-label="The verdict" tabindex="-1">
+    <header><h3>{headline(ruling.stars())}</h3></header>
+    <ul class="stars">
+      <Star is_earned={ruling.names_landmark()} fact={ruling.truth.landmark.description()}>
+        if ruling.names_landmark() {
+          "You named it."
+        } else {
+          "You said {ruling.guess.landmark.footing.phrase}, {ruling.guess.landmark.height} m tall."
+        }
+      </Star>
+      <Star is_earned={ruling.names_distance()} fact="{in_km(ruling.truth.distance)} away">
+        "You said {in_km(ruling.guess.distance)}."
+      </Star>
+      <Star is_earned={ruling.fits_air()} fact="Your air misses by {in_meters(ruling.air_miss)}">
+        "That's over all eye heights. Up to {in_meters(good_miss)} earns the star."
+      </Star>
+    </ul>
+    <ul class="true-air" aria-label="The true air">
+      for i, layer in game.mirage.air.layers key i {
+        place = if layer.kind == :ground { "deep" } else { "up" }
+        <li>
+          "Layer {layer_letter(i)} was {layer.warmth_text()} and {layer.level_text()} {place}."
+        </li>
+      }
+    </ul>
+  </section>
+}
+
+view Star(is_earned: Bool, fact: Str, children: view()) {
+  <li class.earned={is_earned}>
+    <span class="star" role="img" aria-label={if is_earned { "Star earned" } else { "No star" }}>
+      if is_earned { "★" } else { "☆" }
+    </span>
+    <div><strong>{fact}</strong> " " <small>children()</small></div>
+  </li>
+}

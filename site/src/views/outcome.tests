@@ -1,0 +1,69 @@
+// The first mirage is a 28 m lighthouse on an aqueduct, 5 km away, beyond sand that's 20 degrees
+// warm under a layer 5.5 m deep.
+import test_tabs { BrowserTab, css, open_tab, wait }
+
+with test_tabs
+
+fn answer(tab: BrowserTab, suspect: Str, half_kilometers: Int) {
+  tab.click("Lighthouse {suspect} tall")
+  tab.type("How far", "{half_kilometers}")
+  tab.click(css(".answer"))
+}
+
+test "an answer needs a pick, and its button says what it will be" {
+  tab = open_tab("/")
+  expect tab.is_disabled(css(".answer"))
+  tab.click("Lighthouse in an oasis, 31 m tall")
+  tab.type("How far", "9")
+  expect tab.is_enabled("Answer: in an oasis, 31 m, at 4.5 km")
+}
+
+test "the right landmark, distance and air earn three stars" {
+  tab = open_tab("/")
+  tab.type("Warmth of layer A", "20")
+  tab.type("Depth of layer A", "11")
+  answer(tab, "on an aqueduct, 28 m", 10)
+  expect tab.is_visible("Read like a book") and tab.is_focused(css("#outcome"))
+  expect tab.texts(css(".outcome li")) == [
+    "★ Lighthouse on an aqueduct, 28 m tall You named it.",
+    "★ 5.0 km away You said 5.0 km.",
+    "★ Your air misses by 0.0 m That's over all eye heights. Up to 0.5 m earns the star.",
+    "Layer A was +20° and 5.5 m deep.",
+  ]
+}
+
+test "the right footing in the wrong size earns nothing, and can't be taken back" {
+  tab = open_tab("/")
+  answer(tab, "on an aqueduct, 31 m", 11)
+  tab.click("Lighthouse on an aqueduct, 28 m tall")
+  expect tab.count(css(".answer")) == 0 and tab.texts(css(".star")) == ["☆", "☆", "☆"]
+  expect tab.texts(css(".stars div"))[..2] == [
+    "Lighthouse on an aqueduct, 28 m tall You said on an aqueduct, 31 m tall.",
+    "5.0 km away You said 5.5 km.",
+  ]
+  expect tab.texts(css(".true-air")) == ["Layer A was +20° and 5.5 m deep."]
+  expect tab.name_of(css(".suspect:has(mark)")) == "Lighthouse on an aqueduct, 28 m tall"
+}
+
+test "afterward every height is open, and each decoy can be compared with the truth" {
+  tab = open_tab("/")
+  answer(tab, "in an oasis, 31 m", 6)
+  tab.click("Lighthouse on a mesa, 28 m tall")
+  expect tab.value("How far") == "10"
+  expect tab.texts(css(".likeness")) == ["From 2 m, this looks 100% like the truth."]
+  tab.type("Eye height", "14")
+  expect tab.count(css(".lens-cap")) == 0
+  expect tab.texts(css(".likeness strong"))[0].replace("%", "").to_int() is some(0..=55)
+}
+
+test "a ride on the mast goes on until the player takes the eye back" {
+  tab = open_tab("/")
+  tab.set_frame_rate(5)
+  answer(tab, "in an oasis, 31 m", 6)
+  tab.click("Ride the mast")
+  wait(3s)
+  expect tab.value("Eye height").to_int() is some(4..=16)
+  tab.type("Eye height", "3")
+  wait(3s)
+  expect tab.value("Eye height") == "3" and tab.is_visible("Ride the mast")
+}
