@@ -21,20 +21,14 @@ html, body { background: var(--night); }
   background: none;
 }
 
-.masthead,
-.masthead hgroup,
 .panel > header {
   display: flex;
   flex-wrap: wrap;
   align-items: center;
   justify-content: space-between;
   gap: 0.3rem 1rem;
+  min-height: 1.9rem;
 }
-
-.masthead { margin-bottom: 0.6rem; }
-.masthead hgroup { align-items: baseline; }
-.masthead h1 { font-size: 1.6rem; font-weight: 500; color: #f8dcae; }
-.masthead p { margin: 0; color: var(--faint); }
 
 main {
   display: grid;
@@ -53,7 +47,6 @@ main {
   background: var(--panel);
 }
 
-.panel > header { min-height: 1.9rem; }
 .panel h2 { margin: 0; font: 500 1.2rem var(--font-heading); }
 
 .panel h2::before {

@@ -1,19 +1,17 @@
 // The page's state, and the moves that change it.
+import router
+import storage
+import ./rules/journal { Journal }
 import ./rules/landmark { Placed }
 import ./rules/light { Distance, Eye, eye_near, first_eye, highest_eye, lowest_eye }
 import ./rules/scene { Scene }
 import ./rules/setter { set_puzzle }
-import ./rules/survey { Survey }
 import ./rules/weather { MirageNumber, weather_of }
 
 const first_distance: Distance = 8
 const ride_meters_a_second = 1.8
 
-pub var number: MirageNumber = 1
-pub var notes = Survey(weather_of(1).blank_air())
-
-// The eye is only between two whole meters during a ride, which comes after the answer.
-pub var eye_height = F64(first_eye)
+var mast_height = F64(first_eye)
 pub var is_riding = false
 
 // The place in the lineup that the player is trying out, and the distance that they've given it.
@@ -23,17 +21,42 @@ pub var distance: Distance = first_distance
 // Where the pole would go, until it has gone.
 pub var pole_site: Distance = first_distance
 
+live saved = storage.slot("journal", Journal {})
+live asked_for = MirageNumber.of(router.query("mirage")?.to_int() else 0)
+
+pub live book = @saved.value
+pub live number = @asked_for else @book.latest
+pub live notes = @book.survey_of(@number)
 pub live sky = weather_of(@number)
 pub live mirage = set_puzzle(@number)
-pub live eye = eye_near(@eye_height)
+pub live eye = eye_near(@mast_height)
 pub live telescope = @notes.telescope(@mirage, @eye)
 pub live guess = @choice.map(index => Placed { ..@mirage.lineup[index], distance: @distance })
+
+// The eye is only between two whole meters during a ride, which comes after the answer.
+pub live eye_height = if @notes.is_over() { @mast_height } else { F64(@eye) }
 
 // After the answer, the lineup is tried out in the true air.
 pub live prediction = Scene {
   air: if @notes.is_over() { @mirage.air } else { @notes.model },
   subject: @guess,
   pole: @notes.pole,
+}
+
+// The address always names the mirage, so that it can be sent to a friend.
+task complete_address {
+  run while @asked_for is none
+
+  router.replace("?mirage={@number}")
+}
+
+task start_afresh {
+  restart on @number
+
+  move_eye(first_eye)
+  @choice = none
+  @distance = first_distance
+  @pole_site = first_distance
 }
 
 task ride_the_mast {
@@ -44,9 +67,9 @@ task ride_the_mast {
     now = await Window.next_frame()
     climb = direction * ride_meters_a_second * min(now - last_frame, 200.0) / 1000.0
     last_frame = now
-    @eye_height = (@eye_height + climb).clamp(F64(lowest_eye), F64(highest_eye))
-    if @eye_height == F64(highest_eye) { direction = -1.0 }
-    if @eye_height == F64(lowest_eye) { direction = 1.0 }
+    @mast_height = (@mast_height + climb).clamp(F64(lowest_eye), F64(highest_eye))
+    if @mast_height == F64(highest_eye) { direction = -1.0 }
+    if @mast_height == F64(lowest_eye) { direction = 1.0 }
   }
 }
 
@@ -55,7 +78,7 @@ pub fn start_ride() { @is_riding = @notes.is_over() }
 // This also ends a ride.
 pub fn move_eye(to: Eye) {
   @is_riding = false
-  @eye_height = F64(to)
+  @mast_height = F64(to)
 }
 
 pub fn choose(index: Int) {
@@ -67,10 +90,25 @@ pub fn move_guess(to: Distance) { @distance = to }
 
 pub fn move_pole_site(to: Distance) { @pole_site = to }
 
-pub fn look() { @notes.look(@eye) }
+pub fn look() {
+  (current, height) = (@number, @eye)
+  @saved.change(it => it.open(current).look(height))
+}
 
-pub fn send_pole() { @notes.send_pole(@pole_site) }
+pub fn send_pole() {
+  (current, site) = (@number, @pole_site)
+  @saved.change(it => it.open(current).send_pole(site))
+}
 
-pub fn move_layer(index: Int, meters: F64, degrees: F64) { @notes.move_layer(index, meters, degrees) }
+pub fn move_layer(index: Int, meters: F64, degrees: F64) {
+  // Most of a drag's moves are too small to change anything, and needn't be saved.
+  layer = @notes.model.layers.get(index) else return
+  if layer.moved_to(meters, degrees) == layer { return }
+  current = @number
+  @saved.change(it => it.open(current).move_layer(index, meters, degrees))
+}
 
-pub fn answer() { @notes.answer(@mirage, @guess else return) }
+pub fn answer() {
+  (current, asked, placed) = (@number, @mirage, @guess else return)
+  @saved.change(it => it.open(current).answer(asked, placed))
+}

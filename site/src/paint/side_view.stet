@@ -34,7 +34,10 @@ pub fn paint_landmark(pen: CanvasRenderingContext2D, chart: Plot, placed: Placed
   })
 
   // A pale rim keeps dark paint from vanishing into the background.
-  for outline in outlines { stroke_line(pen, outline + [outline[0]], "#8990b5", width: 2.0) }
+  for outline in outlines {
+    stroke_line(pen, outline + [outline[0]], "#8990b5", width: 2.0)
+  }
+
   for i, outline in outlines {
     join_points(pen, outline)
     pen.fill_style = parts[i].paint.color

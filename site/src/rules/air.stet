@@ -1,4 +1,5 @@
 // The air over the desert, as level layers that are warmer or cooler than the rest.
+import json { Json }
 
 // A layer aloft fades to nothing this many meters above and below its middle.
 pub const layer_reach = 4.0
@@ -14,6 +15,10 @@ pub data Layer { kind: Kind, level: Int, warmth: Int }
   where kind.lowest <= level <= kind.highest and kind.coolest <= warmth <= kind.warmest
 
 pub data Air { layers: List<Layer> }
+
+Kind is Json
+Layer is Json
+Air is Json
 
 pub fn Layer.meters(self) -> F64 { F64(@level) / 2.0 }
 

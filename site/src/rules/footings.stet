@@ -1,5 +1,6 @@
 // The lower halves of the landmarks, which are what a mirage tends to hide. They're on the same
 // grid as the towers.
+import json { Json }
 import ./shapes { Shape, block, oval, polygon, symmetric }
 
 pub table Footing | phrase: Str {
@@ -12,6 +13,8 @@ pub table Footing | phrase: Str {
   elephant        | "on an elephant"
   tortoise        | "on a tortoise"
 }
+
+Footing is Json
 
 pub fn Footing.shapes(self) -> List<Shape> {
   match self {

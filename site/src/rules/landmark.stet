@@ -1,4 +1,5 @@
 // The things that might be out there.
+import json { Json }
 import ./footings { Footing }
 import ./light { Distance }
 import ./shapes { Shape }
@@ -9,6 +10,9 @@ pub data Landmark { tower: Tower, footing: Footing, height: Int }
 
 // A landmark that stands at some distance from the eye.
 pub data Placed { landmark: Landmark, distance: Distance }
+
+Landmark is Json
+Placed is Json
 
 pub fn Landmark.description(self) -> Text { "{@tower.title} {@footing.phrase}, {@height} m tall" }
 

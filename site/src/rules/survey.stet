@@ -1,4 +1,5 @@
 // All that the player has done about one mirage, and what that lets them see.
+import json { Json }
 import ./air { Air }
 import ./landmark { Placed }
 import ./light { Distance, Eye, first_eye }
@@ -20,6 +21,8 @@ pub type Survey {
   claim every later in 0..@looks.size {
     every earlier in 0..later { @looks[earlier] != @looks[later] }
   }
+
+pub Survey is Json
 
 pub fn Survey.new(model: Air) -> Survey {
   Survey { looks: [first_eye], pole: none, model, verdict: none }

@@ -1,4 +1,5 @@
 // The upper halves of the landmarks, on a grid where the whole landmark is 100 tall.
+import json { Json }
 import ./shapes { Shape, block, oval, polygon, symmetric }
 
 pub table Tower | title: Str {
@@ -9,6 +10,8 @@ pub table Tower | title: Str {
   pagoda        | "Pagoda"
   clock_tower   | "Clock tower"
 }
+
+Tower is Json
 
 pub fn Tower.shapes(self) -> List<Shape> {
   match self {

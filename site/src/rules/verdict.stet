@@ -1,4 +1,5 @@
 // Judges an answer. There's a star each for the landmark, its distance and the air.
+import json { Json }
 import ./air { Air }
 import ./fit { average_miss, good_miss }
 import ./landmark { Placed }
@@ -9,6 +10,8 @@ import ./puzzle { Puzzle }
 const checking_distance: Distance = 8
 
 pub data Verdict { guess: Placed, truth: Placed, air_miss: Int }
+
+Verdict is Json
 
 pub fn judge(mirage: Puzzle, model: Air, guess: Placed) -> Verdict {
   claim result.names_landmark() == (guess.landmark == mirage.truth.landmark)

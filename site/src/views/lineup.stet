@@ -31,7 +31,14 @@ pub view Lineup() {
 }
 
 view AnswerButton() {
-  <button class="primary answer" disabled={game.guess is none} on.click={game.answer(); Window.focus("outcome")}>
+  <button
+    class="primary answer"
+    disabled={game.guess is none}
+    on.click={
+      game.answer()
+      Window.focus("outcome")
+    }
+  >
     if game.guess is some(placed) {
       "Answer: {placed.landmark.footing.phrase}, {placed.landmark.height} m, "
       "at {in_km(placed.distance)}"

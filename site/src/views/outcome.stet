@@ -14,7 +14,12 @@ table headline(stars: Int) -> Str {
 
 pub view Outcome(ruling: Verdict) {
   <section id="outcome" class="panel outcome" aria-label="The verdict" tabindex="-1">
-    <header><h3>{headline(ruling.stars())}</h3></header>
+    <header>
+      <h3>{headline(ruling.stars())}</h3>
+      if game.book.next_after(game.number) is some(number) {
+        <a class="button primary small" href="?mirage={number}">"Next mirage"</a>
+      }
+    </header>
     <ul class="stars">
       <Star is_earned={ruling.names_landmark()} fact={ruling.truth.landmark.description()}>
         if ruling.names_landmark() {

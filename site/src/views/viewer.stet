@@ -40,7 +40,10 @@ view Looks() {
 
 view Ride() {
   <div class="looks">
-    <button class="small" on.click={if game.is_riding { game.move_eye(game.eye) } else { game.start_ride() }}>
+    <button
+      class="small"
+      on.click={if game.is_riding { game.move_eye(game.eye) } else { game.start_ride() }}
+    >
       if game.is_riding { "Stop here" } else { "Ride the mast" }
     </button>
     <span>"Looks are free now"</span>
@@ -122,7 +125,9 @@ view Prediction() {
         <input type="checkbox" checked={edit @is_tracing}/>"Trace on telescope"
       </label>
     }
-    <figcaption>if game.notes.is_over() { "Through the true air" } else { "Through your air" }</figcaption>
+    <figcaption>
+      if game.notes.is_over() { "Through the true air" } else { "Through your air" }
+    </figcaption>
   </figure>
 }
 

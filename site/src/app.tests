@@ -1,0 +1,74 @@
+import test_tabs { css, open_tab, open_blank_tab }
+
+with test_tabs
+
+test "a reload keeps the work, and gives no look back" {
+  tab = open_tab("/?mirage=2")
+  tab.type("Eye height", "9")
+  tab.click("Look from 9 m")
+  tab.click("Send the pole")
+  tab.type("Warmth of layer B", "-3")
+  tab.visit("/")
+  expect tab.address() == "/?mirage=2"
+  expect tab.texts(css(".looks > *")) == ["2 m", "9 m", "2 looks left"]
+  expect tab.is_visible("Striped pole at 4.0 km")
+  expect tab.texts(css(".layer .figure")) == ["0°", "4.0 m", "−3°", "10.0 m"]
+}
+
+test "the next mirage starts afresh, even in the middle of a ride, and stars add up" {
+  tab = open_tab("/")
+  tab.click("Lighthouse on an aqueduct, 28 m tall")
+  tab.type("How far", "10")
+  tab.click(css(".answer"))
+  tab.type("Eye height", "9")
+  tab.click("Ride the mast")
+  tab.click("Next mirage")
+  expect tab.is_visible("No. 2") and tab.is_visible("★ 2")
+  expect tab.value("Eye height") == "2" and tab.is_disabled(css(".answer"))
+
+  tab.click("Windmill on a mesa, 28 m tall")
+  tab.click(css(".answer"))
+  expect tab.is_visible("★ 3") and tab.is_visible("Ride the mast")
+  tab.back()
+  expect tab.is_visible("No. 1") and tab.texts(css(".star")) == ["★", "★", "☆"]
+}
+
+test "each weather has its own number of layers" {
+  tab = open_tab("/")
+  for (sky, layers) in [("Dawn", 3), ("Dusk", 2), ("Noon", 1)] {
+    tab.click(sky)
+    expect tab.count(css(".layer")) == layers
+  }
+}
+
+test "two tabs share one allowance of looks, and one answer" {
+  (one, other) = (open_tab("/"), open_tab("/"))
+  for (tab, height) in [(one, 5), (other, 8), (one, 11)] {
+    tab.type("Eye height", "{height}")
+    tab.click("Look from {height} m")
+  }
+
+  expect other.is_visible("0 looks left")
+  other.click("Lighthouse on an aqueduct, 28 m tall")
+  one.click("Lighthouse on a mesa, 28 m tall")
+  one.click(css(".answer"))
+  expect other.count(css(".answer")) == 0 and other.is_visible("You said on a mesa, 28 m tall.")
+}
+
+test "a bad address or a damaged journal leads to the first mirage" {
+  tab = open_blank_tab()
+  tab.store(:local, "journal", "[oops")
+  tab.visit("/?mirage={each("0", "301", "camel")}")
+  expect tab.address() == "/?mirage=1" and tab.is_visible("3 looks left")
+}
+
+test "the game goes on when nothing can be saved" {
+  tab = open_tab("/")
+  tab.set_storage_full(true)
+  for height in [5, 8] {
+    tab.type("Eye height", "{height}")
+    tab.click("Look from {height} m")
+  }
+
+  expect tab.is_visible("1 look left")
+}
