@@ -72,3 +72,14 @@ test "the game goes on when nothing can be saved" {
 
   expect tab.is_visible("1 look left")
 }
+
+test "a newcomer is shown where to start, and can open and close the guide" {
+  tab = open_tab("/")
+  expect tab.count(css(".nudge")) == 1
+  tab.click("How to play")
+  expect tab.is_visible("How to read a mirage")
+  tab.press("escape")
+  expect tab.count(css("dialog")) == 0
+  tab.press_in("Eye height", "up")
+  expect tab.is_visible("Look from 3 m") and tab.count(css(".nudge")) == 0
+}

@@ -1,8 +1,11 @@
 // The title, and the way to the other mirages.
 import ../game
 import ../rules/weather { Weather }
+import ./guide { Guide }
 
 pub view Masthead() {
+  var is_guide_open = false
+
   <header class="masthead">
     <hgroup>
       <h1>"Reading the Mirage"</h1>
@@ -21,6 +24,8 @@ pub view Masthead() {
         </a>
       }
       <span class="tally">"★ {game.book.stars()}"</span>
+      <button class="small" on.click={@is_guide_open = true}>"How to play"</button>
     </nav>
   </header>
+  if @is_guide_open { <Guide on.close={@is_guide_open = false}/> }
 }

@@ -47,6 +47,7 @@
 .predicted { border-radius: 0 0.5rem 0.5rem 0; }
 
 figcaption,
+.nudge,
 .trace {
   position: absolute;
   margin: 0;
@@ -59,6 +60,7 @@ figcaption,
 
 .real figcaption { top: 0.4rem; left: 0.4rem; }
 .predicted figcaption { top: 0.4rem; right: 0.4rem; }
+.nudge { bottom: 1.1rem; left: 0.2rem; }
 .trace { right: 0.4rem; bottom: 0.4rem; align-items: center; }
 
 .prompt {

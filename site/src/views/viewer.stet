@@ -68,6 +68,7 @@ view Mast() {
 
 view Telescope() {
   var extent = Extent {}
+  live is_first_sight = game.notes.looks == [game.eye] and not game.notes.is_over()
 
   task paint {
     restart on @extent, game.telescope, game.eye_height, game.sky
@@ -84,6 +85,7 @@ view Telescope() {
   <figure class="eyepiece real">
     <FittedCanvas id="telescope" aria-label="The view through the telescope" extent={edit @extent}/>
     if game.telescope is none { <LensCap/> } else if @is_tracing { <Tracing/> }
+    if @is_first_sight { <p class="nudge">"◂ Drag up to climb the mast"</p> }
     <figcaption>"Telescope"</figcaption>
   </figure>
 }

@@ -1,0 +1,36 @@
+// The field guide, which explains the game and the optics.
+import widgets/dialog
+
+pub view Guide(on.close) {
+  <dialog.Dialog class="guide" aria-labelledby="guide-title" on.close={on.close()}>
+    <h2 id="guide-title" tabindex="-1" autofocus>"How to read a mirage"</h2>
+    <ol>
+      <li>
+        <strong>"Raise your eye. "</strong>
+        "From 2 m, everything in the lineup looks much the same. You have three more looks, at any "
+        "heights you like, and you can return to each for free. Spread them out."
+      </li>
+      <li>
+        <strong>"Fit the air. "</strong>
+        "Send out the striped pole, and each ray in the side view takes the color that you saw "
+        "along it. Drag the lettered layers until every ray lands on its own stripe, in every look. "
+        "Start with layer A, from 2 m."
+      </li>
+      <li>
+        <strong>"Name what's there. "</strong>
+        "Try the lineup at different distances, until one matches the telescope from every look. "
+        "You answer once, for a star each for the landmark, the distance and the air."
+      </li>
+    </ol>
+    <h3>"Light bends toward cooler air"</h3>
+    <dl>
+      <dt class="warm">"Hot sand"</dt>
+      <dd>"is a mirror. The hotter it is, the longer the reflection. The deeper its layer, the more it hides."</dd>
+      <dt class="warm">"A warm layer"</dt>
+      <dd>"pushes light away. Seen from its own height, it squeezes whatever is behind it."</dd>
+      <dt class="cool">"A cool layer"</dt>
+      <dd>"traps light. From inside it, hills stretch into cliffs: the Fata Morgana."</dd>
+    </dl>
+    <button class="primary" on.click={on.close()}>"Back to the desert"</button>
+  </dialog.Dialog>
+}
