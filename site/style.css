@@ -74,3 +74,16 @@ canvas.grabbable:active { cursor: grabbing; }
 
 .slider > * { grid-column: auto; }
 .slider .figure { text-align: right; font-variant-numeric: tabular-nums; }
+
+/* In one column, the views stay in sight while the controls scroll beneath them. */
+@media (max-width: 56rem) {
+  .page { padding-inline: 0.4rem; }
+  main { display: flex; flex-direction: column; }
+  .panel { padding-inline: 0.5rem; }
+}
+
+@media (max-width: 56rem) and (min-height: 40rem) {
+  html { scroll-padding-top: 17rem; }
+  .viewer { position: sticky; top: 0; z-index: 1; box-shadow: 0 0.3rem 0.6rem var(--night); }
+  .viewer * { scroll-margin-top: -17rem; }
+}

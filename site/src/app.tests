@@ -83,3 +83,20 @@ test "a newcomer is shown where to start, and can open and close the guide" {
   tab.press_in("Eye height", "up")
   expect tab.is_visible("Look from 3 m") and tab.count(css(".nudge")) == 0
 }
+
+test "a whole round fits a phone" {
+  tab = open_tab("/?mirage=3")
+  tab.resize(360, 740)
+  for height in [10, 13, 16] {
+    tab.type("Eye height", "{height}")
+    tab.click("Look from {height} m")
+  }
+
+  tab.click("Send the pole")
+  tab.click("Domed turret on a mesa, 29 m tall")
+  expect not tab.overflows_horizontally(css("html"))
+  tab.click(css(".answer"))
+  expect not tab.overflows_horizontally(css("html"))
+  expect tab.bounding_box(css("#telescope")).y > 0.0
+  expect not tab.bounding_box(css("#outcome")).overlaps(tab.bounding_box(css(".viewer")))
+}

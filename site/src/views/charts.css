@@ -24,3 +24,7 @@ figure:last-child figcaption { right: 0.6rem; }
 figcaption span { display: block; text-align: right; }
 .truth { color: white; }
 .attempt { color: var(--amber); }
+
+@media (max-width: 56rem) {
+  .charts { min-height: 13rem; }
+}

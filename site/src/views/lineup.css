@@ -31,17 +31,17 @@
 .suspect svg {
   width: 100%;
   height: 100%;
-  padding: 0.3rem 0.2rem 0;
+  padding: 0.8rem 0.2rem 0;
   contain: size;
   background: linear-gradient(#8fb4d2, #cfd2cd);
 }
 
 .suspect span { padding-top: 0.15rem; }
-.suspect b { position: absolute; top: 0.1rem; left: 0.3rem; color: var(--night); }
+.suspect b { position: absolute; top: 0; left: 0.2rem; color: var(--night); }
 
 .suspect mark {
   position: absolute;
-  top: 0.2rem;
+  bottom: 1.5rem;
   right: 0.2rem;
   padding: 0 0.3rem;
   border-radius: 0.3rem;
@@ -52,3 +52,7 @@
 .answer, .likeness { min-height: 2.25rem; }
 .likeness { align-content: center; text-align: center; }
 .likeness strong { color: var(--amber); }
+
+@media (max-width: 56rem) {
+  .suspect { min-height: 7.5rem; }
+}

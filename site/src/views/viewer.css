@@ -83,3 +83,11 @@ figcaption,
   text-align: center;
   background: radial-gradient(circle closest-side, #242840 90%, #3a4060 91%, #0b0c14 93%);
 }
+
+@media (max-width: 56rem) {
+  .instrument { min-height: 13rem; }
+  .looks, .prompt, .lens-cap { font-size: 0.8rem; }
+  .looks { gap: 0.15rem; }
+  .looks button { padding-inline: 0.3rem; font-size: 0.7rem; }
+  figcaption, .nudge, .trace { gap: 0.3rem; padding-inline: 0.3rem; font-size: 0.68rem; }
+}
