@@ -8,7 +8,8 @@ import ./rules/scene { Scene }
 import ./rules/setter { set_puzzle }
 import ./rules/weather { MirageNumber, weather_of }
 
-const first_distance: Distance = 8
+const first_distance: Distance = 12
+const first_pole_site: Distance = 8
 const ride_meters_a_second = 1.8
 
 var mast_height = F64(first_eye)
@@ -19,7 +20,7 @@ pub var choice: Int? = none
 pub var distance: Distance = first_distance
 
 // Where the pole would go, until it has gone.
-pub var pole_site: Distance = first_distance
+pub var pole_site: Distance = first_pole_site
 
 live saved = storage.slot("journal", Journal {})
 live asked_for = MirageNumber.of(router.query("mirage")?.to_int() else 0)
@@ -56,7 +57,7 @@ task start_afresh {
   move_eye(first_eye)
   @choice = none
   @distance = first_distance
-  @pole_site = first_distance
+  @pole_site = first_pole_site
 }
 
 task ride_the_mast {

@@ -45,7 +45,8 @@ pub fn expose(desert: Scene, eye_height: F64, style: Style, extent: Extent) -> O
 
 fn Plate.paint_paper(self) {
   for row, line in @lines {
-    @paint_row(row, if line.at_hills is none { "#6d6258" } else { "#48608c" })
+    sky = line.at_hills.map(height => mix(0x8fa9cf, 0x2c3f6e, height / 60.0))
+    @paint_row(row, css_color(sky else 0x4a3a2e))
   }
 }
 

@@ -17,7 +17,7 @@ pub fn layer_handles(chart: Plot, air: Air) -> List<Point> {
 pub fn paint_profile(pen: CanvasRenderingContext2D, chart: Plot, air: Air) {
   chart.paint_air(pen, air)
   stroke_line(pen, curve(chart, Air { layers: [] }), "rgb(255 255 255 / 0.15)")
-  for (degrees, text) in [(0.0, "0°"), (10.0, "+10°"), (20.0, "+20°")] {
+  for (degrees, text) in [(0.0, "0°"), (10.0, "+10"), (20.0, "+20")] {
     chart.label_floor(pen, degrees, text)
   }
 

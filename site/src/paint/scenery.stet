@@ -57,6 +57,8 @@ pub fn backdrop(sky: Weather) -> List<(List<Shape>, Int)> {
 }
 
 const clouds: List<Shape> = [
+  oval(:chalk, -128, 47, 20, 1),
+  oval(:chalk, 118, 56, 26, 1),
   oval(:chalk, -58, 55, 22, 1),
   oval(:chalk, -48, 57, 13, 2),
   oval(:chalk, 40, 48, 18, 1),
@@ -68,11 +70,11 @@ const near_hills: List<Shape> = [ridge(peak: 27.0, phase: 2.6)]
 
 // A rough skyline, with a valley in the middle so that the landmark stands against the sky.
 fn ridge(peak: F64, phase: F64) -> Shape {
-  skyline = List.filled_by(161, i => {
-    x = 2.0 * F64(i - 80)
-    roughness = [0.09, 0.23, 0.53, 1.1].sum(rate => (x * rate + phase / rate).sin() / rate.sqrt())
+  skyline = List.filled_by(201, i => {
+    x = 2.8 * F64(i - 100)
+    roughness = [0.09, 0.23, 0.47, 0.8].sum(rate => (x * rate + phase / rate).sin() / rate.sqrt())
     (x, (peak + roughness) * (1.0 - 0.8 * (-(x / 42.0).powi(2)).exp()))
   })
 
-  Shape { paint: :slate, corners: [(-160.0, 0.0)] + skyline + [(160.0, 0.0)] }
+  Shape { paint: :slate, corners: [(-280.0, 0.0)] + skyline + [(280.0, 0.0)] }
 }

@@ -18,6 +18,7 @@ pub type Survey {
 }
   claim 1 <= @looks.size <= most_looks and @looks[0] == first_eye
   // No look is wasted on a height that has already been seen.
+  // allow(slow-guard): the claim above keeps the list to four looks.
   claim every later in 0..@looks.size {
     every earlier in 0..later { @looks[earlier] != @looks[later] }
   }

@@ -5,6 +5,6 @@ h3 { font-size: 1.2rem; }
 ol { display: grid; gap: 0.5rem; padding-left: 1.3rem; }
 dl { display: grid; grid-template-columns: auto 1fr; gap: 0.5rem 0.8rem; }
 dt, dd { margin: 0; }
-dt { font-weight: 600; }
+dt { font: inherit; font-weight: 600; }
 .warm { color: #ffa473; }
 .cool { color: #7cc6ff; }

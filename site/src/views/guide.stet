@@ -25,7 +25,9 @@ pub view Guide(on.close) {
     <h3>"Light bends toward cooler air"</h3>
     <dl>
       <dt class="warm">"Hot sand"</dt>
-      <dd>"is a mirror. The hotter it is, the longer the reflection. The deeper its layer, the more it hides."</dd>
+      <dd>
+        "is a mirror. The hotter it is, the longer the reflection. The deeper its layer, the more it hides."
+      </dd>
       <dt class="warm">"A warm layer"</dt>
       <dd>"pushes light away. Seen from its own height, it squeezes whatever is behind it."</dd>
       <dt class="cool">"A cool layer"</dt>

@@ -44,6 +44,7 @@
 
 .eyepiece { position: relative; margin: 0; overflow: hidden; }
 .real { border-radius: 0.5rem 0 0 0.5rem; }
+.real:last-child { border-radius: 0.5rem; }
 .predicted { border-radius: 0 0.5rem 0.5rem 0; }
 
 figcaption,

@@ -17,7 +17,8 @@ pub view Viewer() {
     <div class="instrument">
       <Mast/>
       <Telescope/>
-      <Prediction/>
+      // The telescope has the whole width until there's something to compare it with.
+      if game.guess is not none or game.notes.pole is not none { <Prediction/> }
     </div>
   </section>
 }

@@ -70,6 +70,8 @@ fn matching_pole_rows(tab: BrowserTab) -> Int {
 
 test "the two poles line up stripe for stripe when the model is the true air" {
   tab = open_tab("/")
+  expect tab.count(css("#prediction")) == 0
+  tab.click("Lighthouse on a mesa, 28 m tall")
   expect matching_pole_rows(tab) == 0
   tab.click("Send the pole")
   expect matching_pole_rows(tab) < 10
