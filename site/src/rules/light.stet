@@ -36,14 +36,14 @@ pub data Ray { heights: List<F64> }
 // Light curves toward the cooler air. Each step is a leapfrog, which doesn't drift.
 pub fn follow(air: Air, eye_height: F64, angle: F64) -> Ray {
   step = 1.0 / F64(steps_per_km)
-  var heights: List<F64> = [eye_height]
+  var heights = List.filled(hills_km * steps_per_km + 1, eye_height)
   var height = eye_height, slope = angle
-  for _ in 0..hills_km * steps_per_km {
+  for i in 1..heights.size {
     height += slope * step / 2.0
     slope -= refraction * air.gradient_at(height) * step
     height += slope * step / 2.0
-    if height < 0.0 { break }
-    heights.push(height)
+    if height < 0.0 { return Ray { heights: heights[..i] } }
+    heights[i] = height
   }
 
   Ray { heights }

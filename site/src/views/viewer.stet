@@ -67,8 +67,14 @@ view Mast() {
   </div>
 }
 
+// A ride traces every row again for each frame, so it does without a sharp screen's extra rows.
+fn affordable(extent: Extent, is_riding: Bool) -> Extent {
+  if is_riding { Extent { ..extent, density: 1.0 } } else { extent }
+}
+
 view Telescope() {
-  var extent = Extent {}
+  var measured = Extent {}
+  live extent = affordable(@measured, game.is_riding)
   live is_first_sight = game.notes.looks == [game.eye] and not game.notes.is_over()
 
   task paint {
@@ -84,7 +90,7 @@ view Telescope() {
   }
 
   <figure class="eyepiece real">
-    <FittedCanvas id="telescope" aria-label="The view through the telescope" extent={edit @extent}/>
+    <FittedCanvas id="telescope" aria-label="The view through the telescope" extent={edit @measured}/>
     if game.telescope is none { <LensCap/> } else if @is_tracing { <Tracing/> }
     if @is_first_sight { <p class="nudge">"◂ Drag up to climb the mast"</p> }
     <figcaption>"Telescope"</figcaption>
@@ -93,7 +99,8 @@ view Telescope() {
 
 // The predicted landmark's outline, laid over the real one.
 view Tracing() {
-  var extent = Extent {}
+  var measured = Extent {}
+  live extent = affordable(@measured, game.is_riding)
 
   task paint {
     restart on @extent, game.prediction, game.eye_height
@@ -102,11 +109,12 @@ view Tracing() {
     paint_outlines(pen, outlines_of(game.prediction, game.eye_height, @extent))
   }
 
-  <FittedCanvas id="tracing" aria-label="The outline of your prediction" extent={edit @extent}/>
+  <FittedCanvas id="tracing" aria-label="The outline of your prediction" extent={edit @measured}/>
 }
 
 view Prediction() {
-  var extent = Extent {}
+  var measured = Extent {}
+  live extent = affordable(@measured, game.is_riding)
 
   task paint {
     restart on @extent, game.prediction, game.eye_height
@@ -119,7 +127,7 @@ view Prediction() {
     <FittedCanvas
       id="prediction"
       aria-label="The view that your model predicts"
-      extent={edit @extent}
+      extent={edit @measured}
     />
     if game.guess is none {
       <p class="prompt">"Pick one from the lineup to see how it would look through your air."</p>
