@@ -99,4 +99,13 @@ test "a whole round fits a phone" {
   expect not tab.overflows_horizontally(css("html"))
   expect tab.bounding_box(css("#telescope")).y > 0.0
   expect not tab.bounding_box(css("#outcome")).overlaps(tab.bounding_box(css(".viewer")))
+  tab.click("Next mirage")
+  expect tab.bounding_box(css("h1")).y > 0.0
+}
+
+test "random play never breaks the page" {
+  set_time_limit(3m)
+  tab = open_tab("/?mirage=3")
+  tab.set_frame_rate(4)
+  tab.run_random_steps(80)
 }

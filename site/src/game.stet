@@ -54,6 +54,7 @@ task complete_address {
 task start_afresh {
   restart on @number
 
+  Window.scroll("html", 0, 0)
   move_eye(first_eye)
   @choice = none
   @distance = first_distance

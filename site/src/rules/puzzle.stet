@@ -8,7 +8,7 @@ import ./likeness { difference }
 pub const most_for_alike = 20
 
 // They differ visibly if they differ by at least this one.
-const least_for_unlike = 45
+pub const least_for_unlike = 45
 
 // Each decoy in the lineup is placed at the distance where it passes for the truth.
 pub type Puzzle {
@@ -31,6 +31,10 @@ spec fn differs_somewhere(air: Air, truth: Placed, other: Placed) -> Bool {
 
 // This is none if the puzzle wouldn't be fair.
 pub fn Puzzle.checked(air: Air, lineup: [Placed], truth: Placed) -> Puzzle? {
+  claim if result is some(fair) {
+    fair.air == air and fair.lineup == lineup and fair.truth == truth
+  }
+
   // Nobody is marked wrong for an answer that no look could have ruled out.
   claim if result is not none {
     every entry in lineup {

@@ -3,9 +3,9 @@ import random { Rng }
 import ./air { Air, Layer }
 import ./footings { Footing }
 import ./landmark { Landmark, Placed }
-import ./light { Distance, farthest, first_eye, follow, km, nearest }
-import ./likeness { Viewpoint }
-import ./puzzle { Puzzle, most_for_alike }
+import ./light { Distance, Eye, farthest, first_eye, follow, km, nearest }
+import ./likeness { Viewpoint, difference }
+import ./puzzle { Puzzle, least_for_unlike, most_for_alike }
 import ./scene { row_angles }
 import ./towers { Tower }
 import ./weather { MirageNumber, Weather, weather_of }
@@ -25,8 +25,17 @@ pub fn set_puzzle(number: MirageNumber) -> Puzzle {
       footings.map(footing => Placed { ..size, landmark: Landmark { ..size.landmark, footing } })
     })
 
-    if Puzzle.checked(air, lineup, lineup[rng.below(lineup.size)]) is some(fair) { return fair }
+    fair = Puzzle.checked(air, lineup, lineup[rng.below(lineup.size)]) else continue
+    if needs_no_luck(fair) { return fair }
   }
+}
+
+// With only three looks to spend, a decoy that few heights give away would come down to luck.
+fn needs_no_luck(fair: Puzzle) -> Bool {
+  spread: List<Eye> = [16, 11, 6]
+  fair.lineup.filter(entry => entry != fair.truth).all(decoy => {
+    spread.any(eye => difference(fair.air, eye, fair.truth, decoy) >= least_for_unlike)
+  })
 }
 
 fn random_air(edit rng: Rng, sky: Weather) -> Air {

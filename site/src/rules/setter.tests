@@ -1,4 +1,9 @@
+import ./light { Eye }
+import ./likeness { difference }
+import ./samples { lighthouse }
 import ./weather { last_mirage }
+
+const spread_looks: List<Eye> = [16, 11, 6]
 
 test "every mirage can be set, and no place in the lineup is a good bet" {
   set_time_limit(5m)
@@ -10,6 +15,13 @@ test "every mirage can be set, and no place in the lineup is a good bet" {
     // The player's model has the same layers to fit, so it can be made exactly right.
     blank = weather_of(number).blank_air()
     expect mirage.air.layers.map(layer => layer.kind) == blank.layers.map(layer => layer.kind)
+    expect stands_on_its_reflection(mirage.air, mirage.truth)
+
+    // Three looks that are spread out are enough to tell every decoy from the truth.
+    for decoy in mirage.lineup.filter(entry => entry != mirage.truth) {
+      expect spread_looks.any(eye => difference(mirage.air, eye, mirage.truth, decoy) >= 45)
+    }
+
     wins[mirage.lineup.find(mirage.truth) else panic("the truth is there")] += 1
     distances.add(mirage.truth.distance)
   }
@@ -18,4 +30,10 @@ test "every mirage can be set, and no place in the lineup is a good bet" {
   expect distances.size == farthest - nearest + 1
 }
 
-test "a number always gives the same puzzle" { expect set_puzzle(7) == set_puzzle(7) }
+// Saved surveys and shared links only have the number, so a change here would spoil them.
+test "a number always gives the same puzzle" {
+  expect set_puzzle(7) == set_puzzle(7)
+  sixth = set_puzzle(6)
+  expect sixth.truth == lighthouse(:elephant, height: 30, distance: 10)
+  expect sixth.air.layers.map(layer => (layer.level, layer.warmth)) == [(9, 23), (15, 2), (28, -4)]
+}

@@ -99,3 +99,16 @@ test "a green ray reaches the green stripe in the true air, and only from a look
   tab.type("Eye height", "3")
   expect not heights.any(height => is_green_at(tab, 3.88, height))
 }
+
+test "after the answer the chart draws the true air, and its handle is gone" {
+  tab = open_tab("/")
+
+  // The true layer is 20 degrees warm and 5.5 m deep, so it's 2.5 degrees halfway up.
+  (x, y) = on_profile(tab, 2.5, 2.75)
+  expect tab.color_at(css("#profile"), x, y).b < 100
+  tab.click("Lighthouse on a mesa, 28 m tall")
+  tab.click(css(".answer"))
+  (handle_x, handle_y) = on_profile(tab, -1.0, 4.0)
+  expect tab.color_at(css("#profile"), x, y).b > 200
+  expect tab.color_at(css("#profile"), handle_x, handle_y).r < 100
+}

@@ -90,7 +90,11 @@ view Telescope() {
   }
 
   <figure class="eyepiece real">
-    <FittedCanvas id="telescope" aria-label="The view through the telescope" extent={edit @measured}/>
+    <FittedCanvas
+      id="telescope"
+      aria-label="The view through the telescope"
+      extent={edit @measured}
+    />
     if game.telescope is none { <LensCap/> } else if @is_tracing { <Tracing/> }
     if @is_first_sight { <p class="nudge">"◂ Drag up to climb the mast"</p> }
     <figcaption>"Telescope"</figcaption>
