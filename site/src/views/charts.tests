@@ -112,3 +112,26 @@ test "after the answer the chart draws the true air, and its handle is gone" {
   expect tab.color_at(css("#profile"), x, y).b > 200
   expect tab.color_at(css("#profile"), handle_x, handle_y).r < 100
 }
+
+test "after the answer the chart still has the player's own curve" {
+  tab = open_tab("/")
+  tab.type("Warmth of layer A", "24")
+  tab.type("Depth of layer A", "16")
+  tab.click("Lighthouse on a mesa, 28 m tall")
+  tab.click(css(".answer"))
+
+  // It's dashed, so any one point may be in a gap.
+  expect [2.0, 2.2, 2.4, 2.6].any(meters => {
+    (x, y) = on_profile(tab, 24.0 * (1.0 - meters / 8.0).powi(3), meters)
+    tab.color_at(css("#profile"), x, y).g > 140
+  })
+}
+
+test "the side view stands the player's pick at the distance that they gave it" {
+  tab = open_tab("/")
+  tab.click("Lighthouse on a mesa, 28 m tall")
+  tab.type("How far", "10")
+  (x, y) = on_side(tab, 5.0, 24.0)
+  lamp = tab.color_at(css("#side"), x, y)
+  expect lamp.r > 240 and lamp.g > 190 and lamp.b < 120
+}

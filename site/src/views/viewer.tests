@@ -3,12 +3,13 @@ import ../rules/shapes { Paint }
 
 with test_tabs
 
-// The color in the middle of an eyepiece, this many milliradians above the level. The reticle's
-// lines are at the even angles, so keep off those.
-fn color_seen(tab: BrowserTab, id: Str, angle: F64) -> Text {
+// The color in an eyepiece, this many milliradians above and to the right of its middle. The
+// reticle's lines are at the even angles, so keep off those.
+fn color_seen(tab: BrowserTab, id: Str, angle: F64, across: F64 = 0.0) -> Text {
   wait(50ms)
   box = tab.bounding_box(css(id))
-  color = tab.color_at(css(id), box.width / 2.0, box.height * (0.5 - angle / 16.0))
+  x = box.width / 2.0 + box.height * across / 16.0
+  color = tab.color_at(css(id), x, box.height * (0.5 - angle / 16.0))
   "#{color.r.hex(2)}{color.g.hex(2)}{color.b.hex(2)}"
 }
 
@@ -78,4 +79,25 @@ test "the two poles line up stripe for stripe when the model is the true air" {
   tab.type("Warmth of layer A", "20")
   tab.type("Depth of layer A", "11")
   expect matching_pole_rows(tab) == 20
+}
+
+// The mesa reaches 8 m to the right at 7.3 m up, which is 2 milliradians at 4 km.
+test "a landmark's width is drawn to scale" {
+  tab = open_tab("/")
+  tab.click("Lighthouse on a mesa, 28 m tall")
+  tab.type("How far", "8")
+  expect color_seen(tab, "#prediction", 5.3 / 4.0, across: 1.85) == Paint.clay.color
+  expect color_seen(tab, "#prediction", 5.3 / 4.0, across: 2.15) != Paint.clay.color
+}
+
+// The true lamp is 24 m up and 5 km off, and the air above 5.5 m doesn't bend light.
+test "going back and forth between two looks shows each one's own view" {
+  tab = open_tab("/")
+  tab.type("Eye height", "12")
+  tab.click("Look from 12 m")
+  expect color_seen(tab, "#telescope", 12.0 / 5.0) == Paint.gold.color
+  tab.click("Return to 2 m")
+  expect color_seen(tab, "#telescope", 12.0 / 5.0) != Paint.gold.color
+  tab.click("Return to 12 m")
+  expect color_seen(tab, "#telescope", 12.0 / 5.0) == Paint.gold.color
 }
