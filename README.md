@@ -44,7 +44,7 @@ The two rules about the lineup are checked on every puzzle as it's set, and one 
 - The desert is flat, the layers are level, and the air holds still. So the pole shows in looks that were taken before it went out. The shimmer is decoration, and only moves rows sideways.
 - The pole is drawn wider than life, and so are the landmarks in the side view.
 - Each mirage is answered once. Clearing the site's data starts them all again.
-- A mirage's number is its seed. Changing the setter, the optics or the landmarks' shapes can change which puzzle a saved survey or a link means.
+- A mirage's number is its seed, and it's all that a saved survey or a link has. So site/src/rules/mirages.txt records the puzzle for each number, and a test fails if a change to the setter, the optics or the landmarks' shapes alters one. Never edit that record to suit a change.
 - It uses Stet's look and its dialog. It has no table, tabs or menus, so no other ready-made part fits.
 
 ## The code

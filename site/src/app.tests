@@ -15,6 +15,40 @@ test "a reload keeps the work, and gives no look back" {
   expect tab.texts(css(".layer .figure")) == ["0°", "4.0 m", "−3°", "10.0 m"]
 }
 
+// The page runs as JavaScript, and the test of all 300 numbers doesn't.
+test "a shared link opens the puzzle that's recorded for its number" {
+  tab = open_tab("/?mirage=152")
+  phrases: List<Text> = ["on a mesa", "in an oasis", "on a ship"]
+  expect tab.texts(css(".suspect span")) == phrases + phrases
+  tab.click("Domed turret on a mesa, 19 m tall")
+  tab.click(css(".answer"))
+  expect tab.texts(css(".stars strong"))[..2]
+    == ["Domed turret on a ship, 21 m tall", "4.5 km away"]
+  expect tab.texts(css(".true-air li"))
+    == ["Layer A was +25° and 3.5 m deep.", "Layer B was −2° and 11.5 m up."]
+}
+
+// The first version of the page saved this, with one mirage begun and the last one answered.
+const old_journal: Str = embed "old_journal.json"
+
+test "a journal that was saved long ago means what it did then" {
+  tab = open_blank_tab()
+  tab.store(:local, "journal", old_journal)
+  tab.visit("/")
+  expect tab.address() == "/?mirage=300" and tab.is_visible("★ 1")
+  expect tab.name_of(css(".suspect:has(mark)")) == "Windmill on a ship, 32 m tall"
+  expect tab.texts(css(".stars div")) == [
+    "Windmill on a ship, 32 m tall You said on a mesa, 29 m tall.",
+    "5.5 km away You said 5.5 km.",
+    "Your air misses by 2.6 m That's over all eye heights. Up to 0.5 m earns the star.",
+  ]
+
+  tab.visit("/?mirage=2")
+  expect tab.texts(css(".looks > *")) == ["2 m", "9 m", "2 looks left"]
+  expect tab.is_visible("Striped pole at 4.0 km")
+  expect tab.texts(css(".layer .figure")) == ["0°", "4.0 m", "−3°", "10.0 m"]
+}
+
 test "the next mirage starts afresh, even in the middle of a ride, and stars add up" {
   tab = open_tab("/")
   tab.click("Lighthouse on an aqueduct, 28 m tall")
