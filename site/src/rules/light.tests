@@ -1,4 +1,5 @@
-import ./samples { aloft, hot_sand, still_air }
+import ./samples { aloft, dawn_air, hot_sand, still_air }
+import ./textbook
 
 test "light goes straight through still air" {
   height = follow(still_air(), 2.0, 3.0).height_at(8) else panic("it climbs")
@@ -31,4 +32,16 @@ test "a warm layer turns a shallow ray back down" {
 
 test "a cool layer traps the light inside it" {
   expect follow(aloft(-5), 12.0, each(-2.0, 2.0)).heights.all(height => 8.0 < height < 16.0)
+}
+
+test "rays land within 5 cm of the textbook's, from every height and at every distance" {
+  (air, distance) = (each(hot_sand(), aloft(-6), dawn_air()), each(nearest..=farthest))
+  for eye in every_eye {
+    for row in 0..32 {
+      angle = 7.75 - 0.5 * F64(row)
+      height = follow(air, F64(eye), angle).height_at(distance)
+      expected = textbook.ray_height(air, eye, angle, 0.5 * F64(distance))
+      expect ((height else 0.0) - (expected else 0.0)).abs() < 0.05
+    }
+  }
 }

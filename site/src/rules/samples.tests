@@ -14,6 +14,17 @@ pub fn hot_sand() -> Air {
 // One layer, from 8 m to 16 m.
 pub fn aloft(warmth: Int) -> Air { Air { layers: [Layer { kind: :aloft, level: 24, warmth }] } }
 
+// The air of mirage 300, whose truth is a 32 m windmill on a ship, 5.5 km away.
+pub fn dawn_air() -> Air {
+  Air {
+    layers: [
+      Layer { kind: :ground, level: 10, warmth: 24 },
+      Layer { kind: :aloft, level: 14, warmth: -3 },
+      Layer { kind: :aloft, level: 28, warmth: 4 },
+    ],
+  }
+}
+
 pub fn lighthouse(footing: Footing, height: Int = 24, distance: Distance = 9) -> Placed {
   Placed { landmark: Landmark { tower: :lighthouse, footing, height }, distance }
 }

@@ -1,5 +1,9 @@
 import test_tabs { BrowserTab, css, open_tab, wait }
-import ../rules/shapes { Paint }
+import ../rules/air { Air }
+import ../rules/landmark { Landmark }
+import ../rules/samples { aloft, dawn_air }
+import ../rules/shapes { Paint, paint_at, slice }
+import ../rules/textbook
 
 with test_tabs
 
@@ -9,7 +13,11 @@ fn color_seen(tab: BrowserTab, id: Str, angle: F64, across: F64 = 0.0) -> Text {
   wait(50ms)
   box = tab.bounding_box(css(id))
   x = box.width / 2.0 + box.height * across / 16.0
-  color = tab.color_at(css(id), x, box.height * (0.5 - angle / 16.0))
+  color_on(tab, id, x, box.height * (0.5 - angle / 16.0))
+}
+
+fn color_on(tab: BrowserTab, id: Str, x: F64, y: F64) -> Text {
+  color = tab.color_at(css(id), x, y)
   "#{color.r.hex(2)}{color.g.hex(2)}{color.b.hex(2)}"
 }
 
@@ -100,4 +108,99 @@ test "going back and forth between two looks shows each one's own view" {
   expect color_seen(tab, "#telescope", 12.0 / 5.0) != Paint.gold.color
   tab.click("Return to 12 m")
   expect color_seen(tab, "#telescope", 12.0 / 5.0) == Paint.gold.color
+}
+
+// What the textbook says that an eyepiece shows, of something that's `range` kilometers away.
+data Sight { air: Air, eye: Int, range: F64 }
+
+// Some 60 rows of an eyepiece, each with the color that it should have, if any. It leaves out a
+// row that's under the reticle, or within a pixel of another color.
+fn rows_of(
+  tab: BrowserTab,
+  id: Str,
+  sight: Sight,
+  color_of: fn(F64) -> Text?,
+) -> List<(F64, Text?)> {
+  wait(50ms)
+  rows = tab.bounding_box(css(id)).height.round()
+  var found = List<(F64, Text?)>()
+  for sample in 0..80 {
+    if sample % 10 == 0 { continue }
+    y = (rows * F64(sample) / 80.0).floor() + 0.5
+    colors = [y - 1.0, y, y + 1.0].map(near => {
+      angle = 8.0 - 16.0 * near / rows
+      color_of(try textbook.ray_height(sight.air, sight.eye, angle, sight.range))
+    })
+
+    if colors.all(color => color == colors[1]) { found.push((y, colors[1])) }
+  }
+
+  found
+}
+
+fn expect_pole(tab: BrowserTab, id: Str, sight: Sight) {
+  rows = rows_of(tab, id, sight, height => textbook.pole_color(height))
+  x = if id == "#telescope" { tab.bounding_box(css(id)).width - 7.0 } else { 7.0 }
+  for (y, expected) in rows {
+    color = color_on(tab, id, x, y)
+    is_pole = color == textbook.white or textbook.stripe_colors.has(color)
+    expect (y, if is_pole { some(color) } else { none }) == (y, expected)
+  }
+
+  expect rows.count(((_, color)) => color is not none) >= 15
+}
+
+test "the telescope shows each stripe where the true air puts it, whatever the model is" {
+  tab = open_tab("/?mirage=300")
+  half_kilometers = each(6, 11)
+  range = 0.5 * F64(half_kilometers)
+  tab.type("Pole at", "{half_kilometers}")
+  tab.click("Send the pole")
+  tab.type("Warmth of layer B", "5")
+  expect_pole(tab, "#telescope", Sight { air: dawn_air(), eye: 2, range })
+  tab.type("Eye height", "13")
+  tab.click("Look from 13 m")
+  expect_pole(tab, "#telescope", Sight { air: dawn_air(), eye: 13, range })
+}
+
+test "the prediction shows the pole through the model, and through the true air afterward" {
+  tab = open_tab("/?mirage=300")
+  tab.type("Pole at", "9")
+  tab.click("Send the pole")
+  tab.type("Warmth of layer B", "5")
+  tab.type("Height of layer B", "24")
+  tab.type("Eye height", "9")
+  expect_pole(tab, "#prediction", Sight { air: aloft(5), eye: 9, range: 4.5 })
+  tab.click("Windmill on a fort, 29 m tall")
+  tab.click(css(".answer"))
+  expect_pole(tab, "#prediction", Sight { air: dawn_air(), eye: 9, range: 4.5 })
+}
+
+// The paint that's on a landmark all the way from 1 m to 2 m right of its middle, if any one is.
+fn paint_beside_middle(landmark: Landmark, height: F64) -> Text? {
+  spans = slice(landmark.shapes(), height)
+  paint = try paint_at(spans, 1.5)
+  if [1.0, 2.0].any(x => paint_at(spans, x) != paint) { return none }
+  "{paint.color}"
+}
+
+test "the telescope shows the true landmark through that same air, whatever has been picked" {
+  tab = open_tab("/?mirage=300")
+  tab.set_reduced_motion(true)
+  tab.click("Windmill on a fort, 29 m tall")
+  tab.type("How far", "6")
+  truth = Landmark { tower: :windmill, footing: :ship, height: 32 }
+  for eye in [13, 2] {
+    tab.type("Eye height", "{eye}")
+    if eye == 13 { tab.click("Look from 13 m") }
+    sight = Sight { air: dawn_air(), eye, range: 5.5 }
+    rows = rows_of(tab, "#telescope", sight, height => paint_beside_middle(truth, height))
+    box = tab.bounding_box(css("#telescope"))
+    x = box.width / 2.0 + box.height * (1.5 / 5.5) / 16.0
+    for (y, expected) in rows {
+      if expected is some(color) { expect (y, color_on(tab, "#telescope", x, y)) == (y, color) }
+    }
+
+    expect rows.count(((_, color)) => color is not none) >= 10
+  }
 }
