@@ -9,6 +9,8 @@ const rows = 160
 // A model fits well if its rays miss their marks by no more than this, in tenths of a meter.
 pub const good_miss = 5
 
+pub fn is_good(tenths: Int) -> Bool { tenths <= good_miss }
+
 // A point on one of the pole's colored stripes, and the angle that it's seen at.
 pub data Reading { angle: F64, height: F64, stripe: Stripe }
 

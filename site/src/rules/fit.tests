@@ -1,5 +1,7 @@
 import ./air { Layer }
-import ./samples { aloft, hot_sand, still_air }
+import ./light { every_eye }
+import ./samples { aloft, dawn_air, hot_sand, still_air }
+import ./textbook
 
 fn sand_at(warmth: Int) -> Air { Air { layers: [Layer { kind: :ground, level: 10, warmth }] } }
 
@@ -16,6 +18,15 @@ test "a miss is the gap between where a ray lands and what was seen along it" {
   expect miss(still_air(), 2, 8, Reading { angle: 2.5, height: 17.0, stripe: :cyan }) == 5.0
   expect miss(still_air(), 2, 8, Reading { angle: 2.5, height: 9.0, stripe: :yellow }) == 3.0
   expect miss(still_air(), 2, 8, Reading { angle: -3.0, height: 13.0, stripe: :green }) == 13.0
+}
+
+// Rounding can leave a gap of 5 cm. The rest is for a ray that lands within a centimeter of a
+// stripe's edge, which one of the two may count and the other not.
+test "the average miss is the textbook's, wherever the pole is" {
+  set_time_limit(2m)
+  (model, distance) = (each(still_air(), hot_sand(), aloft(-4)), each(6..=12))
+  expected = textbook.miss(dawn_air(), model, every_eye, 0.5 * F64(distance))
+  expect (F64(average_miss(dawn_air(), model, every_eye, distance)) / 10.0 - expected).abs() < 0.1
 }
 
 test "a layer aloft shows up best from its own height" {

@@ -1,6 +1,8 @@
-import ./light { Eye }
+import ./fit { readings }
+import ./light { Eye, every_eye }
 import ./likeness { difference }
 import ./samples { lighthouse }
+import ./verdict { judge }
 import ./weather { last_mirage }
 
 const spread_looks: List<Eye> = [16, 11, 6]
@@ -16,6 +18,15 @@ test "every mirage can be set, and no place in the lineup is a good bet" {
     blank = weather_of(number).blank_air()
     expect mirage.air.layers.map(layer => layer.kind) == blank.layers.map(layer => layer.kind)
     expect stands_on_its_reflection(mirage.air, mirage.truth)
+
+    // The star for the air can be earned, and isn't given for leaving the model alone.
+    expect judge(mirage, mirage.air, mirage.truth).fits_air()
+    expect not judge(mirage, blank, mirage.truth).fits_air()
+
+    // With none of the pole in sight, any model would seem to miss by nothing.
+    for eye in every_eye {
+      expect not readings(mirage.air, F64(eye), farthest).is_empty()
+    }
 
     // Three looks that are spread out are enough to tell every decoy from the truth.
     for decoy in mirage.lineup.filter(entry => entry != mirage.truth) {

@@ -1,6 +1,7 @@
 // All that the player has done about one mirage, and what that lets them see.
 import json { Json }
 import ./air { Air }
+import ./fit { average_miss }
 import ./landmark { Placed }
 import ./light { Distance, Eye, first_eye }
 import ./puzzle { Puzzle }
@@ -64,6 +65,7 @@ pub fn Survey.answer(edit self, mirage: Puzzle, guess: Placed) {
   // The first answer is final.
   claim if old @verdict is not none { identical(self, old self) }
   claim if old @verdict is none { @verdict?.guess == guess and @verdict?.truth == mirage.truth }
+  claim if old @verdict is none { @verdict == judge(mirage, @model, guess) }
   claim identical(self, Survey { ..old self, verdict: @verdict })
 
   if not @is_over() { @verdict = judge(mirage, @model, guess) }
@@ -78,4 +80,16 @@ pub fn Survey.telescope(self, mirage: Puzzle, eye: Eye) -> Scene? {
 
   if not @is_over() and not @looks.has(eye) { return none }
   Scene { air: mirage.air, subject: mirage.truth, pole: @pole }
+}
+
+// How far the model misses the pole in the look from this height, in tenths of a meter.
+pub fn Survey.miss_from(self, mirage: Puzzle, eye: Eye) -> Int? {
+  // A miss is a clue to the true air, so it takes both the pole and a look.
+  claim (result is not none) == (@pole is not none and @looks.has(eye))
+  claim if result is some(tenths) and @pole is some(distance) {
+    tenths == average_miss(mirage.air, @model, [eye], distance)
+  }
+
+  if not @looks.has(eye) { return none }
+  average_miss(mirage.air, @model, [eye], try @pole)
 }

@@ -1,7 +1,7 @@
 // Judges an answer. There's a star each for the landmark, its distance and the air.
 import json { Json }
 import ./air { Air }
-import ./fit { average_miss, good_miss }
+import ./fit { average_miss, is_good }
 import ./landmark { Placed }
 import ./light { Distance, every_eye }
 import ./puzzle { Puzzle }
@@ -17,6 +17,11 @@ pub fn judge(mirage: Puzzle, model: Air, guess: Placed) -> Verdict {
   claim result.names_landmark() == (guess.landmark == mirage.truth.landmark)
   claim result.names_distance() == (guess.distance == mirage.truth.distance)
 
+  // The air is tried from every height, on a pole at 4 km. The numbers are README.md's, and are
+  // written out so that a changed constant is caught.
+  claim result.air_miss
+    == average_miss(mirage.air, model, [1, 2, 3, 4, 5, 6, 7, 8, 9, 10, 11, 12, 13, 14, 15, 16], 8)
+
   air_miss = average_miss(mirage.air, model, every_eye, checking_distance)
   Verdict { guess, truth: mirage.truth, air_miss }
 }
@@ -25,8 +30,15 @@ pub fn Verdict.names_landmark(self) -> Bool { @guess.landmark == @truth.landmark
 
 pub fn Verdict.names_distance(self) -> Bool { @guess.distance == @truth.distance }
 
-pub fn Verdict.fits_air(self) -> Bool { @air_miss <= good_miss }
+pub fn Verdict.fits_air(self) -> Bool {
+  // A miss of exactly 0.5 m still earns the star.
+  claim result == (@air_miss <= 5)
+
+  is_good(@air_miss)
+}
 
 pub fn Verdict.stars(self) -> Int {
+  claim result == Int(@names_landmark()) + Int(@names_distance()) + Int(@fits_air())
+
   [@names_landmark(), @names_distance(), @fits_air()].count(is_earned => is_earned)
 }

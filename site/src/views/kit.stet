@@ -2,7 +2,7 @@
 import ../game
 import ../paint/profile { layer_letter }
 import ../rules/air { Layer }
-import ../rules/fit { average_miss, good_miss, in_meters }
+import ../rules/fit { in_meters, is_good }
 import ../rules/light { Distance, in_km }
 import ./controls { DistanceSlider }
 
@@ -29,11 +29,11 @@ view Misses(distance: Distance) {
   <p class="muted">"Bend each ray onto the stripe of its own color. On average, yours miss by:"</p>
   <ul class="misses">
     for eye in game.notes.looks.sorted() {
-      miss = average_miss(game.mirage.air, game.notes.model, [eye], distance)
-      <li class.good={miss <= good_miss}>
+      miss = game.notes.miss_from(game.mirage, eye) else continue
+      <li class.good={is_good(miss)}>
         <small>"from {eye} m "</small>
         <strong>
-          {in_meters(miss)} if miss <= good_miss { " ✓" }
+          {in_meters(miss)} if is_good(miss) { " ✓" }
         </strong>
       </li>
     }

@@ -25,3 +25,32 @@ test "each look has its own miss, which falls to nothing in the true air" {
   tab.type("Depth of layer A", "11")
   expect tab.texts(css(".misses .good")) == ["from 2 m 0.0 m ✓", "from 12 m 0.0 m ✓"]
 }
+
+// This looks from 2 m and 12 m, and gets mirage 300's air right but for the warmth of its sand.
+fn misses_at(half_kilometers: Int, sand: Int) -> List<Text> {
+  tab = open_tab("/?mirage=300")
+  tab.type("Pole at", "{half_kilometers}")
+  tab.click("Send the pole")
+  tab.type("Eye height", "12")
+  tab.click("Look from 12 m")
+  tab.type("Depth of layer A", "10")
+  tab.type("Height of layer B", "14")
+  tab.type("Height of layer C", "28")
+  for (letter, warmth) in [("A", sand), ("B", -3), ("C", 4)] {
+    tab.type("Warmth of layer {letter}", "{warmth}")
+  }
+
+  misses = tab.texts(css(".misses li"))
+  expect tab.texts(css(".misses .good")) == misses.filter(text => text.ends_with("✓"))
+  misses
+}
+
+// The textbook gives 5.969 m and 0.466 m. At 4 km they'd be 9.741 m and 2.759 m.
+test "the misses are for a pole that's near, and 0.5 m gets a tick" {
+  expect misses_at(6, sand: 0) == ["from 2 m 6.0 m", "from 12 m 0.5 m ✓"]
+}
+
+// The textbook gives 0.934 m and 0.596 m. At 4 km they'd be 0.456 m and 0.072 m.
+test "the misses are for a pole that's far, and 0.6 m gets no tick" {
+  expect misses_at(11, sand: 23) == ["from 2 m 0.9 m", "from 12 m 0.6 m"]
+}

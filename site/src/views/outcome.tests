@@ -32,6 +32,19 @@ test "the right landmark, distance and air earn three stars" {
   ]
 }
 
+// The textbook's misses at 4 km are 0.497 m and 0.579 m.
+test "a miss of 0.5 m earns the star and 0.6 m doesn't, wherever the player's own pole is" {
+  (depth, star, miss) = each((11, "★", "0.5 m"), (10, "☆", "0.6 m"))
+  tab = open_tab("/")
+  tab.type("Pole at", "6")
+  tab.click("Send the pole")
+  tab.type("Warmth of layer A", "18")
+  tab.type("Depth of layer A", "{depth}")
+  answer(tab, "on an aqueduct, 28 m", 11)
+  expect tab.texts(css(".star")) == ["★", "☆", star]
+  expect tab.texts(css(".stars strong"))[2] == "Your air misses by {miss}"
+}
+
 test "the right footing in the wrong size earns nothing, and can't be taken back" {
   tab = open_tab("/")
   answer(tab, "on an aqueduct, 31 m", 11)
