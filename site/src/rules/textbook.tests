@@ -45,12 +45,32 @@ pub fn pole_color(height: F64) -> Text? {
   if band % 2 == 0 { stripe_colors[band / 2] } else { white }
 }
 
-// The average miss in meters, over each of 160 rows that shows a colored stripe from each eye.
+// The telescope is read in 160 rows, from 8 milliradians above the level to 8 below.
+fn row_angle(row: Int) -> F64 { 7.95 - 0.1 * F64(row) }
+
+// The angle and the color of each band of color that shows on the pole, taken at its middle.
+pub fn bands(air: Air, eye: Int, range: F64) -> List<(F64, Text)> {
+  colors = List.filled_by(160, row => {
+    pole_color(ray_height(air, eye, row_angle(row), range) else -1.0) else white
+  })
+
+  var found = List<(F64, Text)>(), top = 0
+  while top < 160 {
+    var bottom = top
+    while bottom < 159 and colors[bottom + 1] == colors[top] { bottom += 1 }
+    if colors[top] != white { found.push((row_angle((top + bottom) / 2), colors[top])) }
+    top = bottom + 1
+  }
+
+  found
+}
+
+// The average miss in meters, over each row that shows a colored stripe from each eye.
 pub fn miss(air: Air, model: Air, eyes: [Int], range: F64) -> F64 {
   var misses = List<F64>()
   for eye in eyes {
     for row in 0..160 {
-      angle = 7.95 - 0.1 * F64(row)
+      angle = row_angle(row)
       seen = ray_height(air, eye, angle, range) else continue
       if (pole_color(seen) else white) == white { continue }
       misses.push(((ray_height(model, eye, angle, range) else 0.0) - seen).abs())

@@ -1,4 +1,7 @@
 import test_tabs { BrowserTab, css, open_tab, wait }
+import ../rules/air { Air }
+import ../rules/samples { dawn_air, hot_sand, still_air }
+import ../rules/textbook
 
 with test_tabs
 
@@ -134,4 +137,81 @@ test "the side view stands the player's pick at the distance that they gave it" 
   (x, y) = on_side(tab, 5.0, 24.0)
   lamp = tab.color_at(css("#side"), x, y)
   expect lamp.r > 240 and lamp.g > 190 and lamp.b < 120
+}
+
+// The stripe's color that a pixel of the side view has, allowing for a thin line's soft edges.
+fn stripe_color_at(tab: BrowserTab, x: F64, y: F64) -> Text? {
+  pixel = tab.color_at(css("#side"), x, y)
+  textbook.stripe_colors.first_where(color => {
+    [(1, pixel.r), (3, pixel.g), (5, pixel.b)].all(((at, level)) => {
+      (Int(color[at..at + 2].parse_digits(16) else panic("it's in hex")) - level).abs() <= 35
+    })
+  })
+}
+
+// Mirage 300's pole is at 5.5 km. This reads the pixels that are 3 km out, from 30 m down to 2 m,
+// and expects a ray for each band that's seen from `eye`, bent by `model`, and no other.
+fn expect_rays(tab: BrowserTab, eye: Int, model: Air) {
+  ((x, top), (_, bottom)) = (on_side(tab, 3.0, 30.0), on_side(tab, 3.0, 2.0))
+  var expected = List<(F64, Text)>(), drawn = List<(F64, Text)>()
+  for (angle, color) in textbook.bands(dawn_air(), eye, 5.5) {
+    height = textbook.ray_height(model, eye, angle, 3.0) else continue
+    expected.push((bottom + (top - bottom) * (height - 2.0) / 28.0, color))
+  }
+
+  for row in top.to_int_clamped()..=bottom.to_int_clamped() {
+    y = F64(row) + 0.5
+    if stripe_color_at(tab, x, y) is some(color) { drawn.push((y, color)) }
+  }
+
+  in_range = expected.filter(((y, _)) => top < y < bottom)
+  expect in_range.size >= 4
+  expect in_range.filter(ray => not is_among(ray, drawn)) == []
+  expect drawn.filter(pixel => not is_among(pixel, expected)) == []
+}
+
+fn is_among(mark: (F64, Text), marks: [(F64, Text)]) -> Bool {
+  marks.any(((y, color)) => color == mark.1 and (y - mark.0).abs() <= 2.0)
+}
+
+fn open_with_far_pole() -> BrowserTab {
+  tab = open_tab("/?mirage=300")
+  tab.type("Pole at", "11")
+  tab.click("Send the pole")
+  tab
+}
+
+test "the colored rays are those of the look that's shown, bent by the player's air" {
+  set_time_limit(2m)
+  tab = open_with_far_pole()
+  tab.type("Eye height", "12")
+  tab.click("Look from 12 m")
+  expect_rays(tab, 12, still_air())
+  tab.type("Warmth of layer A", "20")
+  tab.type("Depth of layer A", "10")
+  tab.click("Return to 2 m")
+  expect_rays(tab, 2, hot_sand())
+}
+
+test "after the answer the colored rays go through the true air, from any height" {
+  set_time_limit(2m)
+  tab = open_with_far_pole()
+  tab.click("Windmill on a fort, 29 m tall")
+  tab.click(css(".answer"))
+  tab.type("Eye height", "16")
+  expect_rays(tab, 16, dawn_air())
+}
+
+test "the side view stands the pole where it was sent, with each stripe at its own height" {
+  tab = open_with_far_pole()
+
+  // There's no look from here, so no rays end on the pole.
+  tab.type("Eye height", "3")
+  for i in 0..32 {
+    height = F64(i) + 0.5
+    (x, y) = on_side(tab, 5.5, height)
+    pixel = tab.color_at(css("#side"), x, y)
+    color = "#{pixel.r.hex(2)}{pixel.g.hex(2)}{pixel.b.hex(2)}"
+    if height < 30.0 { expect textbook.pole_color(height) == color } else { expect pixel.r < 100 }
+  }
 }
