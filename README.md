@@ -19,7 +19,7 @@ It's written in Stet, whose pages are experimental. It has only been tried in Ch
 
 ## The rules that it keeps
 
-Two landmarks are compared on a grid of 80 by 48 cells, counting the cells that either covers. They *resemble* each other if at most 20% of those differ in color, and *differ visibly* if at least 45% do.
+Two landmarks are compared on a grid of 80 by 48 cells, counting the cells that either covers. They *resemble* each other if fewer than 21% of those differ in color, and *differ visibly* if at least 45% do. (The code allows 20, of a percentage that it rounds down. In mirage 9, a decoy differs in 49 cells of 236, which is 20.8%.)
 
 **Proved**
 

@@ -33,8 +33,25 @@ pub fn Viewpoint.picture(self, placed: Placed) -> Picture {
   Picture { cells }
 }
 
-// Of the cells that either landmark covers, the percentage whose color differs.
+// How many cells either landmark covers, and how many differ in color.
+pub spec fn cells_covered(one: Picture, other: Picture) -> Int {
+  range_list(0, one.cells.size)
+    .count(i => one.cells[i] is not none or other.cells.get(i) is some(some(_)))
+}
+
+pub spec fn cells_changed(one: Picture, other: Picture) -> Int {
+  range_list(0, one.cells.size).count(i => other.cells.get(i) != some(one.cells[i]))
+}
+
+// Of the cells that either landmark covers, the percentage whose color differs, rounded down.
 pub fn Picture.difference(self, other: Picture) -> Int {
+  claim result
+    == if cells_covered(self, other) == 0 {
+      0
+    } else {
+      100 * cells_changed(self, other) / cells_covered(self, other)
+    }
+
   var covered = 0, changed = 0
   for i, cell in @cells {
     if cell is not none or other.cells[i] is not none { covered += 1 }
@@ -45,6 +62,9 @@ pub fn Picture.difference(self, other: Picture) -> Int {
 }
 
 pub fn difference(air: Air, eye: Eye, one: Placed, other: Placed) -> Int {
+  claim never panics
+  claim terminates
+
   viewpoint = Viewpoint(air, eye)
   viewpoint.picture(one).difference(viewpoint.picture(other))
 }

@@ -2,9 +2,10 @@
 import ./air { Air }
 import ./landmark { Placed }
 import ./light { Distance, Eye, farthest, first_eye, highest_eye, lowest_eye, nearest }
-import ./likeness { difference }
+import ./likeness { Viewpoint, cells_changed, cells_covered, difference }
 
-// Two pictures resemble each other if they differ by at most this percentage.
+// Two pictures resemble each other if they differ by at most this percentage. It's rounded down,
+// so 20.9% counts. Some of the numbered puzzles depend on that.
 pub const most_for_alike = 20
 
 // They differ visibly if they differ by at least this one.
@@ -22,11 +23,28 @@ pub type Puzzle {
   claim every entry in @lineup { difference(@air, first_eye, @truth, entry) <= most_for_alike }
   // Every decoy differs visibly from another allowed height.
   claim every entry in @lineup { entry == @truth or differs_somewhere(@air, @truth, entry) }
+  // Nobody is marked wrong for an answer that no look could have ruled out.
+  claim every entry in @lineup {
+    every distance: Distance {
+      answer = Placed { ..entry, distance }
+      answer == @truth or differs_somewhere(@air, @truth, answer)
+    }
+  }
 
 spec fn differs_somewhere(air: Air, truth: Placed, other: Placed) -> Bool {
   any eye: Eye {
     eye != first_eye and difference(air, eye, truth, other) >= least_for_unlike
   }
+}
+
+// What those two limits come to in cells, with README.md's numbers and no rounding.
+pub proof fn limits_in_cells(air: Air, eye: Eye, truth: Placed, other: Placed) {
+  spec viewpoint = Viewpoint(air, eye)
+  spec covered = cells_covered(viewpoint.picture(truth), viewpoint.picture(other))
+  spec changed = cells_changed(viewpoint.picture(truth), viewpoint.picture(other))
+  spec percent = difference(air, eye, truth, other)
+  claim (percent <= most_for_alike) == (covered == 0 or 100 * changed < 21 * covered)
+  claim (percent >= least_for_unlike) == (covered > 0 and 100 * changed >= 45 * covered)
 }
 
 // This is none if the puzzle wouldn't be fair.
@@ -35,24 +53,19 @@ pub fn Puzzle.checked(air: Air, lineup: [Placed], truth: Placed) -> Puzzle? {
     fair.air == air and fair.lineup == lineup and fair.truth == truth
   }
 
-  // Nobody is marked wrong for an answer that no look could have ruled out.
-  claim if result is not none {
-    every entry in lineup {
-      every distance: Distance {
-        answer = Placed { ..entry, distance }
-        answer == truth or differs_somewhere(air, truth, answer)
-      }
-    }
-  }
-
   if not lineup.has(truth) { return none }
   if lineup.count(entry => entry.landmark == truth.landmark) != 1 { return none }
   if lineup.any(entry => difference(air, first_eye, truth, entry) > most_for_alike) { return none }
-  for entry in lineup {
+  for i, entry in lineup {
+    invariant every decoy in lineup[..i] { decoy == truth or differs_somewhere(air, truth, decoy) }
+
     for distance in nearest..=farthest {
       answer = Placed { ..entry, distance }
       if answer != truth and not can_tell_apart(air, truth, answer) { return none }
     }
+
+    // A decoy's own distance was among those that were tried.
+    prove Placed { ..entry, distance: entry.distance } == entry
   }
 
   Puzzle { air, lineup, truth }
