@@ -6,6 +6,9 @@ import ./views/masthead { Masthead }
 import ./views/outcome { Outcome }
 import ./views/viewer { Viewer }
 
+// Nothing but the four moves writes to the journal, so no other control can start a mirage over.
+claim never uses Storage.set except [game.look, game.send_pole, game.move_layer, game.answer]
+
 view Page() {
   <div class="page dark">
     <Masthead/>

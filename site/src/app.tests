@@ -1,4 +1,4 @@
-import test_tabs { css, open_tab, open_blank_tab }
+import test_tabs { TestColor, css, open_tab, open_blank_tab, wait }
 
 with test_tabs
 
@@ -65,6 +65,40 @@ test "the next mirage starts afresh, even in the middle of a ride, and stars add
   expect tab.is_visible("★ 3") and tab.is_visible("Ride the mast")
   tab.back()
   expect tab.is_visible("No. 1") and tab.texts(css(".star")) == ["★", "★", "☆"]
+}
+
+// A strip down each canvas, with the pole out and the eye at a height that hasn't been paid for.
+fn drawn_with_no_look(number: Int, sand: Int) -> List<TestColor> {
+  tab = open_tab("/?mirage={number}", browser: "{number} with {sand}")
+  tab.click("Send the pole")
+  tab.type("Warmth of layer A", "{sand}")
+  tab.type("Eye height", "9")
+  wait(50ms)
+  strips = [("#telescope", 0.5), ("#prediction", 0.5), ("#side", 0.55), ("#profile", 0.26)]
+  strips.flat_map(((id, across)) => {
+    box = tab.bounding_box(css(id))
+    List.filled_by(70, i => tab.color_at(css(id), across * box.width, box.height * F64(i) / 70.0))
+  })
+}
+
+test "with no look, two mirages are drawn alike, so no canvas gives the true air away" {
+  set_time_limit(2m)
+  third = drawn_with_no_look(3, sand: 10)
+  expect drawn_with_no_look(300, sand: 10) == third
+  expect drawn_with_no_look(3, sand: 26) != third
+}
+
+test "nothing names the truth until this mirage's own answer is in" {
+  tab = open_tab("/")
+  spoilers = css("mark, .likeness, .true-air, .stars")
+  tab.click("Lighthouse on an aqueduct, 28 m tall")
+  expect tab.count(spoilers) == 0 and tab.value("How far") == "12"
+  tab.click(css(".answer"))
+  expect tab.count(spoilers) == 4
+  tab.click("Next mirage")
+  tab.click("Windmill on a mesa, 28 m tall")
+  tab.type("Eye height", "9")
+  expect tab.count(spoilers) == 0 and tab.count(css(".lens-cap")) == 1
 }
 
 test "each weather has its own number of layers" {

@@ -4,7 +4,6 @@ import storage
 import ./rules/journal { Journal }
 import ./rules/landmark { Placed }
 import ./rules/light { Distance, Eye, eye_near, first_eye, highest_eye, lowest_eye }
-import ./rules/scene { Scene }
 import ./rules/setter { set_puzzle }
 import ./rules/weather { MirageNumber, weather_of }
 
@@ -33,16 +32,10 @@ pub live mirage = set_puzzle(@number)
 pub live eye = eye_near(@mast_height)
 pub live telescope = @notes.telescope(@mirage, @eye)
 pub live guess = @choice.map(index => Placed { ..@mirage.lineup[index], distance: @distance })
+pub live prediction = @notes.prediction(@mirage, @guess)
 
 // The eye is only between two whole meters during a ride, which comes after the answer.
 pub live eye_height = if @notes.is_over() { @mast_height } else { F64(@eye) }
-
-// After the answer, the lineup is tried out in the true air.
-pub live prediction = Scene {
-  air: if @notes.is_over() { @mirage.air } else { @notes.model },
-  subject: @guess,
-  pole: @notes.pole,
-}
 
 // The address always names the mirage, so that it can be sent to a friend.
 task complete_address {

@@ -1,3 +1,5 @@
+import ./landmark { Placed }
+import ./light { Distance }
 import ./setter { set_puzzle }
 
 fn answer_rightly(edit book: Journal, number: MirageNumber) {
@@ -12,4 +14,61 @@ test "answered mirages are counted and passed over, but one that's only begun is
   expect book.stars() == 6
   expect book.first_unanswered(:noon) == 4 and book.first_unanswered(:dusk) == 2
   expect book.next_after(2) == 4 and book.next_after(299) == 2
+}
+
+// With few mirages and heights, generated moves often meet.
+type FewMirages = Int where 1 <= it <= 2
+type FewEyes = Int where 1 <= it <= 6
+type Move = look(FewEyes) | send_pole(Distance) | warm_sand | answer(Distance) | reload
+type Moves = List<(FewMirages, Move)> where it.size <= 24
+
+data PlainSurvey { looks: List<Int> = [2], pole: Int? = none, sand: Int = 0, said: Int? = none }
+
+fn PlainSurvey.play(edit self, move: Move) {
+  if @said is not none { return }
+  match move {
+    :look(eye) => if @looks.size < 4 and not @looks.has(eye) { @looks.push(eye) }
+    :send_pole(distance) => @pole = @pole else distance
+    :warm_sand => @sand = 20
+    :answer(distance) => @said = distance
+    :reload => {}
+  }
+}
+
+test "a move touches only its own mirage, and saving loses nothing" (moves: Moves) {
+  set_time_limit(2m)
+  mirages = [set_puzzle(1), set_puzzle(2)]
+  var book = Journal {}, plain = [PlainSurvey {}, PlainSurvey {}]
+  for (number, move) in moves {
+    mirage = mirages[number - 1]
+    match move {
+      :look(eye) => book.open(number).look(eye)
+      :send_pole(distance) => book.open(number).send_pole(distance)
+      :warm_sand => book.open(number).move_layer(0, 4.0, 20.0)
+      :answer(distance) => book.open(number).answer(mirage, Placed { ..mirage.truth, distance })
+      :reload => book = json.decode<Journal>(json.encode(book))
+    }
+
+    plain[number - 1].play(move)
+    for i, expected in plain {
+      notes = book.survey_of(i + 1)
+      expect notes.looks == expected.looks and notes.pole == expected.pole
+      expect notes.model.layers[0].warmth == expected.sand
+      expect notes.verdict?.guess.distance == expected.said
+    }
+  }
+}
+
+test "a saved survey that breaks the rules about looks can't be read" {
+  (looks, is_read) = each(
+    ("2,5,9,16", true),
+    ("2,5,9,16,12", false),
+    ("2,5,5", false),
+    ("2,17", false),
+    ("9", false),
+    ("", false),
+  )
+
+  saved = `{"surveys":[[1,{"looks":[LOOKS],"model":{"layers":[]}}]],"latest":1}`
+  expect (json.try_decode<Journal>(saved.replace("LOOKS", looks)) is not none) == is_read
 }

@@ -23,10 +23,23 @@ pub type Survey {
   claim every later in 0..@looks.size {
     every earlier in 0..later { @looks[earlier] != @looks[later] }
   }
+  // These hold for every move, including one that's added later.
+  claim every method { only_goes_forward(old self, self) }
 
 pub Survey is Json
 
+// No look is given back, the pole stays where it was sent, and the answer ends it all.
+spec fn only_goes_forward(was: Survey, now: Survey) -> Bool {
+  was.looks.size <= now.looks.size <= 4
+    and now.looks[..was.looks.size] == was.looks
+    and (was.pole is none or now.pole == was.pole)
+    and (was.verdict is none or identical(now, was))
+}
+
 pub fn Survey.new(model: Air) -> Survey {
+  claim result.looks == [2] and result.pole is none and result.verdict is none
+  claim result.model == model
+
   Survey { looks: [first_eye], pole: none, model, verdict: none }
 }
 
@@ -56,6 +69,13 @@ pub fn Survey.move_layer(edit self, index: Int, meters: F64, degrees: F64) {
   claim if old @verdict is not none { identical(self, old self) }
   claim identical(self, Survey { ..old self, model: @model })
 
+  // Before the answer, that one layer moves and no other.
+  claim @model.layers.size == old @model.layers.size
+  claim every i, layer in old @model.layers {
+    is_moved = i == index and @verdict is none
+    @model.layers[i] == if is_moved { layer.moved_to(meters, degrees) } else { layer }
+  }
+
   if @is_over() { return }
   layer = @model.layers.get(index) else return
   @model.layers[index] = layer.moved_to(meters, degrees)
@@ -80,6 +100,15 @@ pub fn Survey.telescope(self, mirage: Puzzle, eye: Eye) -> Scene? {
 
   if not @is_over() and not @looks.has(eye) { return none }
   Scene { air: mirage.air, subject: mirage.truth, pole: @pole }
+}
+
+// What the player expects to see. After the answer, the lineup is tried out in the true air.
+pub fn Survey.prediction(self, mirage: Puzzle, guess: Placed?) -> Scene {
+  // Until the answer, nothing in it comes from the puzzle.
+  claim result.air == if @verdict is none { @model } else { mirage.air }
+  claim result.subject == guess and result.pole == @pole
+
+  Scene { air: if @is_over() { mirage.air } else { @model }, subject: guess, pole: @pole }
 }
 
 // How far the model misses the pole in the look from this height, in tenths of a meter.
