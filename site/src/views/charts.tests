@@ -1,4 +1,4 @@
-import test_tabs { BrowserTab, css, open_tab, wait }
+import test_tabs { BrowserTab, TestColor, css, open_tab, wait }
 import ../rules/air { Air }
 import ../rules/samples { dawn_air, hot_sand, still_air }
 import ../rules/textbook
@@ -29,6 +29,18 @@ test "a layer follows its handle, stops at its limits, and stays when it's let g
   tab.pointer_up()
   point_on_profile(tab, 10.0, 3.0)
   expect layer_figures(tab) == ["+18°", "5.5 m"]
+}
+
+test "each handle moves its own layer" {
+  tab = open_tab("/?mirage=3")
+  for (from, degrees, to) in [(16.0, 4.0, 17.5), (10.0, -3.0, 8.5)] {
+    point_on_profile(tab, 0.0, from)
+    tab.pointer_down()
+    point_on_profile(tab, degrees, to)
+    tab.pointer_up()
+  }
+
+  expect layer_figures(tab) == ["0°", "4.0 m", "−3°", "8.5 m", "+4°", "17.5 m"]
 }
 
 test "a drag that starts away from the handles moves nothing" {
@@ -214,4 +226,38 @@ test "the side view stands the pole where it was sent, with each stripe at its o
     color = "#{pixel.r.hex(2)}{pixel.g.hex(2)}{pixel.b.hex(2)}"
     if height < 30.0 { expect textbook.pole_color(height) == color } else { expect pixel.r < 100 }
   }
+}
+
+// The model is still air, so the rays go straight, and most land on the wrong stripe.
+test "each colored ray ends in a dot on the pole, where the player's air lands it" {
+  tab = open_with_far_pole()
+  var dots = 0
+  for (angle, color) in textbook.bands(dawn_air(), 2, 5.5) {
+    (x, y) = on_side(tab, 5.5, textbook.ray_height(still_air(), 2, angle, 5.5) else continue)
+    expect stripe_color_at(tab, x, y) == color and stripe_color_at(tab, x + 12.0, y) is none
+    dots += 1
+  }
+
+  expect dots >= 4
+}
+
+// How bright the brightest pixel is, on an upright line through the side view.
+fn brightest(tab: BrowserTab, range: F64, lowest: F64, highest: F64) -> Int {
+  ((x, top), (_, bottom)) = (on_side(tab, range, highest), on_side(tab, range, lowest))
+  rows = List.filled_by((bottom - top).to_int_clamped(0, 999), row => top + F64(row))
+  rows.flat_map(y => [-0.5, 0.5].map(off => tab.color_at(css("#side"), x + off, y).r)).max() else 0
+}
+
+// No ray is steeper than 8 milliradians, so none gets 4 m from the eye in half a kilometer.
+test "the side view's eye, its fan of rays and the pole's site are where the player put them" {
+  tab = open_tab("/")
+  tab.type("Eye height", "15")
+  expect brightest(tab, 0.5, 12.0, 14.0) > 60 and brightest(tab, 0.5, 3.0, 5.0) < 40
+  (x, y) = on_side(tab, 0.0, 15.0)
+  expect tab.color_at(css("#side"), x - 5.0, y) == TestColor { r: 0xf0, g: 0xae, b: 0x55, a: 255 }
+  tab.type("Eye height", "1")
+  tab.type("Pole at", "6")
+  expect brightest(tab, 3.0, 26.0, 29.0) > 80
+  tab.type("Pole at", "7")
+  expect brightest(tab, 3.0, 26.0, 29.0) < 40
 }

@@ -98,6 +98,22 @@ test "a landmark's width is drawn to scale" {
   expect color_seen(tab, "#prediction", 5.3 / 4.0, across: 2.15) != Paint.clay.color
 }
 
+// From 14 m, that same edge is 6.7 m below the eye and 8 m to the right.
+test "the prediction and its outline shrink with distance, and follow the eye" {
+  tab = open_tab("/")
+  tab.type("Eye height", "14")
+  tab.click("Look from 14 m")
+  tab.click("Lighthouse on a mesa, 28 m tall")
+  for (half_kilometers, range) in [(6, 3.0), (12, 6.0)] {
+    tab.type("How far", "{half_kilometers}")
+    (angle, edge) = (-6.7 / range, 8.0 / range)
+    expect color_seen(tab, "#prediction", angle, across: edge - 0.15) == Paint.clay.color
+    expect color_seen(tab, "#prediction", angle, across: edge + 0.15) != Paint.clay.color
+    traced = [-0.2, 0.0, 0.2].map(off => color_seen(tab, "#tracing", angle, across: edge + off))
+    expect traced.map(color => color != "#000000") == [false, true, false]
+  }
+}
+
 // The true lamp is 24 m up and 5 km off, and the air above 5.5 m doesn't bend light.
 test "going back and forth between two looks shows each one's own view" {
   tab = open_tab("/")
