@@ -109,6 +109,31 @@ test "each weather has its own number of layers" {
   }
 }
 
+test "a weather's link skips what's been answered, and carries no slider over" {
+  tab = open_tab("/")
+  tab.click("Lighthouse on a mesa, 28 m tall")
+  tab.type("How far", "7")
+  tab.type("Pole at", "11")
+  tab.click(css(".answer"))
+  tab.click("Dusk")
+  tab.click("Noon")
+  expect tab.address() == "/?mirage=4"
+  expect tab.value("How far") == "12" and tab.value("Pole at") == "8"
+}
+
+test "two tabs on different mirages keep each other's work" {
+  (one, other) = (open_tab("/?mirage=1"), open_tab("/?mirage=2"))
+  one.type("Eye height", "5")
+  other.type("Eye height", "8")
+  one.click("Look from 5 m")
+  other.click("Look from 8 m")
+  one.click("Send the pole")
+  other.reload()
+  expect one.texts(css(".looks > *")) == ["2 m", "5 m", "2 looks left"]
+  expect other.texts(css(".looks > *")) == ["2 m", "8 m", "2 looks left"]
+  expect one.count("Send the pole") == 0 and other.count("Send the pole") == 1
+}
+
 test "two tabs share one allowance of looks, and one answer" {
   (one, other) = (open_tab("/"), open_tab("/"))
   for (tab, height) in [(one, 5), (other, 8), (one, 11)] {

@@ -1,6 +1,9 @@
 // The first mirage is a 28 m lighthouse on an aqueduct, 5 km away, beyond sand that's 20 degrees
 // warm under a layer 5.5 m deep.
 import test_tabs { BrowserTab, css, open_tab, wait }
+import ../rules/landmark { Placed }
+import ../rules/likeness { difference }
+import ../rules/setter { set_puzzle }
 
 with test_tabs
 
@@ -67,6 +70,25 @@ test "afterward every height is open, and each decoy can be compared with the tr
   tab.type("Eye height", "14")
   expect tab.count(css(".lens-cap")) == 0
   expect tab.texts(css(".likeness strong"))[0].replace("%", "").to_int() is some(0..=55)
+}
+
+test "the likeness is for the height and the distance that are being tried" {
+  tab = open_tab("/")
+  first = set_puzzle(1)
+  answer(tab, "on a mesa, 28 m", 10)
+  for (eye, distance) in [(2, 9), (7, 10), (16, 12)] {
+    tab.type("Eye height", "{eye}")
+    tab.type("How far", "{distance}")
+    percent = 100 - difference(first.air, eye, first.truth, Placed { ..first.lineup[2], distance })
+    expect tab.texts(css(".likeness")) == ["From {eye} m, this looks {percent}% like the truth."]
+  }
+}
+
+test headline {
+  3 => "Read like a book"
+  2 => "Nearly seen through"
+  1 => "A glimpse of the truth"
+  0 => "The desert wins this one"
 }
 
 test "a ride on the mast goes on until the player takes the eye back" {
