@@ -60,12 +60,12 @@ pub fn Puzzle.checked(air: Air, lineup: [Placed], truth: Placed) -> Puzzle? {
     invariant every decoy in lineup[..i] { decoy == truth or differs_somewhere(air, truth, decoy) }
 
     for distance in nearest..=farthest {
+      // A decoy's own distance is among those that are tried.
+      invariant distance <= entry.distance or entry == truth or differs_somewhere(air, truth, entry)
+
       answer = Placed { ..entry, distance }
       if answer != truth and not can_tell_apart(air, truth, answer) { return none }
     }
-
-    // A decoy's own distance was among those that were tried.
-    prove Placed { ..entry, distance: entry.distance } == entry
   }
 
   Puzzle { air, lineup, truth }
