@@ -6,7 +6,7 @@ A puzzle of bent light. Something on the horizon looks like a tower standing on 
 2. **Fit the air.** Send out the striped pole if you like. Then drag the layers, or use their sliders, until each ray in the side view lands on the stripe of its own color.
 3. **Name what's there.** Try the six landmarks at different distances through your air, compare them with the telescope, and answer once.
 
-There's a star each for the landmark, its distance and the air. The air earns one if its rays would miss a pole at 4 km by no more than 0.5 m, averaged over every eye height. Afterward you can ride the mast freely, and see what gave each decoy away.
+There's a star each for the landmark, its distance and the air. The air earns one if its rays would miss a pole at 4 km by no more than 0.5 m, averaged over the colored stripes that show from every eye height. The miss is first rounded to the tenth of a meter that you read, so 0.54 m earns it. Afterward you can ride the mast freely, and see what gave each decoy away.
 
 There are 300 mirages. Noon has one layer, dusk two and dawn three. Each has an address to share, such as `/?mirage=6`, and your browser keeps your progress.
 
@@ -23,21 +23,31 @@ Two landmarks are compared on a grid of 80 by 48 cells, counting the cells that 
 
 **Proved**
 
-- The pole and the landmark are seen along the same rays, through the same air. The telescope is given the puzzle's own air and its true landmark.
+- The pole and the landmark are seen along the same rays, through the same air. The telescope's scene has the puzzle's own air and its true landmark.
+- Until the answer, the prediction's scene has only the player's air, pick and pole, and nothing from the puzzle.
 - Exactly one landmark in a puzzle's lineup is the true one.
-- Every decoy, at a distance of its own, resembles the truth from the first viewpoint, and differs visibly from some other allowed height. Every other wrong answer, such as the right landmark at the wrong distance, also differs visibly from some height.
-- A survey has at most four looks, all at different heights. Until the answer, the telescope is given a scene only at those heights.
-- The pole goes out once. The first answer is final, and no move changes the survey after it.
+- Every decoy, at a distance of its own, resembles the truth from the first viewpoint, and differs visibly from some other allowed height. Every other wrong answer, such as the right landmark at the wrong distance, also differs visibly from some height. The counting of cells and both limits are proved, but tracing the pictures is only tested. Two empty pictures would count as alike.
+- A survey starts with the look from 2 m, and has at most four, all at different heights. Until the answer, the telescope is given a scene only at those heights.
+- No move gives a look back or shifts the pole once it's out. The first answer is final, and no move changes the survey after it. Moving one layer leaves the others alone.
 - The landmark and the distance are each marked right just when they're the true ones.
+- A look has a miss only once the pole is out, and it's measured on the pole where it was sent. The air's star is judged on a pole at 4 km from all 16 heights, and is earned just when that rounded miss is 0.5 m or less. Working out a miss is only tested.
+- An answer's count of stars is the number that it earned.
 
-The two rules about the lineup are checked on every puzzle as it's set, and one that fails is thrown away. What's proved is that no puzzle gets past that check.
+The rules about the lineup are checked on every puzzle as it's set, and one that fails is thrown away. What's proved is that no puzzle gets past that check. The rules about a survey's looks are checked again when a saved one is read.
+
+The proofs are about calls that return, and stop at the edge of rules/. Beyond it, the compiler checks that only the four moves in game.stet write to the browser's storage. That they change the right survey, and that the panels show what the rules give them, is only tested.
 
 **Only tested**
 
-- The optics, against Snell's law, and the measure of how different two pictures look.
-- That all 300 puzzles can be set, have six different landmarks, and open on a tower and its reflection. In each, looks from 6, 11 and 16 m show every decoy differing visibly.
-- How far a model's rays miss, the star for the air, and the count of stars.
-- All that the page draws, and its dragging, saving, second tabs and layout on a phone.
+- The optics, against Snell's law and against a plain ray tracer that shares no code with them (rules/textbook.tests). So are the misses.
+- That each of the 300 numbers means the puzzle that's recorded for it, and that no landmark has been redrawn. That test runs as native code, and page tests open a few of the numbers in the browser. `stet test --js site/src/rules/numbering.tests` tries all 300 as JavaScript.
+- That all 300 have six different landmarks, and open on a tower and its reflection. In each, looks from 6, 11 and 16 m show every decoy differing visibly, the true air earns its star, and an untouched model doesn't.
+- What the page draws. Pixels of the pole, the true landmark and the side view's colored rays are compared with the plain ray tracer's, from several heights and at several distances.
+- That the page gives neither the truth nor the true air away before the answer.
+- That a move touches only its own mirage, that saving loses nothing, and the total of stars.
+- Dragging, second tabs and the layout on a phone.
+
+Nothing checks how the sky, the hills and the sand look, the letters on the chart's handles, or that a ride is smooth between whole meters.
 
 ## Choices and limits
 
