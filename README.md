@@ -39,7 +39,7 @@ The proofs are about calls that return, and stop at the edge of rules/. Beyond i
 
 **Only tested**
 
-- The optics, against Snell's law and against a plain ray tracer that shares no code with them (rules/textbook.tests). So are the misses.
+- The optics, against Snell's law and against a plain ray tracer that shares no code with them (rules/textbook.tests). The misses are compared with that tracer's too.
 - That each of the 300 numbers means the puzzle that's recorded for it, and that no landmark has been redrawn. That test runs as native code, and page tests open a few of the numbers in the browser. `stet test --js site/src/rules/numbering.tests` tries all 300 as JavaScript.
 - That all 300 have six different landmarks, and open on a tower and its reflection. In each, looks from 6, 11 and 16 m show every decoy differing visibly, the true air earns its star, and an untouched model doesn't.
 - What the page draws. Pixels of the pole, the true landmark and the side view's colored rays are compared with the plain ray tracer's, from several heights and at several distances.
