@@ -56,9 +56,7 @@ pub fn Puzzle.checked(air: Air, lineup: [Placed], truth: Placed) -> Puzzle? {
   if not lineup.has(truth) { return none }
   if lineup.count(entry => entry.landmark == truth.landmark) != 1 { return none }
   if lineup.any(entry => difference(air, first_eye, truth, entry) > most_for_alike) { return none }
-  for i, entry in lineup {
-    invariant every decoy in lineup[..i] { decoy == truth or differs_somewhere(air, truth, decoy) }
-
+  for entry in lineup {
     for distance in nearest..=farthest {
       // A decoy's own distance is among those that are tried.
       invariant distance <= entry.distance or entry == truth or differs_somewhere(air, truth, entry)
