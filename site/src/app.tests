@@ -15,6 +15,14 @@ test "a reload keeps the work, and gives no look back" {
   expect tab.texts(css(".layer .figure")) == ["0°", "4.0 m", "−3°", "10.0 m"]
 }
 
+test "a reload keeps the landmark and the distance that the player has settled on" {
+  tab = open_tab("/")
+  tab.click("Lighthouse on an aqueduct, 28 m tall")
+  tab.type("How far", "10")
+  tab.reload()
+  expect tab.texts(css(".answer")) == ["Answer: on an aqueduct, 28 m, at 5.0 km"]
+}
+
 // The page runs as JavaScript, and the test of all 300 numbers doesn't.
 test "a shared link opens the puzzle that's recorded for its number" {
   tab = open_tab("/?mirage=152")
