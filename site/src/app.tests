@@ -1,4 +1,4 @@
-import test_tabs { TestColor, css, open_tab, open_blank_tab, wait }
+import test_tabs { BrowserTab, TestColor, css, open_tab, open_blank_tab, wait }
 
 with test_tabs
 
@@ -21,6 +21,51 @@ test "a reload keeps the landmark and the distance that the player has settled o
   tab.type("How far", "10")
   tab.reload()
   expect tab.texts(css(".answer")) == ["Answer: on an aqueduct, 28 m, at 5.0 km"]
+}
+
+// The labels are read from the screen, so that a slider that's added later is tried too.
+fn sliders_of(tab: BrowserTab) -> List<Text> {
+  screen = tab.screen()
+  screen.split('<').list()[1..].map(field => "{field.cut(':').0}")
+}
+
+type Interruption = reload | other_mirage | new_tab
+
+test "whatever a player sets on a mirage is there when they come back to it" {
+  set_time_limit(2m)
+  (interruption, is_answered) =
+    (each(Interruption.reload, :other_mirage, :new_tab), each(false, true))
+  var tab = open_tab("/?mirage=3")
+  if is_answered {
+    tab.click("Domed turret in an oasis, 29 m tall")
+    tab.click(css(".answer"))
+  }
+
+  // The eye is left out, since every visit opens on the first viewpoint.
+  tab.click("Domed turret on a mesa, 29 m tall")
+  for label in sliders_of(tab).filter(label => label != "Eye height") {
+    untouched = tab.value(label)
+    tab.press_in(label, "end")
+    tab.press_in(label, "left")
+    expect tab.value(label) != untouched
+  }
+
+  left_as = tab.screen()
+  match interruption {
+    :reload => tab.reload()
+    :other_mirage => {
+      tab.click("Dusk")
+      tab.click("Windmill on a mesa, 28 m tall")
+      tab.type("How far", "7")
+      tab.back()
+    }
+    :new_tab => {
+      tab.close()
+      tab = open_tab("/")
+    }
+  }
+
+  expect tab.screen() == left_as
 }
 
 // The page runs as JavaScript, and the test of all 300 numbers doesn't.
