@@ -8,7 +8,7 @@ A puzzle of bent light. Something on the horizon looks like a tower standing on 
 
 There's a star each for the landmark, its distance and the air. The air earns one if its rays would miss a pole at 4 km by no more than 0.5 m, averaged over the colored stripes that show from every eye height. The miss is first rounded to the tenth of a meter that you read, so 0.54 m earns it. Afterward you can ride the mast freely, and see what gave each decoy away.
 
-There are 300 mirages. Noon has one layer, dusk two and dawn three. Each has an address to share, such as `/?mirage=6`, and your browser keeps your progress.
+There are 300 mirages. Noon has one layer, dusk two and dawn three. Each has an address to share, such as `/?mirage=6`, and your browser keeps your progress, including the pick and the distance that you're trying.
 
     stet run --watch    # serves it at http://127.0.0.1:8080
     stet prove          # proves the claims
@@ -29,13 +29,14 @@ Two landmarks are compared on a grid of 80 by 48 cells, counting the cells that 
 - Every decoy, at a distance of its own, resembles the truth from the first viewpoint, and differs visibly from some other allowed height. Every other wrong answer, such as the right landmark at the wrong distance, also differs visibly from some height. The counting of cells and both limits are proved, but tracing the pictures is only tested. Two empty pictures would count as alike.
 - A survey starts with the look from 2 m, and has at most four, all at different heights. Until the answer, the telescope is given a scene only at those heights.
 - No move gives a look back or shifts the pole once it's out. The first answer is final, and no move changes the survey after it. Moving one layer leaves the others alone.
+- Trying out a pick, a distance or a site for the pole changes no survey and no other mirage.
 - The landmark and the distance are each marked right just when they're the true ones.
 - A look has a miss only once the pole is out, and it's measured on the pole where it was sent. The air's star is judged on a pole at 4 km from all 16 heights, and is earned just when that rounded miss is 0.5 m or less. Working out a miss is only tested.
 - An answer's count of stars is the number that it earned.
 
 The rules about the lineup are checked on every puzzle as it's set, and one that fails is thrown away. What's proved is that no puzzle gets past that check. The rules about a survey's looks are checked again when a saved one is read.
 
-The proofs are about calls that return, and stop at the edge of rules/. Beyond it, the compiler checks that only the four moves in game.stet write to the browser's storage. That they change the right survey, and that the panels show what the rules give them, is only tested.
+The proofs are about calls that return, and stop at the edge of rules/. Beyond it, the compiler checks that only the four moves in game.stet and its `keep_trial` write to the browser's storage. That they change the right survey, and that the panels show what the rules give them, is only tested.
 
 **Only tested**
 

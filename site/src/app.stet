@@ -6,8 +6,15 @@ import ./views/masthead { Masthead }
 import ./views/outcome { Outcome }
 import ./views/viewer { Viewer }
 
-// Nothing but the four moves writes to the journal, so no other control can start a mirage over.
-claim never uses Storage.set except [game.look, game.send_pole, game.move_layer, game.answer]
+// Nothing writes to the journal but the four moves and `keep_trial`, which leaves the surveys
+// alone. So no other control can start a mirage over.
+claim never uses Storage.set except [
+  game.look,
+  game.send_pole,
+  game.move_layer,
+  game.answer,
+  game.keep_trial,
+]
 
 view Page() {
   <div class="page dark">

@@ -5,21 +5,13 @@ import ./rules/journal { Journal }
 import ./rules/landmark { Placed }
 import ./rules/light { Distance, Eye, eye_near, first_eye, highest_eye, lowest_eye }
 import ./rules/setter { set_puzzle }
+import ./rules/trial { Trial }
 import ./rules/weather { MirageNumber, weather_of }
 
-const first_distance: Distance = 12
-const first_pole_site: Distance = 8
 const ride_meters_a_second = 1.8
 
 var mast_height = F64(first_eye)
 pub var is_riding = false
-
-// The place in the lineup that the player is trying out, and the distance that they've given it.
-pub var choice: Int? = none
-pub var distance: Distance = first_distance
-
-// Where the pole would go, until it has gone.
-pub var pole_site: Distance = first_pole_site
 
 live saved = storage.slot("journal", Journal {})
 live asked_for = MirageNumber.of(router.query("mirage")?.to_int() else 0)
@@ -27,11 +19,12 @@ live asked_for = MirageNumber.of(router.query("mirage")?.to_int() else 0)
 pub live book = @saved.value
 pub live number = @asked_for else @book.latest
 pub live notes = @book.survey_of(@number)
+pub live trial = @book.trial_of(@number)
 pub live sky = weather_of(@number)
 pub live mirage = set_puzzle(@number)
 pub live eye = eye_near(@mast_height)
 pub live telescope = @notes.telescope(@mirage, @eye)
-pub live guess = @choice.map(index => Placed { ..@mirage.lineup[index], distance: @distance })
+pub live guess = @trial.guess()
 pub live prediction = @notes.prediction(@mirage, @guess)
 
 // The eye is only between two whole meters during a ride, which comes after the answer.
@@ -49,9 +42,6 @@ task start_afresh {
 
   Window.scroll("html", 0, 0)
   move_eye(first_eye)
-  @choice = none
-  @distance = first_distance
-  @pole_site = first_pole_site
 }
 
 task ride_the_mast {
@@ -76,14 +66,20 @@ pub fn move_eye(to: Eye) {
   @mast_height = F64(to)
 }
 
-pub fn choose(index: Int) {
-  @choice = index
-  if @notes.is_over() { @distance = @mirage.lineup[index].distance }
+// An entry's own distance is a secret until the answer.
+pub fn choose(entry: Placed) {
+  distance = if @notes.is_over() { entry.distance } else { @trial.distance }
+  keep_trial(Trial { ..@trial, pick: entry.landmark, distance })
 }
 
-pub fn move_guess(to: Distance) { @distance = to }
+pub fn move_guess(to: Distance) { keep_trial(Trial { ..@trial, distance: to }) }
 
-pub fn move_pole_site(to: Distance) { @pole_site = to }
+pub fn move_pole_site(to: Distance) { keep_trial(Trial { ..@trial, pole_site: to }) }
+
+fn keep_trial(changed: Trial) {
+  current = @number
+  @saved.change(it => it.keep_trial(current, changed))
+}
 
 pub fn look() {
   (current, height) = (@number, @eye)
@@ -91,7 +87,7 @@ pub fn look() {
 }
 
 pub fn send_pole() {
-  (current, site) = (@number, @pole_site)
+  (current, site) = (@number, @trial.pole_site)
   @saved.change(it => it.open(current).send_pole(site))
 }
 

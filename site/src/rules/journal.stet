@@ -1,9 +1,15 @@
-// The surveys that the browser keeps, so that a reload neither loses work nor gives looks back.
+// What the browser keeps of each mirage, so that a reload neither loses work nor gives looks back.
 import json { Json }
 import ./survey { Survey }
+import ./trial { Trial }
 import ./weather { MirageNumber, Weather, last_mirage, weather_of }
 
-pub data Journal { surveys: Map<Int, Survey> = Map(), latest: MirageNumber = 1 }
+pub data Journal {
+  surveys: Map<Int, Survey> = Map(),
+  trials: Map<Int, Trial> = Map(),
+  latest: MirageNumber = 1,
+}
+
 Journal is Json
 
 fn blank_survey(number: MirageNumber) -> Survey { Survey(weather_of(number).blank_air()) }
@@ -16,6 +22,19 @@ pub fn Journal.survey_of(self, number: MirageNumber) -> Survey {
 pub fn Journal.open(edit self, number: MirageNumber) -> edit Survey {
   @latest = number
   @surveys.get_or_insert(number, blank_survey(number))
+}
+
+pub fn Journal.trial_of(self, number: MirageNumber) -> Trial { @trials.get(number) else Trial {} }
+
+pub fn Journal.keep_trial(edit self, number: MirageNumber, trial: Trial) {
+  // Trying something out changes no survey, and no other mirage's trial.
+  claim identical(@surveys, old @surveys)
+  claim every other: MirageNumber {
+    @trial_of(other) == if other == number { trial } else { (old self).trial_of(other) }
+  }
+
+  @latest = number
+  @trials[number] = trial
 }
 
 pub fn Journal.stars(self) -> Int {

@@ -32,7 +32,12 @@ view SideView() {
   }
 
   task paint {
-    restart on @extent, @seen, game.prediction, game.eye_height, game.notes.looks, game.pole_site
+    restart on @extent,
+      @seen,
+      game.prediction,
+      game.eye_height,
+      game.notes.looks,
+      game.trial.pole_site
 
     pen = fresh_pen("side", @extent) else return
     (air, eye_height) = (game.prediction.air, game.eye_height)
@@ -43,7 +48,7 @@ view SideView() {
       side_view.paint_pole(pen, @chart, distance)
       side_view.paint_readings(pen, @chart, air, eye_height, distance, @seen)
     } else {
-      side_view.paint_pole_site(pen, @chart, game.pole_site)
+      side_view.paint_pole_site(pen, @chart, game.trial.pole_site)
     }
 
     side_view.paint_mast(pen, @chart, game.notes.looks, eye_height)

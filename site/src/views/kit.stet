@@ -21,7 +21,11 @@ view PoleOrder() {
   <p class="muted">
     "A known target, seen through the same air in all your looks. It can go out once."
   </p>
-  <DistanceSlider label="Pole at" distance={game.pole_site} on.slide={game.move_pole_site(value)}/>
+  <DistanceSlider
+    label="Pole at"
+    distance={game.trial.pole_site}
+    on.slide={game.move_pole_site(value)}
+  />
 }
 
 view Misses(distance: Distance) {

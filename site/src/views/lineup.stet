@@ -15,8 +15,8 @@ pub view Lineup() {
         <button
           class="plain suspect"
           aria-label={entry.landmark.description()}
-          aria-pressed={game.choice == i}
-          on.click={game.choose(i)}
+          aria-pressed={game.trial.pick == entry.landmark}
+          on.click={game.choose(entry)}
         >
           <Portrait subject={entry.landmark} frame={@tallest}/>
           <span>{entry.landmark.footing.phrase}</span>
@@ -25,7 +25,11 @@ pub view Lineup() {
         </button>
       }
     </div>
-    <DistanceSlider label="How far" distance={game.distance} on.slide={game.move_guess(value)}/>
+    <DistanceSlider
+      label="How far"
+      distance={game.trial.distance}
+      on.slide={game.move_guess(value)}
+    />
     if game.notes.is_over() { <Likeness/> } else { <AnswerButton/> }
   </section>
 }

@@ -1,0 +1,12 @@
+// What the player is trying out on one mirage. Unlike a survey, it can always be changed.
+import json { Json }
+import ./landmark { Landmark, Placed }
+import ./light { Distance }
+
+// `pole_site` is where the pole would go, until it has gone.
+pub data Trial { pick: Landmark? = none, distance: Distance = 12, pole_site: Distance = 8 }
+Trial is Json
+
+pub fn Trial.guess(self) -> Placed? {
+  @pick.map(landmark => Placed { landmark, distance: @distance })
+}
