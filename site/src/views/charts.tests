@@ -102,6 +102,16 @@ test "the eye can be dragged up the mast, which costs no look" {
   expect tab.value("Eye height") == "11" and tab.is_visible("3 looks left")
 }
 
+test "a finger can drag the eye up the mast on a phone" {
+  tab = open_tab("/")
+  tab.resize(360, 740)
+  (from, to) = (on_side(tab, 0.0, 2.0), on_side(tab, 0.0, 14.0))
+  tab.finger_down(css("#side"), from.0, from.1)
+  tab.finger_move(css("#side"), to.0, to.1)
+  tab.finger_up()
+  expect tab.value("Eye height") == "14"
+}
+
 test "a green ray reaches the green stripe in the true air, and only from a look" {
   tab = open_tab("/")
   heights = List.filled_by(13, i => 11.6 + 0.2 * F64(i))
