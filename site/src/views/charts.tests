@@ -112,6 +112,47 @@ test "a finger can drag the eye up the mast on a phone" {
   expect tab.value("Eye height") == "14"
 }
 
+// What the page shows after a drag on a phone, and how far it has scrolled.
+fn after_drag(id: Str, across: F64, from: F64, to: F64, by_finger: Bool) -> (Text, F64) {
+  tab = open_tab("/?mirage=3", browser: "{by_finger}")
+  tab.resize(360, 740)
+  ends = [from, to].map(meters => {
+    if id == "#side" { on_side(tab, across, meters) } else { on_profile(tab, across, meters) }
+  })
+
+  if by_finger {
+    tab.finger_down(css(id), ends[0].0, ends[0].1)
+    tab.finger_move(css(id), ends[1].0, ends[1].1)
+    tab.finger_up()
+  } else {
+    tab.point_at(css(id), ends[0].0, ends[0].1)
+    tab.pointer_down()
+    tab.point_at(css(id), ends[1].0, ends[1].1)
+    tab.pointer_up()
+  }
+
+  (tab.screen(), tab.bounding_box(css("h1")).y)
+}
+
+test "every handle goes where a mouse would take it under a finger, and the page holds still" {
+  set_time_limit(3m)
+  (id, from, to) = each(
+    ("#side", 2.0, 30.0),
+    ("#profile", 4.0, 7.0),
+    ("#profile", 10.0, 30.0),
+    ("#profile", 16.0, 7.0),
+  )
+
+  expect after_drag(id, 0.0, from, to, by_finger: true)
+    == after_drag(id, 0.0, from, to, by_finger: false)
+}
+
+test "a swipe on the side view that starts away from the eye scrolls the page" {
+  (_, still) = after_drag("#side", 3.0, 5.0, 30.0, by_finger: false)
+  (_, swiped) = after_drag("#side", 3.0, 5.0, 30.0, by_finger: true)
+  expect swiped < still - 50.0
+}
+
 test "a green ray reaches the green stripe in the true air, and only from a look" {
   tab = open_tab("/")
   heights = List.filled_by(13, i => 11.6 + 0.2 * F64(i))
