@@ -36,7 +36,8 @@ pub data Drag { handle: Int, to: Point }
 // `offset` is from the pointer to the handle's middle, so that the handle doesn't jump.
 data Grip { pointer: Int, handle: Int, offset: Point }
 
-// A fitted canvas with points on it that can be dragged, one at a time.
+// A fitted canvas with points on it that can be dragged, one at a time. While a finger holds one,
+// the browser isn't allowed to take it over for scrolling.
 pub view HandledCanvas(
   id: Literal,
   label: Str,
@@ -74,5 +75,6 @@ pub view HandledCanvas(
     on.pointermove={follow_pointer(event)}
     on.pointerup={let_go(event)}
     on.pointercancel={let_go(event)}
+    on.touchmove={if @grip is not none { event.prevent_default() }}
   />
 }
