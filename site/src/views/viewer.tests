@@ -1,4 +1,4 @@
-import test_tabs { BrowserTab, css, open_tab, wait }
+import test_tabs { BoundingBox, BrowserTab, css, open_tab, wait }
 import ../rules/air { Air }
 import ../rules/landmark { Landmark }
 import ../rules/samples { aloft, dawn_air }
@@ -219,4 +219,27 @@ test "the telescope shows the true landmark through that same air, whatever has 
 
     expect rows.count(((_, color)) => color is not none) >= 10
   }
+}
+
+// The poles are drawn within 13 pixels of the seam, on each side of it.
+fn poles_box(tab: BrowserTab) -> BoundingBox {
+  left = tab.bounding_box(css("#telescope"))
+  right = tab.bounding_box(css("#prediction"))
+  x = left.x + left.width - 13.0
+  BoundingBox { x, y: left.y, width: right.x + 13.0 - x, height: left.height }
+}
+
+// What's laid over the eyepieces and overlaps this box.
+fn labels_over(tab: BrowserTab, box: BoundingBox) -> List<BoundingBox> {
+  tab.bounding_boxes(css(".eyepiece > :not(canvas)")).filter(label => label.overlaps(box))
+}
+
+test "on a phone, the hint about the mast covers neither the pole nor the reflection" {
+  tab = open_tab("/?mirage=3")
+  tab.resize(360, 740)
+  tab.click("Send the pole")
+  box = tab.bounding_box(css("#telescope"))
+  (x, y) = (box.x + box.width / 2.0, box.y + box.height / 2.0)
+  expect labels_over(tab, poles_box(tab)) == []
+  expect labels_over(tab, BoundingBox { x, y, width: 1.0, height: box.height / 2.0 }) == []
 }
