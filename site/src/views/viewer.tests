@@ -243,3 +243,15 @@ test "on a phone, the hint about the mast covers neither the pole nor the reflec
   expect labels_over(tab, poles_box(tab)) == []
   expect labels_over(tab, BoundingBox { x, y, width: 1.0, height: box.height / 2.0 }) == []
 }
+
+test "nothing is laid over the poles, at any width and any stage of a round" {
+  set_time_limit(3m)
+  tab = open_tab("/?mirage=3")
+  for step in ["Send the pole", "Domed turret on a mesa, 29 m tall", css(".answer")] {
+    tab.click(step)
+    for width in [320, 340, 360, 390, 430, 600, 896, 900, 1280] {
+      tab.resize(width, 800)
+      expect (step, width, labels_over(tab, poles_box(tab))) == (step, width, [])
+    }
+  }
+}
