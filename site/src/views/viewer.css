@@ -51,6 +51,7 @@ figcaption,
 .nudge,
 .trace {
   position: absolute;
+  max-width: calc(100% - 0.4rem - 14px); /* This leaves room for the pole. */
   margin: 0;
   padding: 0.1rem 0.5rem;
   border-radius: 0.6rem;
@@ -91,4 +92,7 @@ figcaption,
   .looks { gap: 0.15rem; }
   .looks button { padding-inline: 0.3rem; font-size: 0.7rem; }
   figcaption, .nudge, .trace { gap: 0.3rem; padding-inline: 0.3rem; font-size: 0.68rem; }
+
+  /* Beside a prediction, the telescope is too narrow to hold the hint clear of the mirage. */
+  .real:not(:last-child) .nudge { display: none; }
 }
