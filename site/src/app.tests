@@ -93,7 +93,7 @@ test "a journal that was saved long ago means what it did then" {
   expect tab.texts(css(".stars div")) == [
     "Windmill on a ship, 32 m tall You said on a mesa, 29 m tall.",
     "5.5 km away You said 5.5 km.",
-    "Your air misses by 2.6 m That's over all eye heights. Up to 0.5 m earns the star.",
+    "Your air misses by 2.6 m That's over all eye heights, at 4.0 km. Up to 0.5 m earns the star.",
   ]
 
   tab.visit("/?mirage=2")

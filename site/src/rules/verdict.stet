@@ -7,7 +7,7 @@ import ./light { Distance, every_eye }
 import ./puzzle { Puzzle }
 
 // The model is tried on a pole at this distance, whether or not the player sent one.
-const checking_distance: Distance = 8
+pub const checking_distance: Distance = 8
 
 pub data Verdict { guess: Placed, truth: Placed, air_miss: Int }
 

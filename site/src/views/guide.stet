@@ -14,7 +14,8 @@ pub view Guide(on.close) {
         <strong>"Fit the air. "</strong>
         "Send out the striped pole, and each ray in the side view takes the color that you saw "
         "along it. Drag the lettered layers until every ray lands on its own stripe, in every look. "
-        "Start with layer A, from 2 m."
+        "Start with layer A, from 2 m. Even four ticks may not earn the air's star, so get the "
+        "misses as low as you can."
       </li>
       <li>
         <strong>"Name what's there. "</strong>

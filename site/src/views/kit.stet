@@ -4,12 +4,16 @@ import ../paint/profile { layer_letter }
 import ../rules/air { Layer }
 import ../rules/fit { in_meters, is_good }
 import ../rules/light { Distance, in_km }
+import ../rules/verdict { checking_distance }
 import ./controls { DistanceSlider }
 
 pub view Kit() {
   <section class="panel kit" aria-label="Field kit" tabindex="-1">
     if game.notes.pole is some(distance) { <Misses distance={distance}/> } else { <PoleOrder/> }
     for i, layer in game.notes.model.layers key i { <LayerSliders index={i} layer={layer}/> }
+    <p class="muted star-rule">
+      "The star is judged from all heights, on a pole at {in_km(checking_distance)}."
+    </p>
   </section>
 }
 

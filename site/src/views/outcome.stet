@@ -3,7 +3,7 @@ import ../game
 import ../paint/profile { layer_letter }
 import ../rules/fit { good_miss, in_meters }
 import ../rules/light { in_km }
-import ../rules/verdict { Verdict }
+import ../rules/verdict { Verdict, checking_distance }
 
 table headline(stars: Int) -> Str {
   3    => "Read like a book"
@@ -32,7 +32,8 @@ pub view Outcome(ruling: Verdict) {
         "You said {in_km(ruling.guess.distance)}."
       </Star>
       <Star is_earned={ruling.fits_air()} fact="Your air misses by {in_meters(ruling.air_miss)}">
-        "That's over all eye heights. Up to {in_meters(good_miss)} earns the star."
+        "That's over all eye heights, at {in_km(checking_distance)}. "
+        "Up to {in_meters(good_miss)} earns the star."
       </Star>
     </ul>
     <ul class="true-air" aria-label="The true air">

@@ -30,7 +30,7 @@ test "the right landmark, distance and air earn three stars" {
   expect tab.texts(css(".outcome li")) == [
     "★ Lighthouse on an aqueduct, 28 m tall You named it.",
     "★ 5.0 km away You said 5.0 km.",
-    "★ Your air misses by 0.0 m That's over all eye heights. Up to 0.5 m earns the star.",
+    "★ Your air misses by 0.0 m That's over all eye heights, at 4.0 km. Up to 0.5 m earns the star.",
     "Layer A was +20° and 5.5 m deep.",
   ]
 }
@@ -46,6 +46,25 @@ test "a miss of 0.5 m earns the star and 0.6 m doesn't, wherever the player's ow
   answer(tab, "on an aqueduct, 28 m", 11)
   expect tab.texts(css(".star")) == ["★", "☆", star]
   expect tab.texts(css(".stars strong"))[2] == "Your air misses by {miss}"
+}
+
+test "four ticks on a near pole needn't earn the air's star, so the kit says how it's judged" {
+  tab = open_tab("/")
+  rule = "The star is judged from all heights, on a pole at 4.0 km."
+  expect tab.texts(css(".star-rule")) == [rule]
+  tab.type("Pole at", "6")
+  tab.click("Send the pole")
+  for height in [6, 11, 16] {
+    tab.type("Eye height", "{height}")
+    tab.click("Look from {height} m")
+  }
+
+  tab.type("Warmth of layer A", "15")
+  tab.type("Depth of layer A", "14")
+  expect tab.count(css(".misses .good")) == 4 and tab.texts(css(".star-rule")) == [rule]
+  answer(tab, "on an aqueduct, 28 m", 10)
+  expect tab.texts(css(".stars li"))[2]
+    == "☆ Your air misses by 1.3 m That's over all eye heights, at 4.0 km. Up to 0.5 m earns the star."
 }
 
 test "the right footing in the wrong size earns nothing, and can't be taken back" {
