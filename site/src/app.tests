@@ -162,6 +162,12 @@ test "each weather has its own number of layers" {
   }
 }
 
+// The cool layer is the lower one in mirage 3, and the upper one in mirage 6.
+test "dawn's forecast doesn't say which of its two layers is on top" {
+  tab = open_tab("/?mirage={each(3, 6)}")
+  expect tab.is_visible("Dawn. Warm sand, then a warm and a cool layer, in either order.")
+}
+
 test "a weather's link skips what's been answered, and carries no slider over" {
   tab = open_tab("/")
   tab.click("Lighthouse on a mesa, 28 m tall")

@@ -7,7 +7,7 @@ pub type MirageNumber = Int where 1 <= it <= last_mirage
 pub table Weather | title: Str | layers_aloft: Int | forecast: Str {
   noon            | "Noon"     | 0                 | "One hot layer lies on the sand."
   dusk            | "Dusk"     | 1                 | "Hot sand, and one warm or cool layer above it."
-  dawn            | "Dawn"     | 2                 | "Warm sand, with a warm layer and a cool one above it."
+  dawn            | "Dawn"     | 2                 | "Warm sand, then a warm and a cool layer, in either order."
 }
 
 pub fn weather_of(number: MirageNumber) -> Weather { Weather.all[(number - 1) % Weather.all.size] }
