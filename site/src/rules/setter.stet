@@ -1,4 +1,6 @@
 // Sets the puzzles. This file only proposes them, and `Puzzle.checked` decides.
+//
+// It draws only by `below`, `float` and `sample`, which Stet keeps the same in every release.
 import random { Rng }
 import ./air { Air, Layer }
 import ./footings { Footing }
@@ -20,7 +22,9 @@ pub fn set_puzzle(number: MirageNumber) -> Puzzle {
     air = random_air(edit rng, weather_of(number))
     one = random_size(edit rng, tower, footings[0])
     if not stands_on_its_reflection(air, one) { continue }
-    other = rng.choice(lookalikes(air, one)) else continue
+    others = lookalikes(air, one)
+    if others.is_empty() { continue }
+    other = others[rng.below(others.size)]
     lineup = [one, other].sorted_by(size => size.landmark.height).flat_map(size => {
       footings.map(footing => Placed { ..size, landmark: Landmark { ..size.landmark, footing } })
     })
@@ -38,9 +42,16 @@ fn needs_no_luck(fair: Puzzle) -> Bool {
   })
 }
 
+fn between(edit rng: Rng, low: Int, high: Int) -> Int { low + rng.below(high - low + 1) }
+
 fn random_air(edit rng: Rng, sky: Weather) -> Air {
-  ground = Layer { kind: :ground, level: rng.between(7, 13), warmth: rng.between(15, 25) }
-  sign = if rng.chance(0.5) { 1 } else { -1 }
+  ground = Layer {
+    kind: :ground,
+    level: between(edit rng, 7, 13),
+    warmth: between(edit rng, 15, 25),
+  }
+
+  sign = if rng.float() < 0.5 { 1 } else { -1 }
   above: List<Layer> = match sky {
     :noon => []
     :dusk => [random_aloft(edit rng, 16, 28, sign)]
@@ -51,12 +62,16 @@ fn random_air(edit rng: Rng, sky: Weather) -> Air {
 }
 
 fn random_aloft(edit rng: Rng, lowest: Int, highest: Int, sign: Int) -> Layer {
-  Layer { kind: :aloft, level: rng.between(lowest, highest), warmth: sign * rng.between(2, 4) }
+  Layer {
+    kind: :aloft,
+    level: between(edit rng, lowest, highest),
+    warmth: sign * between(edit rng, 2, 4),
+  }
 }
 
 // A landmark that fills about a third of the telescope's height.
 fn random_size(edit rng: Rng, tower: Tower, footing: Footing) -> Placed {
-  distance: Distance = rng.between(nearest, farthest)
+  distance: Distance = between(edit rng, nearest, farthest)
   height = (km(distance) * (4.2 + 1.8 * rng.float())).round().to_int_clamped()
   Placed { landmark: Landmark { tower, footing, height }, distance }
 }
