@@ -17,6 +17,16 @@ There are 300 mirages. Noon has one layer, dusk two and dawn three. Each has an 
 
 It's written in Stet, whose pages are experimental. It has only been tried in Chromium.
 
+## Questions for the owner
+
+The spec doesn't settle these. Each says what the game does today.
+
+1. **Should four ticks earn the air's star?** They needn't. On mirage 1, with the pole at 3 km, +15° and 7 m deep gets a tick from 2, 6, 11 and 16 m, and then misses by 1.3 m. The like can happen in at least 177 mirages with the pole at 3 km, and 67 at 4 km. Judging on the player's own looks and pole would end that, but would reward looking less.
+2. **Should that star need every layer to be found?** It doesn't. In 11 dawns, such as mirage 3, it's earned with one layer left at 0°. Each layer could be checked too.
+3. **Should three well spread looks rule out every wrong answer?** They rule out every decoy at its own distance. But in mirages 66, 118, 169, 211 and 283, one wrong size or distance differs by under 45% from 2, 6, 11 and 16 m. In 118, 211 and 283, only the look from 1 m reaches 45%. Mending that would change those puzzles.
+4. **Should a look be spent if it shows no landmark?** It is. From 1 m, the air hides all of it in mirages 71, 123, 137 and 220.
+5. **Should the player be told if their saved progress can't be read?** The game starts over without a word, even if just one mirage is damaged. At the next save, the old text is copied to the storage key `journal.unread`.
+
 ## The rules that it keeps
 
 Two landmarks are compared on a grid of 80 by 48 cells, counting the cells that either covers. They *resemble* each other if fewer than 21% of those differ in color, and *differ visibly* if at least 45% do. (The code allows 20, of a percentage that it rounds down. In mirage 9, a decoy differs in 49 cells of 236, which is 20.8%.)
@@ -45,8 +55,8 @@ The proofs are about calls that return, and stop at the edge of rules/. Beyond i
 - That all 300 have six different landmarks, and open on a tower and its reflection. In each, looks from 6, 11 and 16 m show every decoy differing visibly, the true air earns its star, and an untouched model doesn't.
 - What the page draws. Pixels of the pole, the true landmark and the side view's colored rays are compared with the plain ray tracer's, from several heights and at several distances.
 - That the page gives neither the truth nor the true air away before the answer.
-- That a move touches only its own mirage, that saving loses nothing, and the total of stars.
-- Dragging, second tabs and the layout on a phone.
+- That a move touches only its own mirage, that saving loses nothing, that the pick and the sliders are there after a reload, and the total of stars.
+- Dragging by mouse and by finger, second tabs, the layout on a phone, and that no label covers a pole.
 
 Nothing checks how the sky, the hills and the sand look, the letters on the chart's handles, or that a ride is smooth between whole meters.
 
@@ -54,6 +64,7 @@ Nothing checks how the sky, the hills and the sand look, the letters on the char
 
 - The desert is flat, the layers are level, and the air holds still. So the pole shows in looks that were taken before it went out. The shimmer is decoration, and only moves rows sideways.
 - The pole is drawn wider than life, and so are the landmarks in the side view.
+- Tabs on the same mirage share everything but the eye's height and the tracing, and each visit opens on the look from 2 m.
 - Each mirage is answered once. Clearing the site's data starts them all again.
 - A mirage's number is its seed, and it's all that a saved survey or a link has. So site/src/rules/mirages.txt records the puzzle for each number, and a test fails if a change to the setter, the optics or the landmarks' shapes alters one. Never edit that record to suit a change.
 - It uses Stet's look and its dialog. It has no table, tabs or menus, so no other ready-made part fits.
