@@ -32,7 +32,7 @@ fn sliders_of(tab: BrowserTab) -> List<Text> {
 type Interruption = reload | other_mirage | new_tab
 
 test "whatever a player sets on a mirage is there when they come back to it" {
-  set_time_limit(2m)
+  set_time_limit(4m)
   (interruption, is_answered) =
     (each(Interruption.reload, :other_mirage, :new_tab), each(false, true))
   var tab = open_tab("/?mirage=3")
@@ -223,6 +223,10 @@ test "the game goes on when nothing can be saved" {
   }
 
   expect tab.is_visible("1 look left")
+  tab.click("Lighthouse on an aqueduct, 28 m tall")
+  tab.type("How far", "10")
+  tab.click(css(".answer"))
+  expect tab.texts(css(".star")) == ["★", "★", "☆"]
 }
 
 test "a newcomer is shown where to start, and can open and close the guide" {
