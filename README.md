@@ -22,7 +22,7 @@ It's written in Stet, whose pages are experimental. It has only been tried in Ch
 The spec doesn't settle these. Each says what the game does today.
 
 1. **Should four ticks earn the air's star?** They needn't. On mirage 1, with the pole at 3 km, +15° and 7 m deep gets a tick from 2, 6, 11 and 16 m, and then misses by 1.3 m. The like can happen in at least 177 mirages with the pole at 3 km, and 67 at 4 km. Judging on the player's own looks and pole would end that, but would reward looking less.
-2. **Should that star need every layer to be found?** It doesn't. In 11 dawns, such as mirage 3, it's earned with one layer left at 0°. Each layer could be checked too.
+2. **Should that star need every layer to be found?** It doesn't. In at least 11 dawns, such as mirage 3, it's earned with one layer left at 0°. Each layer could be checked too.
 3. **Should three well spread looks rule out every wrong answer?** They rule out every decoy at its own distance. But in mirages 66, 118, 169, 211 and 283, one wrong size or distance differs by under 45% from 2, 6, 11 and 16 m. In 118, 211 and 283, only the look from 1 m reaches 45%. Mending that would change those puzzles.
 4. **Should a look be spent if it shows no landmark?** It is. From 1 m, the air hides all of it in mirages 71, 123, 137 and 220.
 5. **Should the player be told if their saved progress can't be read?** The game starts over without a word, even if just one mirage is damaged. At the next save, the old text is copied to the storage key `journal.unread`.
