@@ -17,19 +17,31 @@ There are 300 mirages. Noon has one layer, dusk two and dawn three. Each has an 
 
 It's written in Stet, whose pages are experimental. It has only been tried in Chromium.
 
-## Questions for the owner
+## Ticks
 
-The spec doesn't settle these. Each says what the game does today.
+Once the pole is out, each look shows how far your rays miss it, and the page shows the limit for a tick. A near pole forgives more, so its limit is tighter. A miss is rounded to a tenth here too, before it's judged.
 
-1. **Should four ticks earn the air's star?** They needn't. On mirage 1, with the pole at 3 km, +15° and 7 m deep gets a tick from 2, 6, 11 and 16 m, and then misses by 1.3 m. The like can happen in at least 177 mirages with the pole at 3 km, and 67 at 4 km. Judging on the player's own looks and pole would end that, but would reward looking less.
-2. **Should that star need every layer to be found?** It doesn't. In at least 11 dawns, such as mirage 3, it's earned with one layer left at 0°. Each layer could be checked too.
-3. **Should three well spread looks rule out every wrong answer?** They rule out every decoy at its own distance. But in mirages 66, 118, 169, 211 and 283, one wrong size or distance differs by under 45% from 2, 6, 11 and 16 m. In 118, 211 and 283, only the look from 1 m reaches 45%. Mending that would change those puzzles.
-4. **Should a look be spent if it shows no landmark?** It is. From 1 m, the air hides all of it in mirages 71, 123, 137 and 220.
-5. **Should the player be told if their saved progress can't be read?** The game starts over without a word, even if just one mirage is damaged. At the next save, the old text is copied to the storage key `journal.unread`.
+| The pole is at | A tick is for a miss of at most |
+|-|-|
+| 3 or 3.5 km | 0.2 m |
+| 4 or 4.5 km | 0.3 m |
+| 5 km or more | 0.5 m |
+
+Ticks aren't a promise of the air's star, least of all from looks that are close together. Nor does the star need them.
+
+## Saved progress
+
+Only what can't be read is lost.
+
+- A mirage whose survey can't be read starts afresh, and every other stays as it was. A survey is the looks, the pole, the model of the air and the answer.
+- If only its pick, distance or pole site is damaged, those three go back to their defaults, and the survey stays.
+- If the journal can't be read at all, everything starts afresh.
+
+Whenever a survey is lost, a notice says so until it's dismissed, with the mirages' numbers where they can be read. At the next save, the damaged text is copied to the storage key `journal.unread`, and after that a reload shows no notice.
 
 ## The rules that it keeps
 
-Two landmarks are compared on a grid of 80 by 48 cells, counting the cells that either covers. They *resemble* each other if fewer than 21% of those differ in color, and *differ visibly* if at least 45% do. (The code allows 20, of a percentage that it rounds down. In mirage 9, a decoy differs in 49 cells of 236, which is 20.8%.)
+Two landmarks are compared on a grid of 80 by 48 cells, counting the cells that either covers. They *resemble* each other if fewer than 21% of those differ in color, and *differ visibly* if at least 45% do. So a decoy may differ by just under 21% from the first viewpoint, as one in mirage 9 does by 20.8%.
 
 **Proved**
 
@@ -63,6 +75,10 @@ Nothing checks how the sky, the hills and the sand look, the letters on the char
 ## Choices and limits
 
 - The desert is flat, the layers are level, and the air holds still. So the pole shows in looks that were taken before it went out. The shimmer is decoration, and only moves rows sideways.
+- The air's star judges how the air bends light, so it may be earned with a layer to spare. In at least 11 dawns, such as mirage 3, one can be left at 0°.
+- A few wrong answers differ visibly only from an unlikely height. In mirages 66, 118, 169, 211 and 283, one wrong size or distance differs by under 45% from 2, 6, 11 and 16 m. In 118, 211 and 283, only the look from 1 m reaches 45%.
+- A look is spent even if the air hides the landmark, as it does from 1 m in mirages 71, 123, 137 and 220.
+- A killed browser may lose its last minute of saves.
 - The pole is drawn wider than life, and so are the landmarks in the side view.
 - Tabs on the same mirage share everything but the eye's height and the tracing, and each visit opens on the look from 2 m.
 - Each mirage is answered once. Clearing the site's data starts them all again.
