@@ -234,6 +234,7 @@ test "a newcomer is shown where to start, and can open and close the guide" {
   expect tab.count(css(".nudge")) == 1
   tab.click("How to play")
   expect tab.is_visible("How to read a mirage")
+  expect tab.has_text(css("dialog"), "Ticks aren't a promise of the air's star, least of all from")
   tab.press("escape")
   expect tab.count(css("dialog")) == 0
   tab.press_in("Eye height", "up")

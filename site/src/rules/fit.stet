@@ -6,10 +6,29 @@ import ./scene { Scene, row_angles }
 
 const rows = 160
 
-// A model fits well if its rays miss their marks by no more than this, in tenths of a meter.
+// A model earns its star if its rays miss their marks by no more than this, in tenths of a meter.
 pub const good_miss = 5
 
 pub fn is_good(tenths: Int) -> Bool { tenths <= good_miss }
+
+// The largest miss that earns a look its tick. A near pole forgives more, so its limit is tighter.
+pub table tick_limit(pole: Distance) -> Int {
+  6..=7 => 2
+  8..=9 => 3
+  else  => 5
+}
+
+pub fn earns_tick(tenths: Int, pole: Distance) -> Bool {
+  // The numbers are README.md's, with the distances in meters.
+  spec meters = 500 * pole
+  claim result == (tenths <= if meters >= 5000 { 5 } else if meters >= 4000 { 3 } else { 2 })
+
+  // A miss that would lose the star is never ticked, and a perfect look always is.
+  claim if result { is_good(tenths) }
+  claim if tenths == 0 { result }
+
+  tenths <= tick_limit(pole)
+}
 
 // A point on one of the pole's colored stripes, and the angle that it's seen at.
 pub data Reading { angle: F64, height: F64, stripe: Stripe }

@@ -14,8 +14,9 @@ pub view Guide(on.close) {
         <strong>"Fit the air. "</strong>
         "Send out the striped pole, and each ray in the side view takes the color that you saw "
         "along it. Drag the lettered layers until every ray lands on its own stripe, in every look. "
-        "Start with layer A, from 2 m. Even four ticks may not earn the air's star, so get the "
-        "misses as low as you can."
+        "Start with layer A, from 2 m. The nearer the pole, the smaller a miss must be for its "
+        "tick. Ticks aren't a promise of the air's star, least of all from looks that are close "
+        "together, so get the misses as low as you can."
       </li>
       <li>
         <strong>"Name what's there. "</strong>

@@ -2,7 +2,7 @@
 import ../game
 import ../paint/profile { layer_letter }
 import ../rules/air { Layer }
-import ../rules/fit { in_meters, is_good }
+import ../rules/fit { earns_tick, in_meters, tick_limit }
 import ../rules/light { Distance, in_km }
 import ../rules/verdict { checking_distance }
 import ./controls { DistanceSlider }
@@ -33,15 +33,19 @@ view PoleOrder() {
 }
 
 view Misses(distance: Distance) {
-  <header><h3>"Striped pole at {in_km(distance)}"</h3></header>
+  <header>
+    <h3>"Striped pole at {in_km(distance)}"</h3>
+    <p class="muted tick-rule">"Up to {in_meters(tick_limit(distance))} earns a tick."</p>
+  </header>
   <p class="muted">"Bend each ray onto the stripe of its own color. On average, yours miss by:"</p>
   <ul class="misses">
     for eye in game.notes.looks.sorted() {
       miss = game.notes.miss_from(game.mirage, eye) else continue
-      <li class.good={is_good(miss)}>
+      has_tick = earns_tick(miss, distance)
+      <li class.good={has_tick}>
         <small>"from {eye} m "</small>
         <strong>
-          {in_meters(miss)} if is_good(miss) { " ✓" }
+          {in_meters(miss)} if has_tick { " ✓" }
         </strong>
       </li>
     }

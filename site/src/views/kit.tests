@@ -46,11 +46,34 @@ fn misses_at(half_kilometers: Int, sand: Int) -> List<Text> {
 }
 
 // The textbook gives 5.969 m and 0.466 m. At 4 km they'd be 9.741 m and 2.759 m.
-test "the misses are for a pole that's near, and 0.5 m gets a tick" {
-  expect misses_at(6, sand: 0) == ["from 2 m 6.0 m", "from 12 m 0.5 m ✓"]
+test "the misses are for a pole that's near, where 0.5 m gets no tick" {
+  expect misses_at(6, sand: 0) == ["from 2 m 6.0 m", "from 12 m 0.5 m"]
 }
 
 // The textbook gives 0.934 m and 0.596 m. At 4 km they'd be 0.456 m and 0.072 m.
 test "the misses are for a pole that's far, and 0.6 m gets no tick" {
   expect misses_at(11, sand: 23) == ["from 2 m 0.9 m", "from 12 m 0.6 m"]
+}
+
+// The pole's distance is in half kilometers, and the layer's depth in half meters.
+test "a look has a tick just when its miss is within the limit that's shown for its pole" {
+  set_time_limit(2m)
+  (pole, limit, within, beyond) = each(
+    (7, "0.2 m", (21, 11, "0.2 m"), (20, 12, "0.3 m")),
+    (8, "0.3 m", (21, 11, "0.3 m"), (21, 10, "0.4 m")),
+    (9, "0.3 m", (21, 11, "0.3 m"), (21, 10, "0.4 m")),
+    (10, "0.5 m", (21, 10, "0.5 m"), (20, 12, "0.6 m")),
+  )
+
+  tab = open_tab("/")
+  tab.type("Pole at", "{pole}")
+  expect tab.count(css(".tick-rule")) == 0
+  tab.click("Send the pole")
+  expect tab.texts(css(".tick-rule")) == ["Up to {limit} earns a tick."]
+  for ((warmth, depth, miss), tick) in [(within, " ✓"), (beyond, "")] {
+    tab.type("Warmth of layer A", "{warmth}")
+    tab.type("Depth of layer A", "{depth}")
+    expect tab.texts(css(".misses li")) == ["from 2 m {miss}{tick}"]
+    expect tab.count(css(".misses .good")) == Int(tick != "")
+  }
 }

@@ -48,7 +48,7 @@ test "a miss of 0.5 m earns the star and 0.6 m doesn't, wherever the player's ow
   expect tab.texts(css(".stars strong"))[2] == "Your air misses by {miss}"
 }
 
-test "four ticks on a near pole needn't earn the air's star, so the kit says how it's judged" {
+test "a model that loses the air's star loses ticks on a near pole, and the kit gives both rules" {
   tab = open_tab("/")
   rule = "The star is judged from all heights, on a pole at 4.0 km."
   expect tab.texts(css(".star-rule")) == [rule]
@@ -61,10 +61,24 @@ test "four ticks on a near pole needn't earn the air's star, so the kit says how
 
   tab.type("Warmth of layer A", "15")
   tab.type("Depth of layer A", "14")
-  expect tab.count(css(".misses .good")) == 4 and tab.texts(css(".star-rule")) == [rule]
+  expect tab.texts(css(".misses li"))
+    == ["from 2 m 0.5 m", "from 6 m 0.5 m", "from 11 m 0.2 m ✓", "from 16 m 0.0 m ✓"]
+  expect tab.texts(css(".tick-rule")) == ["Up to 0.2 m earns a tick."]
+  expect tab.count(css(".misses .good")) == 2 and tab.texts(css(".star-rule")) == [rule]
   answer(tab, "on an aqueduct, 28 m", 10)
   expect tab.texts(css(".stars li"))[2]
     == "☆ Your air misses by 1.3 m That's over all eye heights, at 4.0 km. Up to 0.5 m earns the star."
+}
+
+test "a miss of 0.52 m reads 0.5 m and earns the star, even with no tick" {
+  tab = open_tab("/")
+  tab.click("Send the pole")
+  tab.type("Warmth of layer A", "18")
+  tab.type("Depth of layer A", "12")
+  expect tab.texts(css(".misses li")) == ["from 2 m 1.1 m"]
+  answer(tab, "on an aqueduct, 28 m", 10)
+  expect tab.texts(css(".stars li"))[2]
+    == "★ Your air misses by 0.5 m That's over all eye heights, at 4.0 km. Up to 0.5 m earns the star."
 }
 
 test "the right footing in the wrong size earns nothing, and can't be taken back" {
