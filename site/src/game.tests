@@ -1,0 +1,67 @@
+import test_tabs { BrowserTab, css, open_tab, wait }
+
+with test_tabs
+
+// This earns two stars.
+fn open_with_first_answered() -> BrowserTab {
+  tab = open_tab("/?mirage=1")
+  tab.click("Lighthouse on an aqueduct, 28 m tall")
+  tab.type("How far", "10")
+  tab.click(css(".answer"))
+  tab
+}
+
+fn look_from(tab: BrowserTab, height: Int) {
+  tab.type("Eye height", "{height}")
+  tab.click("Look from {height} m")
+}
+
+fn saved_journal(tab: BrowserTab) -> Text { tab.stored(:local, "journal") else panic("it's saved") }
+
+// Changes the saved text behind the page's back, and returns it.
+fn damage(tab: BrowserTab, from: Str, to: Str) -> Text {
+  expect saved_journal(tab).contains(from)
+  tab.store(:local, "journal", saved_journal(tab).replace(from, to), is_heard: false)
+  saved_journal(tab)
+}
+
+fn notices(tab: BrowserTab) -> List<Text> {
+  tab.texts(css(".toast")).map(text => "{text.replace("×", "").trim()}")
+}
+
+const second_lost = "Your saved progress on mirage 2 couldn't be read, so it starts afresh."
+const all_lost = "Your saved progress couldn't be read, so every mirage starts afresh."
+
+test "a damaged survey costs only its own mirage, and the page says which" {
+  tab = open_with_first_answered()
+  tab.click("Next mirage")
+  look_from(tab, 9)
+  damaged = damage(tab, "[2,9]", "[2,99]")
+  tab.visit("/?mirage=1")
+  expect tab.is_visible("★ 2") and tab.count(css("#outcome")) == 1
+  expect notices(tab) == [second_lost]
+
+  tab.click("Next mirage")
+  expect tab.is_visible("3 looks left") and tab.stored(:local, "journal.unread") is none
+  look_from(tab, 5)
+  expect notices(tab) == [second_lost] and tab.stored(:local, "journal.unread") == damaged
+  tab.reload()
+  expect notices(tab) == [] and tab.is_visible("2 looks left") and tab.is_visible("★ 2")
+}
+
+test "a damaged pole site costs no survey, and a journal that's all lost gets a notice" {
+  tab = open_with_first_answered()
+  _ = damage(tab, `"pole_site":8`, `"pole_site":80`)
+  tab.reload()
+  expect tab.is_visible("★ 2") and tab.count(css("#outcome")) == 1 and notices(tab) == []
+  expect tab.value("How far") == "12" and tab.count(css(".suspect[aria-pressed=true]")) == 0
+
+  tab.store(:local, "journal", "[oops", is_heard: false)
+  tab.reload()
+  tab.set_frame_rate(1)
+  wait(1m)
+  expect tab.is_visible("★ 0") and notices(tab) == [all_lost]
+  tab.click("Dismiss")
+  look_from(tab, 5)
+  expect notices(tab) == [] and tab.stored(:local, "journal.unread") == "[oops"
+}
