@@ -1,4 +1,5 @@
 import test_tabs { BrowserTab, css, open_tab, wait }
+import ./rules/samples { saved_survey, saved_text, saved_trial, with_each_field_as }
 
 with test_tabs
 
@@ -64,4 +65,39 @@ test "a damaged pole site costs no survey, and a journal that's all lost gets a 
   tab.click("Dismiss")
   look_from(tab, 5)
   expect notices(tab) == [] and tab.stored(:local, "journal.unread") == "[oops"
+}
+
+// The page is open on another mirage, and may or may not hear of the damage before it next saves.
+test "whichever field of a mirage is damaged, a save keeps all the rest, and a loss is told once" {
+  set_time_limit(4m)
+  (is_survey, is_heard) = (each(true, false), each(true, false))
+  tab = open_tab("/?mirage=10")
+  tab.set_frame_rate(4)
+  (surveys, trials) = ([1, 2, 3].map(saved_survey), [1, 2, 3].map(saved_trial))
+  expected = saved_text(
+    if is_survey { [surveys[0], surveys[2]] } else { surveys },
+    [trials[0], trials[2], `[10,{"distance":12,"pole_site":POLE}]`],
+    latest: "10",
+  )
+
+  for i, entry in with_each_field_as(if is_survey { surveys[1] } else { trials[1] }, "true") {
+    damaged = if is_survey {
+      saved_text([surveys[0], entry, surveys[2]], trials)
+    } else {
+      saved_text(surveys, [trials[0], entry, trials[2]])
+    }
+
+    tab.store(:local, "journal", damaged, is_heard: is_heard)
+    if is_heard {
+      expect tab.is_visible(if is_survey { "★ 4" } else { "★ 6" })
+    }
+
+    pole = "{6 + i % 2}"
+    tab.type("Pole at", pole)
+    expect saved_journal(tab) == expected.replace("POLE", pole)
+    expect tab.stored(:local, "journal.unread") == damaged
+    expect notices(tab) == if is_survey { [second_lost] } else { [] }
+    if is_survey { tab.click("Dismiss") }
+    tab.store(:local, "journal.unread", none)
+  }
 }

@@ -1,4 +1,4 @@
-// Air and landmarks that several files' tests share.
+// Air, landmarks and saved text that several files' tests share.
 import ./air { Air, Layer }
 import ./footings { Footing }
 import ./landmark { Landmark, Placed }
@@ -27,4 +27,48 @@ pub fn dawn_air() -> Air {
 
 pub fn lighthouse(footing: Footing, height: Int = 24, distance: Distance = 9) -> Placed {
   Placed { landmark: Landmark { tower: :lighthouse, footing, height }, distance }
+}
+
+// The journal's entry for a mirage that has been answered, with every field filled in.
+pub fn saved_survey(number: Int) -> Text {
+  aloft_layers = `,{"kind":"aloft","level":20,"warmth":-3}`.repeat((number - 1) % 3)
+  layers = `[{"kind":"ground","level":8,"warmth":21}` + aloft_layers + "]"
+  placed = `{"landmark":{"tower":"windmill","footing":"mesa","height":28},"distance":11}`
+  `[NUMBER,{"looks":[2,9],"pole":8,"model":{"layers":LAYERS},"verdict":VERDICT}]`
+    .replace("VERDICT", `{"guess":PLACED,"truth":PLACED,"air_miss":26}`)
+    .replace("PLACED", placed)
+    .replace("LAYERS", layers)
+    .replace("NUMBER", "{number}")
+}
+
+pub fn saved_trial(number: Int) -> Text {
+  pick = `{"tower":"windmill","footing":"mesa","height":28}`
+  `[NUMBER,{"pick":PICK,"distance":7,"pole_site":9}]`
+    .replace("PICK", pick)
+    .replace("NUMBER", "{number}")
+}
+
+pub fn saved_text(surveys: [Text], trials: [Text], latest: Str = "1") -> Text {
+  `{"surveys":[SURVEYS],"trials":[TRIALS],"latest":LATEST}`
+    .replace("SURVEYS", surveys.join(","))
+    .replace("TRIALS", trials.join(","))
+    .replace("LATEST", latest)
+}
+
+// A copy of the entry for each field in it, at any depth, with `junk` as that field's value.
+pub fn with_each_field_as(entry: Str, junk: Str) -> List<Text> {
+  var copies = List<Text>()
+  for colon in 0..entry.size {
+    if entry[colon] != ':' { continue }
+    var end = colon + 1, depth = 0
+    while depth > 0 or entry[end] is not (',' | '}') {
+      if entry[end] is '[' | '{' { depth += 1 }
+      if entry[end] is ']' | '}' { depth -= 1 }
+      end += 1
+    }
+
+    copies.push("{entry[..colon + 1]}{junk}{entry[end..]}")
+  }
+
+  copies
 }
