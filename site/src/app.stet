@@ -1,3 +1,4 @@
+import widgets/toasts
 import ./game
 import ./views/charts { Charts }
 import ./views/kit { Kit }
@@ -26,5 +27,6 @@ view Page() {
       <Lineup/>
       if game.notes.verdict is some(ruling) { <Outcome ruling={ruling}/> }
     </main>
+    <toasts.ToastList/>
   </div>
 }

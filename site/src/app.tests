@@ -89,6 +89,7 @@ test "a journal that was saved long ago means what it did then" {
   tab.store(:local, "journal", old_journal)
   tab.visit("/")
   expect tab.address() == "/?mirage=300" and tab.is_visible("★ 1")
+  expect tab.count(css(".toast")) == 0
   expect tab.name_of(css(".suspect:has(mark)")) == "Windmill on a ship, 32 m tall"
   expect tab.texts(css(".stars div")) == [
     "Windmill on a ship, 32 m tall You said on a mesa, 29 m tall.",

@@ -1,9 +1,12 @@
 // The page's state, and the moves that change it.
+import json
 import router
 import storage
+import widgets/toasts
 import ./rules/journal { Journal }
 import ./rules/landmark { Placed }
 import ./rules/light { Distance, Eye, eye_near, first_eye, highest_eye, lowest_eye }
+import ./rules/salvage { salvage, undamaged }
 import ./rules/setter { set_puzzle }
 import ./rules/trial { Trial }
 import ./rules/weather { MirageNumber, weather_of }
@@ -13,7 +16,17 @@ const ride_meters_a_second = 1.8
 var mast_height = F64(first_eye)
 pub var is_riding = false
 
-live saved = storage.slot("journal", Journal {})
+// A slot takes its text whole or not at all, and keeps aside any that it refused. So `saved`
+// refuses a damaged journal, and falls back on what can be salvaged from the same text.
+live saved_text = storage.slot(
+  "journal",
+  json.encode(Journal {}),
+  from_text: as_it_is,
+  on.outside_change: tell_of_loss(),
+)
+
+live salvaged = salvage(@saved_text.value)
+live saved = storage.slot("journal", @salvaged.journal, from_text: undamaged)
 live asked_for = MirageNumber.of(router.query("mirage")?.to_int() else 0)
 
 pub live book = @saved.value
@@ -37,6 +50,8 @@ task complete_address {
   router.replace("?mirage={@number}")
 }
 
+task check_journal { tell_of_loss() }
+
 task start_afresh {
   restart on @number
 
@@ -56,6 +71,18 @@ task ride_the_mast {
     if @mast_height == F64(highest_eye) { direction = -1.0 }
     if @mast_height == F64(lowest_eye) { direction = 1.0 }
   }
+}
+
+fn as_it_is(text: Str) -> Text? { text }
+
+fn tell_of_loss() {
+  if @salvaged.loss is some(loss) { toasts.show(loss.notice(), kind: :warning, duration: 0s) }
+}
+
+fn save(change: pure fn(edit Journal)) {
+  // The text may have been damaged without this tab hearing of it.
+  @saved_text.read_again()
+  @saved.change(change)
 }
 
 pub fn start_ride() { @is_riding = @notes.is_over() }
@@ -78,17 +105,17 @@ pub fn move_pole_site(to: Distance) { keep_trial(Trial { ..@trial, pole_site: to
 
 fn keep_trial(changed: Trial) {
   current = @number
-  @saved.change(it => it.keep_trial(current, changed))
+  save(it => it.keep_trial(current, changed))
 }
 
 pub fn look() {
   (current, height) = (@number, @eye)
-  @saved.change(it => it.open(current).look(height))
+  save(it => it.open(current).look(height))
 }
 
 pub fn send_pole() {
   (current, site) = (@number, @trial.pole_site)
-  @saved.change(it => it.open(current).send_pole(site))
+  save(it => it.open(current).send_pole(site))
 }
 
 pub fn move_layer(index: Int, meters: F64, degrees: F64) {
@@ -96,10 +123,10 @@ pub fn move_layer(index: Int, meters: F64, degrees: F64) {
   layer = @notes.model.layers.get(index) else return
   if layer.moved_to(meters, degrees) == layer { return }
   current = @number
-  @saved.change(it => it.open(current).move_layer(index, meters, degrees))
+  save(it => it.open(current).move_layer(index, meters, degrees))
 }
 
 pub fn answer() {
   (current, asked, placed) = (@number, @mirage, @guess else return)
-  @saved.change(it => it.open(current).answer(asked, placed))
+  save(it => it.open(current).answer(asked, placed))
 }

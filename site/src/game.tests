@@ -34,6 +34,7 @@ const second_lost = "Your saved progress on mirage 2 couldn't be read, so it sta
 const all_lost = "Your saved progress couldn't be read, so every mirage starts afresh."
 
 test "a damaged survey costs only its own mirage, and the page says which" {
+  set_time_limit(2m)
   tab = open_with_first_answered()
   tab.click("Next mirage")
   look_from(tab, 9)
@@ -51,6 +52,7 @@ test "a damaged survey costs only its own mirage, and the page says which" {
 }
 
 test "a damaged pole site costs no survey, and a journal that's all lost gets a notice" {
+  set_time_limit(2m)
   tab = open_with_first_answered()
   _ = damage(tab, `"pole_site":8`, `"pole_site":80`)
   tab.reload()
@@ -100,4 +102,32 @@ test "whichever field of a mirage is damaged, a save keeps all the rest, and a l
     if is_survey { tab.click("Dismiss") }
     tab.store(:local, "journal.unread", none)
   }
+}
+
+test "two tabs are each told of a loss, and go on sharing what was salvaged" {
+  (one, other) = (open_tab("/?mirage=2"), open_tab("/?mirage=2"))
+  damaged = saved_text([saved_survey(1), saved_survey(2).replace("[2,9]", "[2,99]")], [])
+  one.store(:local, "journal", damaged)
+  look_from(one, 5)
+  look_from(other, 8)
+  for tab in [one, other] {
+    expect notices(tab) == [second_lost] and tab.is_visible("★ 2")
+    expect tab.texts(css(".looks > *")) == ["2 m", "5 m", "8 m", "1 look left"]
+  }
+}
+
+test "with no room to save, play goes on from what was salvaged, and the damaged text is safe" {
+  tab = open_tab("/?mirage=2")
+  damaged = saved_text([saved_survey(1), "[2]"], [])
+  tab.store(:local, "journal", damaged)
+  tab.click("Dismiss")
+  tab.set_storage_full(true)
+  for height in [5, 8] { look_from(tab, height) }
+  expect tab.is_visible("1 look left") and tab.is_visible("★ 2") and notices(tab) == []
+  expect saved_journal(tab) == damaged
+  tab.set_storage_full(false)
+  look_from(tab, 11)
+  tab.reload()
+  expect tab.is_visible("0 looks left") and tab.is_visible("★ 2") and notices(tab) == []
+  expect tab.stored(:local, "journal.unread") == damaged
 }

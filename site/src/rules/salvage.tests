@@ -1,0 +1,116 @@
+import ./samples { saved_survey, saved_text, saved_trial, with_each_field_as }
+
+fn journal_of(surveys: [Int], trials: [Int], latest: Str = "1") -> Journal {
+  json.decode<Journal>(
+    saved_text(surveys.map(saved_survey), trials.map(saved_trial), latest: latest)
+  )
+}
+
+fn expect_damaged(text: Str, journal: Journal, loss: Loss?) {
+  expect salvage(text) == Salvage { journal, loss }
+  expect undamaged(text) is none
+}
+
+test "a sound journal is read whole, with any field that a later version added skipped" {
+  numbers = List.filled_by(each(0, 1, 300), i => 300 - i)
+  journal = journal_of(numbers, numbers, latest: "7")
+  text = json.encode(journal).replace(`"looks"`, each(`"looks"`, `"mood":1,"looks"`))
+  expect salvage(text) == Salvage { journal, loss: none }
+  expect undamaged(text) == journal
+}
+
+// Some of these would stop a parser that read the whole text in one go.
+const junk: List<Text> = [
+  "true",
+  `"?"`,
+  "1e999",
+  `"\ud800"`,
+  `[{"a":1,"a":2}]`,
+  "[".repeat(200) + "]".repeat(200),
+]
+
+test "damage to any field of a survey loses that mirage alone, and names it" {
+  (at, value) = (each(0..3), junk[each(0..junk.size)])
+  numbers = [300, 1, 2]
+  others = numbers.filter(number => number != numbers[at])
+  var surveys = numbers.map(saved_survey)
+  for entry in with_each_field_as(saved_survey(numbers[at]), value) {
+    surveys[at] = entry
+    text = saved_text(surveys, numbers.map(saved_trial))
+    expect_damaged(text, journal_of(others, others), :surveys([numbers[at]]))
+  }
+}
+
+test "damage to any field of a trial loses that trial alone" {
+  for entry in with_each_field_as(saved_trial(2), junk[each(0..junk.size)]) {
+    text = saved_text([1, 2].map(saved_survey), [entry, saved_trial(1)])
+    expect_damaged(text, journal_of([1, 2], [1]), none)
+  }
+}
+
+test "damage to the list of trials or to the latest mirage loses only that" {
+  text = saved_text([saved_survey(2)], [saved_trial(2)], latest: "301")
+  expect_damaged(text, journal_of([2], [2]), none)
+  no_list = saved_text([saved_survey(2)], [], latest: "2").replace(`"trials":[]`, `"trials":7`)
+  expect_damaged(no_list, journal_of([2], [], latest: "2"), none)
+}
+
+test "an entry that isn't a mirage's number and its survey is reported, and displaces no other" {
+  (entry, number) = each<(Text, MirageNumber?)>(
+    ("[2]", 2),
+    (saved_survey(2).replace("26}}]", "26}},0]"), 2),
+    (saved_survey(2).replace("[2,\{", "[5,7,\{"), 5),
+    (saved_survey(2).replace("[2,\{", "[6,\{"), 6),
+    (saved_survey(2).replace("[2,\{", "[1,\{"), none),
+    (saved_survey(2).replace("[2,\{", `["2",{`), none),
+    (saved_survey(301), none),
+    ("[]", none),
+    ("null", none),
+  )
+
+  surveys: List<Text> = each([entry, saved_survey(1)], [saved_survey(1), entry])
+  expect_damaged(saved_text(surveys, [saved_trial(1)]), journal_of([1], [1]), :surveys([number]))
+}
+
+test "of two surveys that could be the same mirage's, the first is kept and the other reported" {
+  surveys = [saved_survey(1), saved_survey(1).replace("[2,9]", "[2]")]
+  expect_damaged(saved_text(surveys, []), journal_of([1], []), :surveys([none]))
+}
+
+test "a journal with no list of surveys to read is all lost" {
+  sound = saved_text([saved_survey(1)], [saved_trial(1)])
+  text = each(
+    "[oops",
+    "",
+    "\{}",
+    `{"surveys":null}`,
+    sound[..sound.size - 1],
+    sound.replace("surveys", "surveyz"),
+    sound.replace("trials", "surveys"),
+  )
+
+  expect_damaged(text, Journal {}, :everything)
+}
+
+test "whichever character is dropped or changed, no survey goes without a word" {
+  set_time_limit(2m)
+  sound = saved_text([1, 2].map(saved_survey), [saved_trial(1)])
+  put = each("", "0", "x", ",", "]", `"`)
+  for at in 0..sound.size {
+    found = salvage("{sound[..at]}{put}{sound[at + 1..]}")
+    expect found.journal.surveys.size == 2 or found.loss is not none
+  }
+}
+
+test "the notice gives the mirages' numbers in order, and counts those that have none" {
+  (lost, places, outcome): (List<MirageNumber?>, Str, Str) = each(
+    ([2], "mirage 2", "it starts"),
+    ([2, 2], "mirage 2", "it starts"),
+    ([10, 300, 9], "mirages 9, 10 and 300", "they start"),
+    ([none], "a mirage whose number is damaged", "it starts"),
+    ([none, 4, none], "mirage 4 and on 2 mirages whose numbers are damaged", "they start"),
+  )
+
+  expect Loss.surveys(lost).notice()
+    == "Your saved progress on {places} couldn't be read, so {outcome} afresh."
+}
