@@ -75,6 +75,9 @@ canvas.grabbable:active { cursor: grabbing; }
 .slider > * { grid-column: auto; }
 .slider .figure { text-align: right; font-variant-numeric: tabular-nums; }
 
+/* A notice may have hundreds of mirages to name. */
+.toast { align-items: baseline; max-height: 40dvh; overflow-y: auto; }
+
 /* In one column, the views stay in sight while the controls scroll beneath them. */
 @media (max-width: 56rem) {
   .page { padding-inline: 0.4rem; }

@@ -131,3 +131,17 @@ test "with no room to save, play goes on from what was salvaged, and the damaged
   expect tab.is_visible("0 looks left") and tab.is_visible("★ 2") and notices(tab) == []
   expect tab.stored(:local, "journal.unread") == damaged
 }
+
+test "a notice that names all 300 mirages fits a phone, and can be dismissed" {
+  tab = open_tab("/")
+  tab.resize(360, 640)
+  tab.store(:local, "journal", saved_text(List.filled_by(300, i => "[{i + 1}]"), []))
+  wait(1s)
+  expect tab.has_text(css(".toast"), "298, 299 and 300 couldn't be read")
+  for box in [css(".toast"), "Dismiss"].map(target => tab.bounding_box(target)) {
+    expect box.y > 320.0 and box.y + box.height <= 640.0
+  }
+
+  tab.click("Dismiss")
+  expect notices(tab) == []
+}
