@@ -11,22 +11,20 @@ import ./rules/setter { set_puzzle }
 import ./rules/trial { Trial }
 import ./rules/weather { MirageNumber, weather_of }
 
+const journal_key = "journal"
 const ride_meters_a_second = 1.8
 
 var mast_height = F64(first_eye)
 pub var is_riding = false
 
-// A slot takes its text whole or not at all, and keeps aside any that it refused. So `saved`
-// refuses a damaged journal, and falls back on what can be salvaged from the same text.
-live saved_text = storage.slot(
-  "journal",
-  json.encode(Journal {}),
-  from_text: as_it_is,
-  on.outside_change: tell_of_loss(),
-)
+// The journal's text as this tab last read or saved it, and what it salvaged when it last read it.
+var known_text = stored_text()
+var salvaged = salvage(@known_text)
 
-live salvaged = salvage(@saved_text.value)
-live saved = storage.slot("journal", @salvaged.journal, from_text: undamaged)
+// A slot keeps aside any text that it refused. So this one refuses a damaged journal, and falls
+// back on the salvage.
+live saved = storage.slot(journal_key, @salvaged.journal, from_text: undamaged)
+live other_tabs = storage.watch(journal_key, on.outside_change: salvage_if_changed())
 live asked_for = MirageNumber.of(router.query("mirage")?.to_int() else 0)
 
 pub live book = @saved.value
@@ -50,7 +48,7 @@ task complete_address {
   router.replace("?mirage={@number}")
 }
 
-task check_journal { tell_of_loss() }
+task tell_on_opening { tell_of_loss() }
 
 task start_afresh {
   restart on @number
@@ -73,7 +71,17 @@ task ride_the_mast {
   }
 }
 
-fn as_it_is(text: Str) -> Text? { text }
+fn stored_text() -> Text {
+  Storage.get(:local, journal_key) else json.encode(Journal {})
+}
+
+fn salvage_if_changed() {
+  text = stored_text()
+  if text == @known_text { return }
+  @known_text = text
+  @salvaged = salvage(text)
+  tell_of_loss()
+}
 
 fn tell_of_loss() {
   if @salvaged.loss is some(loss) { toasts.show(loss.notice(), kind: :warning, duration: 0s) }
@@ -81,8 +89,9 @@ fn tell_of_loss() {
 
 fn save(change: pure fn(edit Journal)) {
   // The text may have been damaged without this tab hearing of it.
-  @saved_text.read_again()
+  salvage_if_changed()
   @saved.change(change)
+  @known_text = stored_text()
 }
 
 pub fn start_ride() { @is_riding = @notes.is_over() }

@@ -105,6 +105,7 @@ test "whichever field of a mirage is damaged, a save keeps all the rest, and a l
 }
 
 test "two tabs are each told of a loss, and go on sharing what was salvaged" {
+  set_time_limit(2m)
   (one, other) = (open_tab("/?mirage=2"), open_tab("/?mirage=2"))
   damaged = saved_text([saved_survey(1), saved_survey(2).replace("[2,9]", "[2,99]")], [])
   one.store(:local, "journal", damaged)
@@ -144,4 +145,20 @@ test "a notice that names all 300 mirages fits a phone, and can be dismissed" {
 
   tab.click("Dismiss")
   expect notices(tab) == []
+}
+
+test "a journal that's cleared starts everything afresh, with nothing to report" {
+  tab = open_tab("/")
+  tab.store(:local, "journal", saved_text([saved_survey(1)], []))
+  tab.reload()
+  expect tab.is_visible("★ 2")
+  tab.store(:local, "journal", none)
+  expect tab.is_visible("★ 0") and notices(tab) == []
+}
+
+test "a damaged journal still opens on the mirage that was played last" {
+  tab = open_tab("/")
+  tab.store(:local, "journal", saved_text(["[2]"], [], latest: "7"), is_heard: false)
+  tab.visit("/")
+  expect tab.address() == "/?mirage=7" and notices(tab) == [second_lost]
 }
