@@ -30,7 +30,7 @@ live asked_for = MirageNumber.of(router.query("mirage")?.to_int() else 0)
 pub live book = @saved.value
 pub live number = @asked_for else @book.latest
 pub live notes = @book.survey_of(@number)
-pub live trial = @book.trial_of(@number)
+pub live trial = @book.trial_of(@number).within(@mirage.lineup)
 pub live sky = weather_of(@number)
 pub live mirage = set_puzzle(@number)
 pub live eye = eye_near(@mast_height)

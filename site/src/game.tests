@@ -69,6 +69,18 @@ test "a damaged pole site costs no survey, and a journal that's all lost gets a 
   expect notices(tab) == [] and tab.stored(:local, "journal.unread") == "[oops"
 }
 
+test "a pick that's damaged into one that isn't in the lineup goes back to the defaults" {
+  tab = open_tab("/")
+  look_from(tab, 9)
+  tab.click("Lighthouse on an aqueduct, 28 m tall")
+  tab.type("How far", "10")
+  tab.type("Pole at", "6")
+  _ = damage(tab, `"height":28`, `"height":280`)
+  tab.reload()
+  expect tab.is_disabled(css(".answer")) and tab.is_visible("2 looks left") and notices(tab) == []
+  expect tab.value("How far") == "12" and tab.value("Pole at") == "8"
+}
+
 // The page is open on another mirage, and may or may not hear of the damage before it next saves.
 test "whichever field of a mirage is damaged, a save keeps all the rest, and a loss is told once" {
   set_time_limit(4m)

@@ -10,3 +10,8 @@ Trial is Json
 pub fn Trial.guess(self) -> Placed? {
   @pick.map(landmark => Placed { landmark, distance: @distance })
 }
+
+// A pick that isn't in the lineup can only have come from a damaged journal.
+pub fn Trial.within(self, lineup: [Placed]) -> Trial {
+  if @pick is none or lineup.any(entry => entry.landmark == @pick) { self } else { Trial {} }
+}
