@@ -43,6 +43,41 @@ test "each handle moves its own layer" {
   expect layer_figures(tab) == ["0°", "4.0 m", "−3°", "8.5 m", "+4°", "17.5 m"]
 }
 
+// Whether each half pixel is dark, along a line of 14 pixels through a handle's middle.
+fn ink_along(tab: BrowserTab, middle: (F64, F64), way: (F64, F64)) -> List<Bool> {
+  List.filled_by(29, i => {
+    reach = 0.5 * F64(i - 14)
+    tab.color_at(css("#profile"), middle.0 + reach * way.0, middle.1 + reach * way.1).r < 130
+  })
+}
+
+// This goes by shape, so that the font doesn't matter. A line down the middle of a B crosses three
+// strokes. It crosses two of an A or a C, and only the C is open on the right.
+fn letter_at(tab: BrowserTab, degrees: F64, meters: F64) -> Str {
+  middle = on_profile(tab, degrees, meters)
+  down = ink_along(tab, middle, (0.0, 1.0))
+  strokes = List.filled_by(28, i => down[i + 1] and not down[i]).count(starts => starts)
+  is_open = not ink_along(tab, middle, (1.0, 0.0))[14..].has(true)
+  match (strokes, is_open) {
+    (2, false) => "A"
+    (3, false) => "B"
+    (2, true) => "C"
+    else => "?"
+  }
+}
+
+test "each handle bears the letter of the layer that it moves, even once they've crossed" {
+  tab = open_tab("/?mirage=3")
+  tab.resize(1280, 800, pixel_ratio: 2.0)
+  expect [4.0, 10.0, 16.0].map(meters => letter_at(tab, 0.0, meters)) == ["A", "B", "C"]
+  point_on_profile(tab, 0.0, 16.0)
+  tab.pointer_down()
+  point_on_profile(tab, 5.0, 7.0)
+  tab.pointer_up()
+  expect tab.value("Height of layer C") == "14"
+  expect letter_at(tab, 5.0, 7.0) == "C" and letter_at(tab, 0.0, 10.0) == "B"
+}
+
 test "a drag that starts away from the handles moves nothing" {
   tab = open_tab("/")
   point_on_profile(tab, 20.0, 25.0)
@@ -311,4 +346,45 @@ test "the side view's eye, its fan of rays and the pole's site are where the pla
   expect brightest(tab, 3.0, 26.0, 29.0) > 80
   tab.type("Pole at", "7")
   expect brightest(tab, 3.0, 26.0, 29.0) < 40
+}
+
+// How high the side view draws the eye, in meters, from the amber pixels beside its pupil.
+fn drawn_eye_height(tab: BrowserTab) -> F64 {
+  floor = tab.bounding_box(css("#side")).height - 22.0
+  rows = List
+    .filled_by(50, i => floor.floor() - F64(i) - 0.5)
+    .filter(y => tab.color_at(css("#side"), 35.0, y).r > 200)
+  38.0 * (1.0 - rows.sum() / F64(rows.size) / floor)
+}
+
+fn telescope_strip(tab: BrowserTab) -> List<TestColor> {
+  box = tab.bounding_box(css("#telescope"))
+  List.filled_by(
+    40,
+    i => tab.color_at(css("#telescope"), box.width / 2.0, box.height * F64(i) / 40.0),
+  )
+}
+
+// A ride climbs 0.36 m in each of these frames, and the shimmer is off.
+test "a ride passes through the heights between whole meters, in the side view and the telescope" {
+  set_time_limit(2m)
+  tab = open_tab("/")
+  tab.set_reduced_motion(true)
+  tab.set_frame_rate(5)
+  tab.click("Lighthouse on a mesa, 28 m tall")
+  tab.click(css(".answer"))
+  tab.click("Ride the mast")
+  var heights = List<F64>(), strips = List<List<TestColor>>()
+  for _ in 0..8 {
+    wait(200ms)
+    if tab.value("Eye height") != "3" { continue }
+    heights.push(drawn_eye_height(tab))
+    strips.push(telescope_strip(tab))
+  }
+
+  expect heights.size >= 2 and heights.all(height => 2.4 < height < 3.6)
+  for i in 1..heights.size {
+    expect 0.2 < heights[i] - heights[i - 1] < 0.55
+    expect strips[i] != strips[i - 1]
+  }
 }

@@ -1,5 +1,6 @@
 import test_tabs { BoundingBox, BrowserTab, css, open_tab, wait }
-import ../rules/air { Air }
+import ../paint/scenery { backdrop, colors_of, css_color }
+import ../rules/air { Air, Layer }
 import ../rules/landmark { Landmark }
 import ../rules/samples { aloft, dawn_air }
 import ../rules/shapes { Paint, paint_at, slice }
@@ -219,6 +220,52 @@ test "the telescope shows the true landmark through that same air, whatever has 
 
     expect rows.count(((_, color)) => color is not none) >= 10
   }
+}
+
+// The color of the hill, cloud or sun that's at this point of dusk's backdrop, or else "sky". This
+// is none within a meter of a change of color, to either side.
+fn scenery_at(across: F64, height: F64) -> Text? {
+  colors = [across - 1.0, across, across + 1.0].map(x => {
+    front =
+      backdrop(:dusk).last_where(((parts, _)) => paint_at(slice(parts, height), x) is not none)
+    front.map(((_, color)) => css_color(color)) else "sky"
+  })
+
+  if colors.all(color => color == colors[1]) { colors[1] } else { none }
+}
+
+test "each row shows the hills and the sun where its ray reaches 8 km, through the true air" {
+  set_time_limit(2m)
+  tab = open_tab("/?mirage=2")
+  tab.set_reduced_motion(true)
+  eye = each(2, 11)
+  tab.type("Eye height", "{eye}")
+  if eye == 11 { tab.click("Look from 11 m") }
+  ground = Layer { kind: :ground, level: 8, warmth: 18 }
+  air = Air { layers: [ground, Layer { kind: :aloft, level: 23, warmth: -3 }] }
+  sight = Sight { air, eye, range: 8.0 }
+  paints = backdrop(:dusk).map(((_, color)) => css_color(color))
+  var seen = Set<Text>()
+
+  // The sun's middle is 36 m to the left.
+  for across in [-90.0, -44.0, -36.0, 50.0, 110.0] {
+    rows = rows_of(tab, "#telescope", sight, height => scenery_at(across, height))
+    box = tab.bounding_box(css("#telescope"))
+    x = box.width / 2.0 + box.height * (across / 8.0) / 16.0
+
+    // Ripples in the sand fray the last few rows above it.
+    shore = rows.last_where(((_, color)) => color is not none)?.0 else panic("some rows show")
+    for (y, expected) in rows.filter(((y, _)) => y < shore - 12.0) {
+      wanted = expected else continue
+      color = color_on(tab, "#telescope", x, y)
+      expect (across, y, if paints.has(color) { color } else { "sky" }) == (across, y, wanted)
+      seen.add(wanted)
+    }
+  }
+
+  dusk = colors_of(:dusk)
+  expect seen.has("sky")
+    and [dusk.sun, dusk.far, dusk.near].all(color => seen.has(css_color(color)))
 }
 
 // The poles are drawn within 13 pixels of the seam, on each side of it.
