@@ -1,6 +1,7 @@
 // Reads a saved journal an entry at a time, so that damage costs only the entry that it's in.
 import json { Json, RawJson }
 import ./journal { Journal }
+import ./setter { set_puzzle }
 import ./survey { Survey }
 import ./trial { Trial }
 import ./weather { MirageNumber, weather_of }
@@ -20,7 +21,7 @@ data Entry<T> { number: MirageNumber?, value: T? }
 pub fn salvage(text: Str) -> Salvage {
   outline = json.try_decode<Outline>(text)
     else return Salvage { journal: Journal {}, loss: :everything }
-  (surveys, left_out) = sort_out(outline.surveys.map(read_survey))
+  (surveys, left_out) = sort_out(likeliest_first(outline.surveys.map(read_survey)))
 
   // If a mirage still has its survey, an entry that was left out had the wrong number.
   lost = left_out.map(number => if number is some(n) and surveys.has(n) { none } else { number })
@@ -56,6 +57,19 @@ fn read_survey(raw: RawJson) -> Entry<Survey> {
   kinds = weather_of(number).blank_air().layers.map(layer => layer.kind)
   if notes.model.layers.map(layer => layer.kind) == kinds { return entry }
   Entry { number, value: none }
+}
+
+// A damaged number can leave one mirage with two surveys, and then an answer shows whose it is.
+fn likeliest_first(entries: [Entry<Survey>]) -> List<Entry<Survey>> {
+  ranked = entries.map(entry => (doubt_about(entry, entries), entry))
+  ranked.sorted_by(((doubt, _)) => doubt).map(((_, entry)) => entry)
+}
+
+// Setting a puzzle is slow, so that's only done for a number that's disputed.
+fn doubt_about(entry: Entry<Survey>, entries: [Entry<Survey>]) -> Int {
+  (some(number), some(ruling)) = (entry.number, entry.value?.verdict) else return 1
+  if entries.count(other => other.number == number) == 1 { return 1 }
+  if ruling.truth == set_puzzle(number).truth { 0 } else { 2 }
 }
 
 // Gives what's kept for each mirage, and the number on each entry that's left out.

@@ -72,6 +72,23 @@ test "an entry that isn't a mirage's number and its survey is reported, and disp
   expect_damaged(saved_text(surveys, [saved_trial(1)]), journal_of([1], [1]), :surveys([number]))
 }
 
+fn played(number: MirageNumber, is_answered: Bool) -> Survey {
+  var notes = Survey(weather_of(number).blank_air())
+  notes.look(4 + number)
+  if is_answered { notes.answer(set_puzzle(number), set_puzzle(number).truth) }
+  notes
+}
+
+// Mirages 1 and 4 are both at noon.
+test "a survey whose number became another's doesn't displace it, if either is answered" {
+  set_time_limit(2m)
+  (is_own_answered, is_stray_answered) = each((true, true), (true, false), (false, true))
+  (own, stray) = (played(4, is_own_answered), played(1, is_stray_answered))
+  listed: List<Survey> = each([own, stray], [stray, own])
+  text = saved_text(listed.map(notes => "[4,{json.encode(notes)}]"), [])
+  expect_damaged(text, Journal { surveys: Map.of([own], notes => (4, notes)) }, :surveys([none]))
+}
+
 test "of two surveys that could be the same mirage's, the first is kept and the other reported" {
   surveys = [saved_survey(1), saved_survey(1).replace("[2,9]", "[2]")]
   expect_damaged(saved_text(surveys, []), journal_of([1], []), :surveys([none]))
