@@ -37,7 +37,11 @@ Only what can't be read is lost.
 - If only its pick, distance or pole site is damaged, those three go back to their defaults, and the survey stays.
 - If the journal can't be read at all, everything starts afresh.
 
-Whenever a survey is lost, a notice says so until it's dismissed, with the mirages' numbers where they can be read. At the next save, the damaged text is copied to the storage key `journal.unread`, and after that a reload shows no notice.
+Whenever a survey is lost, a notice says so until it's dismissed, with the mirages' numbers where they can be read. At the next save, the damaged text is copied to the storage key `journal.unread`, or `journal.unread.2` and so on if that's taken. Until that save a reload shows the notice again, and after it there's none.
+
+The journal can't be read at all if it isn't JSON, or has no list of surveys. A survey can't be read if it breaks a rule, if its number isn't a mirage's, or if its layers aren't those of that mirage's weather. Of two with the same number, an answer's truth shows which to keep, and failing that it's the first. A pick that isn't in the lineup counts as damaged, but no text is kept aside for it.
+
+There's no checksum, so damage that leaves a possible journal goes unnoticed. That includes a look changed from 9 m to 8 m, a survey renumbered to an unplayed mirage of the same weather, and a misspelled `pole` or `verdict`, which is skipped as a later version's field would be.
 
 ## The rules that it keeps
 
@@ -55,6 +59,8 @@ Two landmarks are compared on a grid of 80 by 48 cells, counting the cells that 
 - The landmark and the distance are each marked right just when they're the true ones.
 - A look has a miss only once the pole is out, and it's measured on the pole where it was sent. The air's star is judged on a pole at 4 km from all 16 heights, and is earned just when that rounded miss is 0.5 m or less. Working out a miss is only tested.
 - An answer's count of stars is the number that it earned.
+- A miss earns a tick just when it's within the table's limit for the pole's distance, and no miss over 0.5 m does. That the kit shows that tick and that limit is only tested.
+- Once a saved journal's entries have been read, each is either kept or counted as left out, and a mirage gets the first readable one with its own number. Reading the entries, putting two with one number in order, and the notice are only tested.
 
 The rules about the lineup are checked on every puzzle as it's set, and one that fails is thrown away. What's proved is that no puzzle gets past that check. The rules about a survey's looks are checked again when a saved one is read.
 
@@ -66,11 +72,13 @@ The proofs are about calls that return, and stop at the edge of rules/. Beyond i
 - That each of the 300 numbers means the puzzle that's recorded for it, and that no landmark has been redrawn. That test runs as native code, and page tests open a few of the numbers in the browser. `stet test --js site/src/rules/numbering.tests` tries all 300 as JavaScript.
 - That all 300 have six different landmarks, and open on a tower and its reflection. In each, looks from 6, 11 and 16 m show every decoy differing visibly, the true air earns its star, and an untouched model doesn't.
 - What the page draws. Pixels of the pole, the true landmark and the side view's colored rays are compared with the plain ray tracer's, from several heights and at several distances.
+- That the hills and the sun are where the plain ray tracer puts them at 8 km, in sampled rows of mirage 2. That each of the chart's handles bears its layer's letter, and that a ride passes between whole meters.
+- That damage to any field of a saved mirage costs only what holds it, that a lost survey gets its notice, and that the text is kept aside. That's tried with a second tab and with full storage too.
 - That the page gives neither the truth nor the true air away before the answer.
 - That a move touches only its own mirage, that saving loses nothing, that the pick and the sliders are there after a reload, and the total of stars.
 - Dragging by mouse and by finger, second tabs, the layout on a phone, and that no label covers a pole.
 
-Nothing checks how the sky, the hills and the sand look, the letters on the chart's handles, or that a ride is smooth between whole meters.
+Nothing checks the shading of the sky, or how the sand looks.
 
 ## Choices and limits
 
@@ -83,7 +91,7 @@ Nothing checks how the sky, the hills and the sand look, the letters on the char
 - Tabs on the same mirage share everything but the eye's height and the tracing, and each visit opens on the look from 2 m.
 - Each mirage is answered once. Clearing the site's data starts them all again.
 - A mirage's number is its seed, and it's all that a saved survey or a link has. So site/src/rules/mirages.txt records the puzzle for each number, and a test fails if a change to the setter, the optics or the landmarks' shapes alters one. Never edit that record to suit a change.
-- It uses Stet's look and its dialog. It has no table, tabs or menus, so no other ready-made part fits.
+- It uses Stet's look, its dialog and its toasts. It has no table, tabs or menus, so no other ready-made part fits.
 
 ## The code
 
