@@ -17,6 +17,28 @@ There are 300 mirages. Noon has one layer, dusk two and dawn three. Each has an 
 
 It's written in Stet, whose pages are experimental. It has only been tried in Chromium.
 
+## The workshop
+
+The masthead leads to a workshop, where you build a mirage of your own. An answered mirage or challenge can be opened there too, with its true air and landmark.
+
+- You set the weather, each layer, the pole, and any tower on any footing, from 10 to 40 m tall and 3 to 6 km away. When the weather changes, the layers that remain keep their settings, and added ones start as in an untouched model.
+- The second eyepiece shows the same scene with no layers. Looks are free, and the mast can be ridden.
+- The address holds every setting and the eye's height, and nothing is saved. Back leaves in one step. An address with a setting that's missing or out of range gives the opening scene and a notice.
+
+## Challenges
+
+"Set as a challenge" gives a link that's played as a numbered mirage is, with the workshop's air and landmark as the truth. Its forecast gives only the number of layers, and its stars don't count toward the total.
+
+The lineup is that tower on three footings, in the true size and one other: another height from 10 to 40 m, at another distance. It keeps the rules of a numbered lineup, and looks from 6, 11 and 16 m give every decoy away. A scene is refused for the first of these that applies:
+
+1. From 2 m, the landmark covers no cell.
+2. Its footing shows from 2 m: fewer than two others resemble it there.
+3. There's no fair lineup.
+
+The maker is then offered the nearest height that would be accepted, and the taller on a tie. If there's none, the page suggests changing the air or the distance.
+
+The same air and landmark always give the same link and lineup. The link is scrambled so that nobody reads the answer at a glance, but it won't withstand code-breaking: the page itself has all that's needed to read it. A link that's cut short, has a character of its code changed, or holds a scene that would be refused shows a message and no puzzle.
+
 ## Ticks
 
 Once the pole is out, each look shows how far your rays miss it, and the page shows the limit for a tick. A near pole forgives more, so its limit is tighter. A miss is rounded to a tenth here too, before it's judged.
@@ -40,6 +62,8 @@ Only what can't be read is lost.
 Whenever a survey is lost, a notice says so until it's dismissed, with the mirages' numbers where they can be read. At the next save, the damaged text is copied to the storage key `journal.unread`, or `journal.unread.2` and so on if that's taken. Until that save a reload shows the notice again, and after it there's none.
 
 The journal can't be read at all if it isn't JSON, or has no list of surveys. A survey can't be read if it breaks a rule, if its number isn't a mirage's, or if its layers aren't those of that mirage's weather. Of two with the same number, an answer's truth shows which to keep, and failing that it's the first. A pick that isn't in the lineup counts as damaged, but no text is kept aside for it.
+
+Each challenge's progress is kept by the same rules, under its link's code, and a notice calls it "a challenge". Challenges have a storage key of their own, `challenges`, so their damaged text goes to `challenges.unread` at the next save in a challenge. Damage to either key costs nothing in the other.
 
 There's no checksum, so damage that leaves a possible journal goes unnoticed. That includes a look changed from 9 m to 8 m, a survey renumbered to an unplayed mirage of the same weather, and a misspelled `pole` or `verdict`, which is skipped as a later version's field would be.
 
