@@ -16,6 +16,14 @@ Placed is Json
 
 pub fn Landmark.description(self) -> Text { "{@tower.title} {@footing.phrase}, {@height} m tall" }
 
+pub fn Placed.on(self, footing: Footing) -> Placed {
+  Placed { ..self, landmark: Landmark { ..@landmark, footing } }
+}
+
+pub fn Placed.resized(self, height: Int, distance: Distance) -> Placed {
+  Placed { landmark: Landmark { ..@landmark, height }, distance }
+}
+
 // Its shapes in meters, from back to front. It's no wider than it is tall.
 pub fn Landmark.shapes(self) -> List<Shape> {
   scale = F64(@height) / 100.0

@@ -23,6 +23,7 @@ pub const every_eye: List<Eye> = List.filled_by(highest_eye, i => lowest_eye + i
 pub const nearest = 6
 pub const farthest = 12
 pub type Distance = Int where nearest <= it <= farthest
+pub const every_distance: List<Distance> = List.filled_by(farthest - nearest + 1, i => nearest + i)
 
 pub fn km(distance: Distance) -> F64 { F64(distance) / 2.0 }
 

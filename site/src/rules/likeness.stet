@@ -1,7 +1,7 @@
 // Measures how different two landmarks look in the telescope.
 import ./air { Air }
 import ./landmark { Placed }
-import ./light { Eye, Ray, follow, km }
+import ./light { Eye, Ray, every_eye, follow, km, lowest_eye }
 import ./scene { half_field, row_angles }
 import ./shapes { Paint, paint_at, slice }
 
@@ -67,4 +67,34 @@ pub fn difference(air: Air, eye: Eye, one: Placed, other: Placed) -> Int {
 
   viewpoint = Viewpoint(air, eye)
   viewpoint.picture(one).difference(viewpoint.picture(other))
+}
+
+pub fn Picture.is_blank(self) -> Bool {
+  claim result == (cells_covered(self, self) == 0)
+
+  @cells.all(cell => cell is none)
+}
+
+// Makes many comparisons in one air. It traces each viewpoint once, and has the pictures that it
+// was told to keep.
+pub type Album {
+  pub readonly air: Air,
+  viewpoints: List<Viewpoint>,
+  kept: Map<(Eye, Placed), Picture>,
+}
+
+pub fn Album.new(air: Air) -> Album {
+  Album { air, viewpoints: every_eye.map(eye => Viewpoint(air, eye)), kept: Map() }
+}
+
+pub fn Album.keep(edit self, eye: Eye, placed: Placed) {
+  @kept[(eye, placed)] = @picture(eye, placed)
+}
+
+pub fn Album.picture(self, eye: Eye, placed: Placed) -> Picture {
+  @kept.get((eye, placed)) else @viewpoints[eye - lowest_eye].picture(placed)
+}
+
+pub fn Album.difference(self, eye: Eye, one: Placed, other: Placed) -> Int {
+  @picture(eye, one).difference(@picture(eye, other))
 }

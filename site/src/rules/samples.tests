@@ -1,8 +1,11 @@
 // Air, landmarks and saved text that several files' tests share.
+import random
 import ./air { Air, Layer }
+import ./design { Design, Height }
 import ./footings { Footing }
 import ./landmark { Landmark, Placed }
 import ./light { Distance }
+import ./towers { Tower }
 
 pub fn still_air() -> Air { Air { layers: [] } }
 
@@ -27,6 +30,37 @@ pub fn dawn_air() -> Air {
 
 pub fn lighthouse(footing: Footing, height: Int = 24, distance: Distance = 9) -> Placed {
   Placed { landmark: Landmark { tower: :lighthouse, footing, height }, distance }
+}
+
+// With the defaults, this is the workshop's opening scene.
+pub fn pagoda_design(height: Height = 25, air: Air = hot_sand()) -> Design {
+  landmark = Landmark { tower: :pagoda, footing: :elephant, height }
+  Design { air, truth: Placed { landmark, distance: 9 } }
+}
+
+// No numbered dawn is like this one, since it has no cool layer.
+pub fn warm_dawn() -> Air {
+  Air {
+    layers: hot_sand().layers + [
+      Layer { kind: :aloft, level: 20, warmth: 2 },
+      Layer { kind: :aloft, level: 32, warmth: 3 },
+    ],
+  }
+}
+
+// Every setting is drawn evenly from all that the workshop allows.
+pub fn drawn_design(seed: Int) -> Design {
+  var rng = random.new(seed)
+  var layers: List<Layer> = [
+    Layer { kind: :ground, level: 4 + rng.below(13), warmth: rng.below(27) },
+  ]
+  for _ in 0..rng.below(3) {
+    layers.push(Layer { kind: :aloft, level: 12 + rng.below(25), warmth: rng.below(13) - 6 })
+  }
+
+  (tower, footing) = (Tower.all[rng.below(6)], Footing.all[rng.below(8)])
+  landmark = Landmark { tower, footing, height: 10 + rng.below(31) }
+  Design { air: Air { layers }, truth: Placed { landmark, distance: 6 + rng.below(7) } }
 }
 
 // The journal's entry for a mirage that has been answered, with every field filled in.

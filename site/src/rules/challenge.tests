@@ -1,0 +1,130 @@
+import ./air { Air, Layer }
+import ./landmark { Landmark }
+import ./light { Distance }
+import ./likeness { difference }
+import ./samples { drawn_design, pagoda_design, warm_dawn }
+import ./setter { set_puzzle }
+
+fn heights_of(mirage: Puzzle) -> List<Int> { mirage.lineup.map(entry => entry.landmark.height) }
+
+fn cold_sand() -> Air {
+  Air { layers: [Layer { kind: :ground, level: 10, warmth: 0 }] }
+}
+
+test "the opening scene is accepted, and so are two that are like it" {
+  expect heights_of(set_challenge(pagoda_design())) == [25, 25, 25, 28, 28, 28]
+  expect heights_of(set_challenge(pagoda_design(height: 24))) == [24, 24, 24, 27, 27, 27]
+  expect heights_of(set_challenge(pagoda_design(air: warm_dawn()))) == [22, 22, 22, 25, 25, 25]
+}
+
+// A landmark that can't be seen has no fair lineup either, and nor has one whose footing shows.
+test "a scene is refused for the first reason that applies" {
+  expect set_challenge(pagoda_design(height: 10)) fails :out_of_sight
+  expect set_challenge(pagoda_design(height: 40)) fails :footing_shows
+  expect set_challenge(pagoda_design(height: 21)) fails :no_fair_lineup
+  expect set_challenge(pagoda_design(air: cold_sand())) fails :footing_shows
+}
+
+// This is the ticket's rule for a lineup, apart from what `Puzzle.checked` sees to.
+fn expect_fair(made: Design, mirage: Puzzle) {
+  expect mirage.air == made.air and mirage.truth == made.truth and mirage.lineup.size == 6
+  (short, tall) = (mirage.lineup[0], mirage.lineup[3])
+  expect 10 <= short.landmark.height < tall.landmark.height <= 40
+    and short.distance != tall.distance
+  footings = mirage.lineup[..3].map(entry => entry.landmark.footing)
+  expect Set.of(footings).size == 3
+  for i, entry in mirage.lineup {
+    size = if i < 3 { short } else { tall }
+    landmark = Landmark {
+      ..made.truth.landmark,
+      footing: footings[i % 3],
+      height: size.landmark.height,
+    }
+
+    expect entry == Placed { landmark, distance: size.distance }
+    expect entry == made.truth or is_given_away(made, entry)
+  }
+}
+
+fn is_given_away(made: Design, decoy: Placed) -> Bool {
+  eyes: List<Eye> = [6, 11, 16]
+  eyes.any(eye => difference(made.air, eye, made.truth, decoy) >= 45)
+}
+
+test "each of the 300 mirages is accepted, and nothing in the lineup is a good bet" {
+  set_time_limit(5m)
+  var by_place = List.filled(6, 0), by_footing = List.filled(3, 0)
+  for number in 1..=300 {
+    numbered = set_puzzle(number)
+    made = Design { air: numbered.air, truth: numbered.truth }
+    mirage = set_challenge(made)
+    expect_fair(made, mirage)
+    by_place[mirage.lineup.find(made.truth) else panic("the truth is there")] += 1
+
+    // Nor is the truth given away by being the first or the last of the footings on their list.
+    rank = mirage.lineup[..3].count(entry => {
+      Int(entry.landmark.footing) < Int(made.truth.landmark.footing)
+    })
+
+    by_footing[rank] += 1
+  }
+
+  expect by_place.all(count => 30 <= count <= 70) and by_footing.all(count => 70 <= count <= 130)
+}
+
+fn variant_of(made: Design, footing: Footing, height: Int, distance: Distance) -> Placed {
+  Placed { landmark: Landmark { tower: made.truth.landmark.tower, footing, height }, distance }
+}
+
+// A slow, plain search, which hands whole lineups to the numbered mirages' own check.
+fn plain_refusal(made: Design) -> Refusal? {
+  (air, truth) = (made.air, made.truth)
+  (own, own_height) = (truth.landmark.footing, truth.landmark.height)
+
+  // Only a blank picture is no different from that of a landmark with no height.
+  if difference(air, 2, truth, variant_of(made, own, 0, 6)) == 0 { return :out_of_sight }
+  alike = Footing.all.filter(footing => {
+    difference(air, 2, truth, variant_of(made, footing, own_height, truth.distance)) <= 20
+  })
+
+  if alike.size < 3 { return :footing_shows }
+  for height in 10..=40 {
+    for distance in 6..=12 {
+      if height == own_height or distance == truth.distance { continue }
+      if difference(air, 2, truth, variant_of(made, own, height, distance)) > 20 { continue }
+      for i, one in alike {
+        for another in alike[..i] {
+          if one == own or another == own { continue }
+          lineup = [own, one, another].flat_map(footing => [
+            variant_of(made, footing, own_height, truth.distance),
+            variant_of(made, footing, height, distance),
+          ])
+
+          if not lineup[1..].all(decoy => is_given_away(made, decoy)) { continue }
+          if Puzzle.checked(air, lineup, truth) is not none { return none }
+        }
+      }
+    }
+  }
+
+  :no_fair_lineup
+}
+
+fn refusal_of(made: Design) -> Refusal? {
+  mirage = set_challenge(made) catch why { return why }
+  expect_fair(made, mirage)
+  none
+}
+
+test "a scene is accepted just when a plain search finds it a lineup" {
+  set_time_limit(5m)
+  var outcomes = Map<Refusal?, Int>()
+  for seed in 0..300 {
+    made = drawn_design(seed)
+    outcome = refusal_of(made)
+    expect (seed, outcome) == (seed, plain_refusal(made))
+    outcomes.get_or_insert(outcome, 0) += 1
+  }
+
+  expect outcomes.size == 4 and outcomes.all((_, count) => count >= 10)
+}

@@ -1,0 +1,53 @@
+// The air and the landmark that a player makes in the workshop, which may become a challenge.
+import ./air { Air }
+import ./landmark { Placed }
+
+pub const shortest = 10
+pub const tallest = 40
+pub type Height = Int where shortest <= it <= tallest
+pub const every_height: List<Height> = List.filled_by(tallest - shortest + 1, i => shortest + i)
+
+pub data Design { air: Air, truth: Placed }
+  where has_a_weather(air) and shortest <= truth.landmark.height <= tallest
+
+// There's a layer on the ground, and then up to two aloft.
+fn has_a_weather(air: Air) -> Bool {
+  match air.layers {
+    [a] => a.kind == :ground
+    [a, b] => a.kind == :ground and b.kind == :aloft
+    [a, b, c] => a.kind == :ground and b.kind == :aloft and c.kind == :aloft
+    else => false
+  }
+}
+
+// This is none if the workshop couldn't have made it.
+pub fn Design.checked(air: Air, truth: Placed) -> Design? {
+  claim if result is some(made) { made.air == air and made.truth == truth }
+
+  if not has_a_weather(air) or Height.of(truth.landmark.height) is none { return none }
+  Design { air, truth }
+}
+
+pub fn Design.with_height(self, height: Height) -> Design {
+  Design { ..self, truth: @truth.resized(height, @truth.distance) }
+}
+
+// The whole design in ten numbers from 0 to 31. Links and lineups are made from these, so they
+// must never change. A layer that's missing is two zeros.
+pub fn Design.digits(self) -> List<Int> {
+  layers = @air.layers.flat_map(layer => {
+    [1 + layer.level - layer.kind.lowest, layer.warmth - layer.kind.coolest]
+  })
+
+  landmark = @truth.landmark
+  [Int(landmark.tower), Int(landmark.footing), landmark.height - shortest, @truth.distance]
+    + layers
+    + List.filled(6 - layers.size, 0)
+}
+
+// No two designs have the same seed.
+pub fn Design.seed(self) -> Int {
+  var seed = 0
+  for digit in @digits() { seed = 32 * seed + digit }
+  seed
+}
