@@ -3,7 +3,7 @@
 // A link has only the design, so the lineup that's chosen for one must never change. This draws
 // only by `shuffle`, which Stet keeps the same in every release.
 import random
-import ./design { Design, every_height }
+import ./design { Design, Height, every_height }
 import ./footings { Footing }
 import ./landmark { Placed }
 import ./light { Eye, every_distance, every_eye, first_eye }
@@ -21,6 +21,20 @@ pub fn set_challenge(made: Design) -> Puzzle {
   set_with(edit album, made)
 }
 
+// The nearest height at which the design would be accepted, and the taller of two that are as near.
+pub fn nearest_fair_height(made: Design) -> Height? {
+  // Every height is compared with the same sizes, so each of those is only drawn once.
+  var album = Album(made.air)
+  for size in every_size(made.truth) { album.keep(first_eye, size) }
+  own = made.truth.landmark.height
+  for height in every_height.sorted_by(height => ((height - own).abs(), -height)) {
+    _ = set_with(edit album, made.with_height(height)) catch _ { continue }
+    return height
+  }
+
+  none
+}
+
 fn set_with(edit album: Album, made: Design) -> Puzzle {
   truth = made.truth
   album.keep(first_eye, truth)
@@ -30,7 +44,11 @@ fn set_with(edit album: Album, made: Design) -> Puzzle {
   })
 
   if footings.size < 2 { fail Refusal.footing_shows }
-  var sizes = other_sizes(truth).filter(size => resembles(album, truth, size))
+  var sizes = every_size(truth).filter(size => {
+    size.landmark.height != truth.landmark.height
+      and size.distance != truth.distance
+      and resembles(album, truth, size)
+  })
 
   // The choice is left to chance, so that nothing about the lineup itself points to the truth.
   var rng = random.new(made.seed())
@@ -51,13 +69,9 @@ fn set_with(edit album: Album, made: Design) -> Puzzle {
   Puzzle.checked(made.air, lineup, truth) else panic("each entry was found to be fair")
 }
 
-// The same landmark at each other height and distance.
-fn other_sizes(truth: Placed) -> List<Placed> {
-  every_height
-    .flat_map(height => every_distance.map(distance => truth.resized(height, distance)))
-    .filter(
-      size => size.landmark.height != truth.landmark.height and size.distance != truth.distance
-    )
+// The same landmark at each height and distance.
+fn every_size(placed: Placed) -> List<Placed> {
+  every_height.flat_map(height => every_distance.map(distance => placed.resized(height, distance)))
 }
 
 // The first of these sizes that makes a fair lineup, and the first two footings that it takes.
@@ -68,12 +82,15 @@ fn first_fair(
   footings: [Footing],
 ) -> (Placed, Footing, Footing)? {
   if not is_fair_elsewhere(album, truth, truth) { return none }
-  usable = footings.filter(footing => is_fair_decoy(album, truth, truth.on(footing)))
-  if usable.size < 2 { return none }
   for size in sizes {
     if not is_fair_decoy(album, truth, size) { continue }
-    fair = usable.filter(footing => is_fair_decoy(album, truth, size.on(footing)))
-    if fair is [one, another, ..] { return (size, one, another) }
+    var first: Footing? = none
+    for footing in footings {
+      if not is_fair_decoy(album, truth, size.on(footing)) { continue }
+      if not is_fair_decoy(album, truth, truth.on(footing)) { continue }
+      if first is some(one) { return (size, one, footing) }
+      first = footing
+    }
   }
 
   none

@@ -128,3 +128,25 @@ test "a scene is accepted just when a plain search finds it a lineup" {
 
   expect outcomes.size == 4 and outcomes.all((_, count) => count >= 10)
 }
+
+test "the nearest height that would do is offered, and the taller on a tie" {
+  set_time_limit(2m)
+  offers = [10, 40, 21, 20].map(height => nearest_fair_height(pagoda_design(height: height)))
+  expect offers == [17, 31, 24, 18]
+  expect refusal_of(pagoda_design(height: 18)) is none
+  expect nearest_fair_height(pagoda_design(air: cold_sand())) is none
+}
+
+test "the offer is what trying each height in turn would give" {
+  set_time_limit(3m)
+  made = drawn_design(each(0..12))
+  own = made.truth.landmark.height
+  var best: Int? = none
+  for height in 10..=40 {
+    if refusal_of(made.with_height(height)) is not none { continue }
+    if best is some(rival) and (rival - own).abs() < (height - own).abs() { continue }
+    best = height
+  }
+
+  expect nearest_fair_height(made) == best
+}
