@@ -20,6 +20,13 @@ Kind is Json
 Layer is Json
 Air is Json
 
+// This is none if it would be outside its kind's limits.
+pub fn Layer.checked(kind: Kind, level: Int, warmth: Int) -> Layer? {
+  if not kind.lowest <= level <= kind.highest { return none }
+  if not kind.coolest <= warmth <= kind.warmest { return none }
+  Layer { kind, level, warmth }
+}
+
 pub fn Layer.meters(self) -> F64 { F64(@level) / 2.0 }
 
 pub fn Layer.level_text(self) -> Text { "{@meters().to_fixed(1)} m" }
