@@ -1,6 +1,10 @@
 // The air and the landmark that a player makes in the workshop, which may become a challenge.
 import ./air { Air }
-import ./landmark { Placed }
+import ./footings { Footing }
+import ./landmark { Landmark, Placed }
+import ./light { Distance }
+import ./towers { Tower }
+import ./weather { Weather }
 
 pub const shortest = 10
 pub const tallest = 40
@@ -26,6 +30,33 @@ pub fn Design.checked(air: Air, truth: Placed) -> Design? {
 
   if not has_a_weather(air) or Height.of(truth.landmark.height) is none { return none }
   Design { air, truth }
+}
+
+pub fn Design.sky(self) -> Weather { Weather.all[@air.layers.size - 1] }
+
+pub fn Design.with_sky(self, sky: Weather) -> Design {
+  var layers = sky.blank_air().layers
+  for i in 0..min(layers.size, @air.layers.size) { layers[i] = @air.layers[i] }
+  Design { ..self, air: Air { layers } }
+}
+
+pub fn Design.with_layer_moved(self, index: Int, meters: F64, degrees: F64) -> Design {
+  layer = @air.layers.get(index) else return self
+  var layers = @air.layers
+  layers[index] = layer.moved_to(meters, degrees)
+  Design { ..self, air: Air { layers } }
+}
+
+pub fn Design.with_tower(self, tower: Tower) -> Design {
+  Design { ..self, truth: Placed { ..@truth, landmark: Landmark { ..@truth.landmark, tower } } }
+}
+
+pub fn Design.with_footing(self, footing: Footing) -> Design {
+  Design { ..self, truth: @truth.on(footing) }
+}
+
+pub fn Design.with_distance(self, distance: Distance) -> Design {
+  Design { ..self, truth: Placed { ..@truth, distance } }
 }
 
 pub fn Design.with_height(self, height: Height) -> Design {
