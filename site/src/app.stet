@@ -1,11 +1,12 @@
 import widgets/toasts
 import ./game
-import ./views/charts { Charts }
-import ./views/kit { Kit }
+import ./views/builder { Builder }
+import ./views/charts { Charts, WorkshopCharts }
+import ./views/kit { Kit, WorkshopKit }
 import ./views/lineup { Lineup }
 import ./views/masthead { Masthead }
 import ./views/outcome { Outcome }
-import ./views/viewer { Viewer }
+import ./views/viewer { Viewer, WorkshopViewer }
 
 // Nothing writes to the journal but the four moves and `keep_trial`, which leaves the surveys
 // alone. So no other control can start a mirage over.
@@ -20,13 +21,26 @@ claim never uses Storage.set except [
 view Page() {
   <div class="page dark">
     <Masthead/>
-    <main>
-      <Viewer/>
-      <Charts/>
-      if not game.notes.is_over() { <Kit/> }
-      <Lineup/>
-      if game.notes.verdict is some(ruling) { <Outcome ruling={ruling}/> }
-    </main>
+    if game.place == :workshop { <Workshop/> } else { <Round/> }
     <toasts.ToastList/>
   </div>
+}
+
+view Round() {
+  <main>
+    <Viewer/>
+    <Charts/>
+    if not game.notes.is_over() { <Kit/> }
+    <Lineup/>
+    if game.notes.verdict is some(ruling) { <Outcome ruling={ruling}/> }
+  </main>
+}
+
+view Workshop() {
+  <main>
+    <WorkshopViewer/>
+    <WorkshopCharts/>
+    <WorkshopKit/>
+    <Builder/>
+  </main>
 }

@@ -10,9 +10,12 @@ import ./rules/salvage { salvage, undamaged }
 import ./rules/setter { set_puzzle }
 import ./rules/trial { Trial }
 import ./rules/weather { MirageNumber, weather_of }
+import ./workshop
 
 const journal_key = "journal"
 const ride_meters_a_second = 1.8
+
+pub type Place = mirage(MirageNumber) | workshop
 
 var mast_height = F64(first_eye)
 pub var is_riding = false
@@ -29,21 +32,31 @@ live asked_for = MirageNumber.of(router.query("mirage")?.to_int() else 0)
 
 pub live book = @saved.value
 pub live number = @asked_for else @book.latest
+pub live place: Place = if workshop.is_open { :workshop } else { :mirage(@number) }
 pub live notes = @book.survey_of(@number)
 pub live trial = @book.trial_of(@number).within(@mirage.lineup)
-pub live sky = weather_of(@number)
 pub live mirage = set_puzzle(@number)
-pub live eye = eye_near(@mast_height)
-pub live telescope = @notes.telescope(@mirage, @eye)
 pub live guess = @trial.guess()
 pub live prediction = @notes.prediction(@mirage, @guess)
 
-// The eye is only between two whole meters during a ride, which comes after the answer.
-pub live eye_height = if @notes.is_over() { @mast_height } else { F64(@eye) }
+// The mast and the telescope serve the workshop too.
+pub live sky = if workshop.is_open { workshop.made.sky() } else { weather_of(@number) }
+pub live eye = if workshop.is_open { workshop.settings.eye } else { eye_near(@mast_height) }
+
+pub live telescope = if workshop.is_open {
+  some(workshop.settings.scene())
+} else {
+  @notes.telescope(@mirage, @eye)
+}
+
+live are_looks_free = workshop.is_open or @notes.is_over()
+
+// The eye is only between two whole meters during a ride.
+pub live eye_height = if @is_riding and @are_looks_free { @mast_height } else { F64(@eye) }
 
 // The address always names the mirage, so that it can be sent to a friend.
 task complete_address {
-  run while @asked_for is none
+  run while @place is :mirage(_) and @asked_for is none
 
   router.replace("?mirage={@number}")
 }
@@ -51,10 +64,11 @@ task complete_address {
 task tell_on_opening { tell_of_loss() }
 
 task start_afresh {
-  restart on @number
+  restart on @place
 
   Window.scroll("html", 0, 0)
-  move_eye(first_eye)
+  @is_riding = false
+  @mast_height = F64(first_eye)
 }
 
 task ride_the_mast {
@@ -66,6 +80,7 @@ task ride_the_mast {
     climb = direction * ride_meters_a_second * min(now - last_frame, 200.0) / 1000.0
     last_frame = now
     @mast_height = (@mast_height + climb).clamp(F64(lowest_eye), F64(highest_eye))
+    workshop.move_eye(eye_near(@mast_height))
     if @mast_height == F64(highest_eye) { direction = -1.0 }
     if @mast_height == F64(lowest_eye) { direction = 1.0 }
   }
@@ -94,12 +109,16 @@ fn save(change: pure fn(edit Journal)) {
   @known_text = stored_text()
 }
 
-pub fn start_ride() { @is_riding = @notes.is_over() }
+pub fn start_ride() {
+  @mast_height = F64(@eye)
+  @is_riding = @are_looks_free
+}
 
 // This also ends a ride.
 pub fn move_eye(to: Eye) {
   @is_riding = false
   @mast_height = F64(to)
+  workshop.move_eye(to)
 }
 
 // An entry's own distance is a secret until the answer.

@@ -17,8 +17,9 @@ const pole_margin = 2.0
 
 type Plate { pen: OffscreenCanvasRenderingContext2D, extent: Extent, lines: List<Sightline> }
 
-// A photograph shows the real desert. A sketch shows a prediction, and leaves out the scenery.
-pub type Style = photograph(Weather) | sketch
+// A photograph shows the real desert. A sketch shows a prediction, and leaves out the scenery. A
+// companion is a photograph that takes a sketch's place.
+pub type Style = photograph(Weather) | sketch | companion(Weather)
 
 pub fn expose(desert: Scene, eye_height: F64, style: Style, extent: Extent) -> OffscreenCanvas {
   canvas = OffscreenCanvas(extent.columns(), extent.rows())
@@ -32,6 +33,11 @@ pub fn expose(desert: Scene, eye_height: F64, style: Style, extent: Extent) -> O
       plate.paint_scenery(sky)
       plate.paint_ripples(sky)
       plate.paint_pole(extent.width - pole_margin - pole_width)
+    }
+    :companion(sky) => {
+      plate.paint_scenery(sky)
+      plate.paint_ripples(sky)
+      plate.paint_pole(pole_margin)
     }
     :sketch => {
       plate.paint_paper()

@@ -3,9 +3,12 @@ import ../game
 import ../paint/profile { layer_handles, paint_attempt, paint_handles, paint_profile, profile_plot }
 import ../paint/side_view
 import ../paint/surface { Extent, fresh_pen }
+import ../rules/air { Air }
 import ../rules/fit { band_middles, readings }
-import ../rules/light { eye_near }
-import ./controls { Drag, HandledCanvas }
+import ../rules/light { Distance, Eye, eye_near }
+import ../rules/scene { Scene }
+import ../workshop
+import ./controls { Drag, HandledCanvas, LayerMove }
 
 pub view Charts() {
   <section class="panel" aria-labelledby="fit-title">
@@ -14,13 +17,37 @@ pub view Charts() {
       <p class="muted">"{game.sky.title}. {game.sky.forecast}"</p>
     </header>
     <div class="charts">
-      <SideView/>
-      <Profile/>
+      <SideView shown={game.prediction} looks={game.notes.looks} pole_site={game.trial.pole_site}/>
+      <Profile
+        air={game.prediction.air}
+        attempt={if game.notes.is_over() { game.notes.model } else { none }}
+        on.move={game.move_layer(value.index, value.meters, value.degrees)}
+      />
     </div>
   </section>
 }
 
-view SideView() {
+pub view WorkshopCharts() {
+  <section class="panel" aria-labelledby="fit-title">
+    <header>
+      <h2 id="fit-title">"Shape the air"</h2>
+      <p class="muted">"Drag the lettered layers, or use their sliders."</p>
+    </header>
+    <div class="charts">
+      <SideView
+        shown={workshop.settings.scene()}
+        looks={[]}
+        pole_site={workshop.settings.pole_site}
+      />
+      <Profile
+        air={workshop.made.air}
+        on.move={workshop.move_layer(value.index, value.meters, value.degrees)}
+      />
+    </div>
+  </section>
+}
+
+view SideView(shown: Scene, looks: [Eye], pole_site: Distance) {
   var extent = Extent {}
   live chart = side_view.side_plot(@extent)
 
@@ -32,26 +59,21 @@ view SideView() {
   }
 
   task paint {
-    restart on @extent,
-      @seen,
-      game.prediction,
-      game.eye_height,
-      game.notes.looks,
-      game.trial.pole_site
+    restart on @extent, @seen, shown, game.eye_height, looks, pole_site
 
     pen = fresh_pen("side", @extent) else return
-    (air, eye_height) = (game.prediction.air, game.eye_height)
+    (air, eye_height) = (shown.air, game.eye_height)
     side_view.paint_desert(pen, @chart, air)
-    if game.guess is some(placed) { side_view.paint_landmark(pen, @chart, placed) }
+    if shown.subject is some(placed) { side_view.paint_landmark(pen, @chart, placed) }
     side_view.paint_fan(pen, @chart, air, eye_height, if @seen.is_empty() { 0.3 } else { 0.08 })
-    if game.prediction.pole is some(distance) {
+    if shown.pole is some(distance) {
       side_view.paint_pole(pen, @chart, distance)
       side_view.paint_readings(pen, @chart, air, eye_height, distance, @seen)
     } else {
-      side_view.paint_pole_site(pen, @chart, game.trial.pole_site)
+      side_view.paint_pole_site(pen, @chart, pole_site)
     }
 
-    side_view.paint_mast(pen, @chart, game.notes.looks, eye_height)
+    side_view.paint_mast(pen, @chart, looks, eye_height)
   }
 
   <figure>
@@ -66,25 +88,26 @@ view SideView() {
   </figure>
 }
 
-view Profile() {
+// With an `attempt` to compare it with, the air is the true one, and can't be dragged.
+view Profile(air: Air, attempt: Air? = none, on.move: LayerMove) {
   var extent = Extent {}
   live chart = profile_plot(@extent)
 
   task paint {
-    restart on @extent, game.prediction.air, game.notes
+    restart on @extent, air, attempt
 
     pen = fresh_pen("profile", @extent) else return
-    paint_profile(pen, @chart, game.prediction.air)
-    if game.notes.is_over() {
-      paint_attempt(pen, @chart, game.notes.model)
+    paint_profile(pen, @chart, air)
+    if attempt is some(model) {
+      paint_attempt(pen, @chart, model)
     } else {
-      paint_handles(pen, @chart, game.notes.model)
+      paint_handles(pen, @chart, air)
     }
   }
 
   fn drag_layer(drag: Drag) {
     (degrees, meters) = @chart.value_at(drag.to)
-    game.move_layer(drag.handle, meters, degrees)
+    on.move(LayerMove { index: drag.handle, meters, degrees })
   }
 
   <figure>
@@ -92,12 +115,12 @@ view Profile() {
       id="profile"
       label="The air's temperature at each height"
       extent={edit @extent}
-      handles={if game.notes.is_over() { [] } else { layer_handles(@chart, game.notes.model) }}
+      handles={if attempt is none { layer_handles(@chart, air) } else { [] }}
       on.pull={drag_layer(value)}
     />
     <figcaption>
       "Temperature"
-      if game.notes.is_over() {
+      if attempt is not none {
         <span class="truth">"— true"</span>
         <span class="attempt">"- - yours"</span>
       }

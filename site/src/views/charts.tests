@@ -388,3 +388,27 @@ test "a ride passes through the heights between whole meters, in the side view a
     expect strips[i] != strips[i - 1]
   }
 }
+
+test "in the workshop the layers and the eye can be dragged, and both charts follow" {
+  set_time_limit(2m)
+  tab = open_tab(
+    "/?workshop=24_5_-3_7_0_16&tower=lighthouse&footing=mesa&height=28&km=5&eye=2&site=5.5&pole=out"
+  )
+  point_on_profile(tab, 0.0, 16.0)
+  tab.pointer_down()
+  point_on_profile(tab, 4.0, 14.0)
+  tab.pointer_up()
+  expect layer_figures(tab) == ["+24°", "5.0 m", "−3°", "7.0 m", "+4°", "14.0 m"]
+  (x, y) = on_profile(tab, 4.0 * 0.75.powi(2), 16.0)
+  expect tab.color_at(css("#profile"), x, y).b > 200
+
+  (from, to) = (on_side(tab, 0.0, 2.0), on_side(tab, 0.0, 16.0))
+  tab.finger_down(css("#side"), from.0, from.1)
+  tab.finger_move(css("#side"), to.0, to.1)
+  tab.finger_up()
+  expect tab.address().contains("&eye=16&")
+  expect_rays(tab, 16, dawn_air())
+  tab.type("How far", "8")
+  (lamp_x, lamp_y) = on_side(tab, 4.0, 24.0)
+  expect tab.color_at(css("#side"), lamp_x, lamp_y).g > 190
+}

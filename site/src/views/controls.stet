@@ -20,6 +20,9 @@ pub view DistanceSlider(label: Str, distance: Distance, on.slide: Distance) {
   </label>
 }
 
+// Where a slider or a drag would put one of the air's layers.
+pub data LayerMove { index: Int, meters: F64, degrees: F64 }
+
 // A canvas that fills its parent, and keeps `extent` up to date.
 pub view FittedCanvas(edit extent: Extent, ...canvas) {
   <canvas

@@ -21,7 +21,7 @@
 
 h3 { margin: 0; font: 500 1.1rem var(--font-heading); }
 p { font-size: 0.8rem; }
-.layer:first-of-type { padding-top: 0.5rem; border-top: 1px solid var(--edge); }
+.layer:first-of-type, .ruled { padding-top: 0.5rem; border-top: 1px solid var(--edge); }
 
 .misses {
   display: grid;

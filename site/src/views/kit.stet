@@ -5,15 +5,60 @@ import ../rules/air { Layer }
 import ../rules/fit { earns_tick, in_meters, tick_limit }
 import ../rules/light { Distance, in_km }
 import ../rules/verdict { checking_distance }
-import ./controls { DistanceSlider }
+import ../rules/weather { Weather }
+import ../workshop
+import ./controls { DistanceSlider, LayerMove }
 
 pub view Kit() {
   <section class="panel kit" aria-label="Field kit" tabindex="-1">
     if game.notes.pole is some(distance) { <Misses distance={distance}/> } else { <PoleOrder/> }
-    for i, layer in game.notes.model.layers key i { <LayerSliders index={i} layer={layer}/> }
+    for i, layer in game.notes.model.layers key i {
+      <LayerSliders
+        index={i}
+        layer={layer}
+        on.move={game.move_layer(value.index, value.meters, value.degrees)}
+      />
+    }
     <p class="muted star-rule">
       "The star is judged from all heights, on a pole at {in_km(checking_distance)}."
     </p>
+  </section>
+}
+
+pub view WorkshopKit() {
+  <section class="panel kit" aria-label="Field kit">
+    <header>
+      <h3>"Weather"</h3>
+      <div class="segmented" role="group" aria-label="Weather">
+        for sky in Weather.all {
+          <button
+            class="small"
+            aria-pressed={sky == game.sky}
+            on.click={workshop.redesign(workshop.made.with_sky(sky))}
+          >
+            {sky.title}
+          </button>
+        }
+      </div>
+    </header>
+    for i, layer in workshop.made.air.layers key i {
+      <LayerSliders
+        index={i}
+        layer={layer}
+        on.move={workshop.move_layer(value.index, value.meters, value.degrees)}
+      />
+    }
+    <header class="ruled">
+      <h3>"Striped pole"</h3>
+      <button class="small" on.click={workshop.send_or_fetch_pole()}>
+        if workshop.settings.is_pole_out { "Take the pole in" } else { "Send the pole" }
+      </button>
+    </header>
+    <DistanceSlider
+      label="Pole at"
+      distance={workshop.settings.pole_site}
+      on.slide={workshop.move_pole(value)}
+    />
   </section>
 }
 
@@ -52,7 +97,7 @@ view Misses(distance: Distance) {
   </ul>
 }
 
-view LayerSliders(index: Int, layer: Layer) {
+view LayerSliders(index: Int, layer: Layer, on.move: LayerMove) {
   letter = layer_letter(index)
   measure = if layer.kind == :ground { "Depth" } else { "Height" }
 
@@ -67,7 +112,7 @@ view LayerSliders(index: Int, layer: Layer) {
         min={layer.kind.coolest}
         max={layer.kind.warmest}
         value={layer.warmth}
-        on.input={game.move_layer(index, layer.meters(), F64(value))}
+        on.input={on.move(LayerMove { index, meters: layer.meters(), degrees: F64(value) })}
       />
     </label>
     <label>
@@ -79,7 +124,11 @@ view LayerSliders(index: Int, layer: Layer) {
         min={layer.kind.lowest}
         max={layer.kind.highest}
         value={layer.level}
-        on.input={game.move_layer(index, F64(value) / 2.0, F64(layer.warmth))}
+        on.input={on.move(LayerMove {
+          index,
+          meters: F64(value) / 2.0,
+          degrees: F64(layer.warmth),
+        })}
       />
     </label>
   </div>

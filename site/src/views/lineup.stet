@@ -64,7 +64,7 @@ view Likeness() {
 }
 
 // Portraits share a frame, which is in meters, so that their sizes can be compared.
-view Portrait(subject: Landmark, frame: Int) {
+pub view Portrait(subject: Landmark, frame: Int) {
   <svg
     viewBox="{-F64(frame) / 2.0} {-frame} {frame} {frame}"
     preserveAspectRatio="xMidYMax"

@@ -13,6 +13,7 @@ nav { gap: 0.2rem; }
 .serial { margin-right: 0.4rem; }
 .tally { margin-inline: 0.5rem; color: var(--amber); }
 
-a { padding: 0.25rem 0.6rem; border-radius: 1rem; color: white; text-decoration: none; }
+a, [aria-current] { padding: 0.25rem 0.6rem; border-radius: 1rem; }
+a { color: white; text-decoration: none; }
 a:hover { background: var(--edge); }
-a[aria-current] { background: #f8dcae; color: var(--night); }
+nav [aria-current] { background: #f8dcae; color: var(--night); }

@@ -1,6 +1,7 @@
 // The title, and the way to the other mirages.
 import ../game
 import ../rules/weather { Weather }
+import ../workshop
 import ./guide { Guide }
 
 pub view Masthead() {
@@ -12,20 +13,34 @@ pub view Masthead() {
       <p>"What is really out there, and how far off?"</p>
     </hgroup>
     <nav aria-label="Mirages">
-      <span class="serial">"No. {game.number}"</span>
-      for sky in Weather.all {
-        number = if sky == game.sky {
-          game.number
-        } else {
-          game.book.first_unanswered(sky) else continue
-        }
-        <a href="?mirage={number}" aria-current={if sky == game.sky { "page" }}>
-          {sky.title}
-        </a>
+      if game.place is :mirage(_) {
+        <Weathers/>
+      } else {
+        <a href="?mirage={game.book.latest}">"Mirages"</a>
+      }
+      // A link here would undo the maker's work, and be a second step for Back.
+      if workshop.is_open {
+        <span aria-current="page">"Workshop"</span>
+      } else {
+        <a href="?workshop">"Workshop"</a>
       }
       <span class="tally">"★ {game.book.stars()}"</span>
       <button class="small" on.click={@is_guide_open = true}>"How to play"</button>
     </nav>
   </header>
   if @is_guide_open { <Guide on.close={@is_guide_open = false}/> }
+}
+
+view Weathers() {
+  <span class="serial">"No. {game.number}"</span>
+  for sky in Weather.all {
+    number = if sky == game.sky {
+      game.number
+    } else {
+      game.book.first_unanswered(sky) else continue
+    }
+    <a href="?mirage={number}" aria-current={if sky == game.sky { "page" }}>
+      {sky.title}
+    </a>
+  }
 }

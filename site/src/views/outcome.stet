@@ -1,6 +1,8 @@
 // The verdict, which takes the field kit's place once the answer is in.
 import ../game
 import ../paint/profile { layer_letter }
+import ../rules/bench { Bench }
+import ../rules/design { Design }
 import ../rules/fit { good_miss, in_meters }
 import ../rules/light { in_km }
 import ../rules/verdict { Verdict, checking_distance }
@@ -44,6 +46,9 @@ pub view Outcome(ruling: Verdict) {
         </li>
       }
     </ul>
+    if Design.checked(game.mirage.air, game.mirage.truth) is some(design) {
+      <a class="button small" href={Bench { design }.address()}>"Open in the workshop"</a>
+    }
   </section>
 }
 

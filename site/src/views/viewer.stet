@@ -1,24 +1,51 @@
 // The telescope, the mast that raises and lowers it, and the prediction to compare it with.
 import ../game
 import ../paint/eyepiece { outlines_of, paint_outlines, paint_shimmering, paint_still }
-import ../paint/plate { expose }
+import ../paint/plate { Style, expose }
 import ../paint/surface { Extent, fresh_pen }
 import ../rules/light { highest_eye, lowest_eye }
+import ../rules/scene { Scene }
+import ../workshop
 import ./controls { FittedCanvas }
 
 var is_tracing = true
 
 pub view Viewer() {
+  live is_first_sight = game.notes.looks == [game.eye] and not game.notes.is_over()
+
   <section class="panel viewer" aria-labelledby="look-title">
     <header>
       <h2 id="look-title">"Raise your eye"</h2>
-      if game.notes.is_over() { <Ride/> } else { <Looks/> }
+      if game.notes.is_over() { <Ride>"Looks are free now"</Ride> } else { <Looks/> }
+    </header>
+    <div class="instrument">
+      <Mast/>
+      <Telescope>
+        if game.telescope is none { <LensCap/> } else if @is_tracing { <Tracing/> }
+        if @is_first_sight { <p class="nudge">"◂ Drag up to climb the mast"</p> }
+      </Telescope>
+      // The telescope has the whole width until there's something to compare it with.
+      if game.guess is not none or game.notes.pole is not none { <Prediction/> }
+    </div>
+  </section>
+}
+
+pub view WorkshopViewer() {
+  <section class="panel viewer" aria-labelledby="look-title">
+    <header>
+      <h2 id="look-title">"Raise your eye"</h2>
+      <Ride>"Looks are free"</Ride>
     </header>
     <div class="instrument">
       <Mast/>
       <Telescope/>
-      // The telescope has the whole width until there's something to compare it with.
-      if game.guess is not none or game.notes.pole is not none { <Prediction/> }
+      <SecondEyepiece
+        label="The same scene with no layers"
+        desert={workshop.settings.scene_without_layers()}
+        style={:companion(game.sky)}
+      >
+        <figcaption>"With no layers"</figcaption>
+      </SecondEyepiece>
     </div>
   </section>
 }
@@ -39,7 +66,7 @@ view Looks() {
   </div>
 }
 
-view Ride() {
+view Ride(children: view()) {
   <div class="looks">
     <button
       class="small"
@@ -47,7 +74,7 @@ view Ride() {
     >
       if game.is_riding { "Stop here" } else { "Ride the mast" }
     </button>
-    <span>"Looks are free now"</span>
+    <span>children()</span>
   </div>
 }
 
@@ -72,10 +99,9 @@ fn affordable(extent: Extent, is_riding: Bool) -> Extent {
   if is_riding { Extent { ..extent, density: 1.0 } } else { extent }
 }
 
-view Telescope() {
+view Telescope(children: view()) {
   var measured = Extent {}
   live extent = affordable(@measured, game.is_riding)
-  live is_first_sight = game.notes.looks == [game.eye] and not game.notes.is_over()
 
   task paint {
     restart on @extent, game.telescope, game.eye_height, game.sky
@@ -95,8 +121,7 @@ view Telescope() {
       aria-label="The view through the telescope"
       extent={edit @measured}
     />
-    if game.telescope is none { <LensCap/> } else if @is_tracing { <Tracing/> }
-    if @is_first_sight { <p class="nudge">"◂ Drag up to climb the mast"</p> }
+    children()
     <figcaption>"Telescope"</figcaption>
   </figure>
 }
@@ -116,23 +141,29 @@ view Tracing() {
   <FittedCanvas id="tracing" aria-label="The outline of your prediction" extent={edit @measured}/>
 }
 
-view Prediction() {
+view SecondEyepiece(label: Str, desert: Scene, style: Style, children: view()) {
   var measured = Extent {}
   live extent = affordable(@measured, game.is_riding)
 
   task paint {
-    restart on @extent, game.prediction, game.eye_height
+    restart on @extent, desert, style, game.eye_height
 
     pen = fresh_pen("prediction", @extent) else return
-    paint_still(pen, expose(game.prediction, game.eye_height, :sketch, @extent), @extent)
+    paint_still(pen, expose(desert, game.eye_height, style, @extent), @extent)
   }
 
   <figure class="eyepiece predicted">
-    <FittedCanvas
-      id="prediction"
-      aria-label="The view that your model predicts"
-      extent={edit @measured}
-    />
+    <FittedCanvas id="prediction" aria-label={label} extent={edit @measured}/>
+    children()
+  </figure>
+}
+
+view Prediction() {
+  <SecondEyepiece
+    label="The view that your model predicts"
+    desert={game.prediction}
+    style={:sketch}
+  >
     if game.guess is none {
       <p class="prompt">"Pick one from the lineup to see how it would look through your air."</p>
     } else {
@@ -143,7 +174,7 @@ view Prediction() {
     <figcaption>
       if game.notes.is_over() { "Through the true air" } else { "Through your air" }
     </figcaption>
-  </figure>
+  </SecondEyepiece>
 }
 
 view LensCap() {

@@ -2,7 +2,7 @@ import test_tabs { BoundingBox, BrowserTab, css, open_tab, wait }
 import ../paint/scenery { backdrop, colors_of, css_color }
 import ../rules/air { Air, Layer }
 import ../rules/landmark { Landmark }
-import ../rules/samples { aloft, dawn_air }
+import ../rules/samples { aloft, dawn_air, hot_sand, still_air }
 import ../rules/shapes { Paint, paint_at, slice }
 import ../rules/textbook
 
@@ -301,4 +301,85 @@ test "nothing is laid over the poles, at any width and any stage of a round" {
       expect (step, width, labels_over(tab, poles_box(tab))) == (step, width, [])
     }
   }
+}
+
+// Compares a column of a workshop's eyepiece with the textbook, and gives the heights that it saw.
+fn expect_landmark(tab: BrowserTab, id: Str, sight: Sight, landmark: Landmark) -> List<F64> {
+  rows = rows_of(tab, id, sight, height => paint_beside_middle(landmark, height))
+  box = tab.bounding_box(css(id))
+  x = box.width / 2.0 + box.height * (1.5 / sight.range) / 16.0
+  paints = Paint.all.map(paint => "{paint.color}")
+  var heights = List<F64>()
+  for (y, expected) in rows {
+    height = textbook.ray_height(sight.air, sight.eye, 8.0 - 16.0 * y / box.height, sight.range)
+    if expected is some(color) {
+      expect (y, color_on(tab, id, x, y)) == (y, color)
+      heights.push(height else panic("it's on the landmark"))
+    } else if height is none {
+      expect not paints.has(color_on(tab, id, x, y))
+    }
+  }
+
+  heights
+}
+
+const pagoda = Landmark { tower: :pagoda, footing: :elephant, height: 25 }
+
+// The rows of an eyepiece where the landmark's paint is just right of the middle.
+fn landmark_rows(tab: BrowserTab, id: Str) -> List<Int> {
+  wait(50ms)
+  box = tab.bounding_box(css(id))
+  paints = Paint.all.map(paint => "{paint.color}")
+  List.filled_by(80, i => i).filter(i => {
+    paints.has(color_on(tab, id, box.width / 2.0 + 3.0, box.height * F64(i) / 80.0))
+  })
+}
+
+test "the workshop opens on a pagoda and its reflection, beside the whole of it" {
+  set_time_limit(2m)
+  tab = open_tab("/?workshop")
+  tab.set_reduced_motion(true)
+  bent = expect_landmark(tab, "#telescope", Sight { air: hot_sand(), eye: 2, range: 4.5 }, pagoda)
+  fold = bent.min() else panic("some of it shows")
+  expect fold >= 13.0 and bent[0] > fold + 3.0 and bent[bent.size - 1] > fold + 3.0
+  whole =
+    expect_landmark(tab, "#prediction", Sight { air: still_air(), eye: 2, range: 4.5 }, pagoda)
+  expect whole.any(height => height < 6.0) and whole.any(height => height > 16.0)
+  expect landmark_rows(tab, "#telescope") != landmark_rows(tab, "#prediction")
+  tab.type("Warmth of layer A", "0")
+  expect landmark_rows(tab, "#telescope") == landmark_rows(tab, "#prediction")
+  expect landmark_rows(tab, "#telescope").size >= 15
+}
+
+test "the workshop's pole and landmark follow its controls, through the same air" {
+  set_time_limit(2m)
+  tab = open_tab(
+    "/?workshop=24_5_-3_7_0_14&tower=pagoda&footing=ship&height=20&km=3&eye=2&site=6&pole=out"
+  )
+  tab.set_reduced_motion(true)
+  for (label, value) in [
+    ("Warmth of layer C", "4"),
+    ("Tower", "windmill"),
+    ("How tall", "32"),
+    ("How far", "11"),
+    ("Pole at", "7"),
+    ("Eye height", "13"),
+  ] {
+    tab.type(label, value)
+  }
+
+  windmill = Landmark { tower: :windmill, footing: :ship, height: 32 }
+  for (id, air) in [("#telescope", dawn_air()), ("#prediction", still_air())] {
+    expect_pole(tab, id, Sight { air, eye: 13, range: 3.5 })
+    expect expect_landmark(tab, id, Sight { air, eye: 13, range: 5.5 }, windmill).size >= 10
+  }
+
+  tab.click("Take the pole in")
+  wait(50ms)
+  box = tab.bounding_box(css("#telescope"))
+  edge = List.filled_by(
+    40,
+    i => color_on(tab, "#telescope", box.width - 7.0, box.height * F64(i) / 40.0),
+  )
+  expect not edge.any(color => textbook.stripe_colors.has(color))
 }

@@ -1,0 +1,51 @@
+// The workshop's landmark, which takes the lineup's place.
+import ../rules/design { shortest, tallest }
+import ../rules/footings { Footing }
+import ../rules/towers { Tower }
+import ../workshop
+import ./controls { DistanceSlider }
+import ./lineup { Portrait }
+
+pub view Builder() {
+  made = workshop.made
+  landmark = made.truth.landmark
+
+  <section class="panel naming" aria-labelledby="build-title">
+    <header><h2 id="build-title">"Build what's there"</h2></header>
+    <div class="model"><Portrait subject={landmark} frame={tallest}/></div>
+    <div class="parts">
+      <select
+        aria-label="Tower"
+        value={landmark.tower}
+        on.change={workshop.redesign(workshop.made.with_tower(value))}
+      >
+        for tower in Tower.all { <option value={tower.name}>{tower.title}</option> }
+      </select>
+      <select
+        aria-label="Footing"
+        value={landmark.footing}
+        on.change={workshop.redesign(workshop.made.with_footing(value))}
+      >
+        for footing in Footing.all { <option value={footing.name}>{footing.phrase}</option> }
+      </select>
+    </div>
+    <label class="slider">
+      <span>"How tall"</span>
+      <input
+        type="range"
+        aria-label="How tall"
+        aria-valuetext="{landmark.height} m"
+        min={shortest}
+        max={tallest}
+        value={landmark.height}
+        on.input={workshop.redesign(workshop.made.with_height(value))}
+      />
+      <span class="figure">"{landmark.height} m"</span>
+    </label>
+    <DistanceSlider
+      label="How far"
+      distance={made.truth.distance}
+      on.slide={workshop.redesign(workshop.made.with_distance(value))}
+    />
+  </section>
+}

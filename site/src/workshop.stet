@@ -1,0 +1,37 @@
+// The workshop's state, which is all in the address. Each change replaces that, so Back leaves.
+import router
+import widgets/toasts
+import ./rules/bench { Bench, bench_at, opening }
+import ./rules/design { Design }
+import ./rules/light { Distance, Eye }
+
+pub live is_open = router.query("workshop") is not none
+live asked_for = bench_at(name => router.query(name))
+pub live settings = @asked_for else opening
+pub live made = @settings.design
+
+task mend_address {
+  run while @is_open and @asked_for is none
+
+  notice = "That workshop address couldn't be read, so this is the opening scene."
+  toasts.show(notice, kind: :warning, duration: 0s)
+  router.replace(opening.address())
+}
+
+fn change_to(changed: Bench) {
+  if @is_open and changed != @settings { router.replace(changed.address()) }
+}
+
+pub fn redesign(design: Design) { change_to(Bench { ..@settings, design }) }
+
+pub fn move_layer(index: Int, meters: F64, degrees: F64) {
+  redesign(@made.with_layer_moved(index, meters, degrees))
+}
+
+pub fn move_eye(eye: Eye) { change_to(Bench { ..@settings, eye }) }
+
+pub fn move_pole(pole_site: Distance) { change_to(Bench { ..@settings, pole_site }) }
+
+pub fn send_or_fetch_pole() {
+  change_to(Bench { ..@settings, is_pole_out: not @settings.is_pole_out })
+}
