@@ -1,4 +1,7 @@
-import ./samples { saved_survey, saved_text, saved_trial, with_each_field_as }
+import ./code { code_of }
+import ./samples {
+  pagoda_design, warm_dawn, saved_survey, saved_text, saved_trial, with_each_field_as,
+}
 
 fn journal_of(surveys: [Int], trials: [Int], latest: Str = "1") -> Journal {
   json.decode<Journal>(
@@ -130,4 +133,70 @@ test "the notice gives the mirages' numbers in order, and counts those that have
 
   expect Loss.surveys(lost).notice()
     == "Your saved progress on {places} couldn't be read, so {outcome} afresh."
+}
+
+// The first is at noon and the second at dawn, as mirages 1 and 3 are.
+fn codes() -> List<Code> {
+  [code_of(pagoda_design()), code_of(pagoda_design(air: warm_dawn()))]
+}
+
+fn refiled(entry: Str, code: Code) -> Text { "[{json.encode(code)}{entry[2..]}" }
+
+fn challenge_survey(which: Int) -> Text { refiled(saved_survey(1 + 2 * which), codes()[which]) }
+
+fn challenge_trial(which: Int) -> Text { refiled(saved_trial(1), codes()[which]) }
+
+fn logbook_of(surveys: [Int], trials: [Int]) -> Logbook {
+  json.decode<Logbook>(saved_text(surveys.map(challenge_survey), trials.map(challenge_trial)))
+}
+
+fn expect_damaged_logbook(text: Str, journal: Logbook, loss: Loss?) {
+  expect salvage_logbook(text) == Salvage { journal, loss }
+  expect undamaged_logbook(text) is none
+}
+
+test "a sound logbook is read whole" {
+  book = each(Logbook {}, logbook_of([1, 0], [0, 1]))
+  expect salvage_logbook(json.encode(book)) == Salvage { journal: book, loss: none }
+  expect undamaged_logbook(json.encode(book)) == book
+}
+
+// The first field is the code, and then there's no telling whose trial to forget.
+test "damage to any field of a challenge costs only what holds it" {
+  (at, value) = (each(0, 1), junk[each(0..junk.size)])
+  for i, entry in with_each_field_as(challenge_survey(at), value) {
+    text = saved_text([entry, challenge_survey(1 - at)], [0, 1].map(challenge_trial))
+    trials: List<Int> = if i == 0 { [0, 1] } else { [1 - at] }
+    expect_damaged_logbook(text, logbook_of([1 - at], trials), :challenges(1))
+  }
+
+  for i, entry in with_each_field_as(challenge_trial(at), value) {
+    text = saved_text([0, 1].map(challenge_survey), [entry, challenge_trial(1 - at)])
+    found = salvage_logbook(text)
+    expect found.journal.surveys == logbook_of([0, 1], []).surveys and found.loss is none
+    expect codes().map(code => found.journal.trials.has(code)) == [at != 0, at != 1]
+  }
+}
+
+test "a survey with another challenge's layers is lost, and so is the second of two" {
+  stray = each(refiled(saved_survey(2), codes()[0]), challenge_survey(1).replace("[2,9]", "[2]"))
+  text = saved_text([challenge_survey(1), stray], [challenge_trial(1)])
+  expect_damaged_logbook(text, logbook_of([1], [1]), :challenges(1))
+}
+
+test "whichever character of a logbook is dropped or changed, no survey goes without a word" {
+  set_time_limit(2m)
+  sound = saved_text([0, 1].map(challenge_survey), [challenge_trial(0)])
+  put = each("", "0", "x", ",", "]", `"`)
+  for at in 0..sound.size {
+    found = salvage_logbook("{sound[..at]}{put}{sound[at + 1..]}")
+    expect codes().all(code => found.journal.surveys.has(code)) or found.loss is not none
+  }
+}
+
+test "the notice counts the challenges, or says that all are lost" {
+  expect salvage_logbook(saved_text(["[]", "7"], [])).loss?.notice()
+    == "Your saved progress on 2 challenges couldn't be read, so they start afresh."
+  expect salvage_logbook("[oops").loss?.notice()
+    == "Your saved progress on challenges couldn't be read, so each starts afresh."
 }
