@@ -59,6 +59,9 @@ main {
 .panel p { margin: 0; }
 .naming { grid-area: 1 / 2; }
 
+.bad-link { grid-column: 1 / -1; gap: 1rem; max-width: 32rem; margin: 3rem auto; padding: 1.5rem; }
+.bad-link h3 { margin: 0; font: 500 1.3rem var(--font-heading); color: #f8dcae; }
+
 canvas { position: absolute; width: 100%; height: 100%; }
 canvas.grabbable { cursor: grab; }
 canvas.grabbable:active { cursor: grabbing; }
@@ -82,7 +85,7 @@ canvas.grabbable:active { cursor: grabbing; }
 @media (max-width: 56rem) {
   .page { padding-inline: 0.4rem; }
   main { display: flex; flex-direction: column; }
-  .panel { padding-inline: 0.5rem; }
+  .panel:not(.bad-link) { padding-inline: 0.5rem; }
 }
 
 @media (max-width: 56rem) and (min-height: 40rem) {

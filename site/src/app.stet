@@ -8,8 +8,8 @@ import ./views/masthead { Masthead }
 import ./views/outcome { Outcome }
 import ./views/viewer { Viewer, WorkshopViewer }
 
-// Nothing writes to the journal but the four moves and `keep_trial`, which leaves the surveys
-// alone. So no other control can start a mirage over.
+// Nothing writes to storage but the four moves and `keep_trial`, which leaves the surveys alone. So
+// no other control can start a round over, and the workshop saves nothing.
 claim never uses Storage.set except [
   game.look,
   game.send_pole,
@@ -21,7 +21,11 @@ claim never uses Storage.set except [
 view Page() {
   <div class="page dark">
     <Masthead/>
-    if game.place == :workshop { <Workshop/> } else { <Round/> }
+    match game.place {
+      :mirage(_) | :challenge(_) => <Round/>
+      :workshop => <Workshop/>
+      :bad_link => <BadLink/>
+    }
     <toasts.ToastList/>
   </div>
 }
@@ -42,5 +46,18 @@ view Workshop() {
     <WorkshopCharts/>
     <WorkshopKit/>
     <Builder/>
+  </main>
+}
+
+view BadLink() {
+  <main>
+    <section class="panel bad-link">
+      <h3>"This link doesn't lead to a challenge"</h3>
+      <p>
+        "It may have been cut short or changed on its way, or its scene can't be made into a fair "
+        "puzzle. Ask whoever sent it for the link again."
+      </p>
+      <a class="button primary" href="?mirage={game.book.latest}">"Back to the mirages"</a>
+    </section>
   </main>
 }

@@ -1,46 +1,83 @@
 // The page's state, and the moves that change it.
-import json
+import json { Json }
 import router
 import storage
 import widgets/toasts
+import ./rules/challenge { set_challenge }
+import ./rules/code { Code }
+import ./rules/design { Design }
 import ./rules/journal { Journal }
 import ./rules/landmark { Placed }
 import ./rules/light { Distance, Eye, eye_near, first_eye, highest_eye, lowest_eye }
-import ./rules/salvage { salvage, undamaged }
+import ./rules/logbook { Logbook }
+import ./rules/puzzle { Puzzle }
+import ./rules/salvage { Salvage, salvage, salvage_logbook, undamaged, undamaged_logbook }
 import ./rules/setter { set_puzzle }
+import ./rules/survey { Survey }
 import ./rules/trial { Trial }
 import ./rules/weather { MirageNumber, weather_of }
 import ./workshop
 
 const journal_key = "journal"
+const logbook_key = "challenges"
 const ride_meters_a_second = 1.8
 
-pub type Place = mirage(MirageNumber) | workshop
+pub type Place = mirage(MirageNumber) | workshop | challenge(Design) | bad_link
 
 var mast_height = F64(first_eye)
 pub var is_riding = false
 
-// The journal's text as this tab last read or saved it, and what it salvaged when it last read it.
-var known_text = stored_text()
-var salvaged = salvage(@known_text)
+live journal_text = salvager(journal_key, Journal {}, salvage)
+live logbook_text = salvager(logbook_key, Logbook {}, salvage_logbook)
 
-// A slot keeps aside any text that it refused. So this one refuses a damaged journal, and falls
-// back on the salvage.
-live saved = storage.slot(journal_key, @salvaged.journal, from_text: undamaged)
-live other_tabs = storage.watch(journal_key, on.outside_change: salvage_if_changed())
+// A slot keeps aside any text that it refused. So these refuse damaged text, and fall back on the
+// salvage.
+live saved = storage.slot(journal_key, @journal_text.salvaged.journal, from_text: undamaged)
+
+live saved_logbook =
+  storage.slot(logbook_key, @logbook_text.salvaged.journal, from_text: undamaged_logbook)
+
 live asked_for = MirageNumber.of(router.query("mirage")?.to_int() else 0)
+live asked_code = code_in_address()
+live linked = challenge_for(@asked_code)
 
 pub live book = @saved.value
-pub live number = @asked_for else @book.latest
-pub live place: Place = if workshop.is_open { :workshop } else { :mirage(@number) }
-pub live notes = @book.survey_of(@number)
-pub live trial = @book.trial_of(@number).within(@mirage.lineup)
-pub live mirage = set_puzzle(@number)
+live number = @asked_for else @book.latest
+
+pub live place: Place = if workshop.is_open {
+  :workshop
+} else if @linked is some((made, _)) {
+  :challenge(made)
+} else if @asked_code is not none {
+  :bad_link
+} else {
+  :mirage(@number)
+}
+
+// The round that's being played, which is either a challenge or a numbered mirage.
+pub live mirage = @linked?.1 else set_puzzle(@number)
+
+pub live notes = match @place {
+  :challenge(made) => @saved_logbook.value.survey_of(made)
+  else => @book.survey_of(@number)
+}
+
+live saved_trial = match @place {
+  :challenge(made) => @saved_logbook.value.trial_of(made)
+  else => @book.trial_of(@number)
+}
+
+pub live trial = @saved_trial.within(@mirage.lineup)
 pub live guess = @trial.guess()
 pub live prediction = @notes.prediction(@mirage, @guess)
 
 // The mast and the telescope serve the workshop too.
-pub live sky = if workshop.is_open { workshop.made.sky() } else { weather_of(@number) }
+pub live sky = match @place {
+  :workshop => workshop.made.sky()
+  :challenge(made) => made.sky()
+  else => weather_of(@number)
+}
+
 pub live eye = if workshop.is_open { workshop.settings.eye } else { eye_near(@mast_height) }
 
 pub live telescope = if workshop.is_open {
@@ -60,8 +97,6 @@ task complete_address {
 
   router.replace("?mirage={@number}")
 }
-
-task tell_on_opening { tell_of_loss() }
 
 task start_afresh {
   restart on @place
@@ -86,27 +121,63 @@ task ride_the_mast {
   }
 }
 
-fn stored_text() -> Text {
-  Storage.get(:local, journal_key) else json.encode(Journal {})
+// A link that was cut short may have lost even the end of the word before its code.
+fn code_in_address() -> Code? {
+  if router.query("challenge") is some(text) { return Code { text } }
+  query = try router.url.cut('?').1
+  if not query.is_empty() and "challenge".starts_with(query) { Code { text: "" } } else { none }
 }
 
-fn salvage_if_changed() {
-  text = stored_text()
-  if text == @known_text { return }
-  @known_text = text
-  @salvaged = salvage(text)
-  tell_of_loss()
+fn challenge_for(code: Code?) -> (Design, Puzzle)? {
+  made = try (try code).design()
+  (made, set_challenge(made) catch _ { return none })
 }
 
-fn tell_of_loss() {
-  if @salvaged.loss is some(loss) { toasts.show(loss.notice(), kind: :warning, duration: 0s) }
+// Follows the text that's saved under `key`, and tells of any survey that's lost from it.
+helper salvager<T: Json + Copy + Owned>(key: Str, blank: T, read: fn(Str) -> Salvage<T>) {
+  // The text as this tab last read or saved it, and what it salvaged when it last read it.
+  var known_text = stored_text()
+  pub var salvaged = read(@known_text)
+  live other_tabs = storage.watch(key, on.outside_change: salvage_if_changed())
+
+  task tell_on_opening { tell_of_loss() }
+
+  fn stored_text() -> Text { Storage.get(:local, key) else json.encode(blank) }
+
+  pub fn salvage_if_changed() {
+    text = stored_text()
+    if text == @known_text { return }
+    @known_text = text
+    @salvaged = read(text)
+    tell_of_loss()
+  }
+
+  pub fn note_own_save() { @known_text = stored_text() }
+
+  fn tell_of_loss() {
+    if @salvaged.loss is some(loss) { toasts.show(loss.notice(), kind: :warning, duration: 0s) }
+  }
 }
 
 fn save(change: pure fn(edit Journal)) {
   // The text may have been damaged without this tab hearing of it.
-  salvage_if_changed()
+  @journal_text.salvage_if_changed()
   @saved.change(change)
-  @known_text = stored_text()
+  @journal_text.note_own_save()
+}
+
+fn save_logbook(change: pure fn(edit Logbook)) {
+  @logbook_text.salvage_if_changed()
+  @saved_logbook.change(change)
+  @logbook_text.note_own_save()
+}
+
+fn save_survey(change: pure fn(edit Survey)) {
+  match @place {
+    :mirage(current) => save(it => change(edit it.open(current)))
+    :challenge(made) => save_logbook(it => change(edit it.open(made)))
+    :workshop | :bad_link => {}
+  }
 }
 
 pub fn start_ride() {
@@ -132,29 +203,31 @@ pub fn move_guess(to: Distance) { keep_trial(Trial { ..@trial, distance: to }) }
 pub fn move_pole_site(to: Distance) { keep_trial(Trial { ..@trial, pole_site: to }) }
 
 fn keep_trial(changed: Trial) {
-  current = @number
-  save(it => it.keep_trial(current, changed))
+  match @place {
+    :mirage(current) => save(it => it.keep_trial(current, changed))
+    :challenge(made) => save_logbook(it => it.keep_trial(made, changed))
+    :workshop | :bad_link => {}
+  }
 }
 
 pub fn look() {
-  (current, height) = (@number, @eye)
-  save(it => it.open(current).look(height))
+  height = @eye
+  save_survey(it => it.look(height))
 }
 
 pub fn send_pole() {
-  (current, site) = (@number, @trial.pole_site)
-  save(it => it.open(current).send_pole(site))
+  site = @trial.pole_site
+  save_survey(it => it.send_pole(site))
 }
 
 pub fn move_layer(index: Int, meters: F64, degrees: F64) {
   // Most of a drag's moves are too small to change anything, and needn't be saved.
   layer = @notes.model.layers.get(index) else return
   if layer.moved_to(meters, degrees) == layer { return }
-  current = @number
-  save(it => it.open(current).move_layer(index, meters, degrees))
+  save_survey(it => it.move_layer(index, meters, degrees))
 }
 
 pub fn answer() {
-  (current, asked, placed) = (@number, @mirage, @guess else return)
-  save(it => it.open(current).answer(asked, placed))
+  (asked, placed) = (@mirage, @guess else return)
+  save_survey(it => it.answer(asked, placed))
 }

@@ -1,5 +1,8 @@
 import test_tabs { BrowserTab, css, open_tab, wait }
-import ./rules/samples { saved_survey, saved_text, saved_trial, with_each_field_as }
+import ./rules/code { code_of }
+import ./rules/samples {
+  dawn_link, noon_link, pagoda_design, saved_survey, saved_text, saved_trial, with_each_field_as,
+}
 
 with test_tabs
 
@@ -173,4 +176,117 @@ test "a damaged journal still opens on the mirage that was played last" {
   tab.store(:local, "journal", saved_text(["[2]"], [], latest: "7"), is_heard: false)
   tab.visit("/")
   expect tab.address() == "/?mirage=7" and notices(tab) == [second_lost]
+}
+
+test "a challenge is played as a mirage is, and its stars are its own" {
+  set_time_limit(2m)
+  tab = open_tab(noon_link)
+  expect tab.texts(css(".suspect b")) == ["25 m", "25 m", "25 m", "28 m", "28 m", "28 m"]
+  phrases: List<Text> = ["on an elephant", "on a fort", "on a mesa"]
+  expect tab.texts(css(".suspect span")) == phrases + phrases
+  expect tab.texts(css(".forecast")) == ["There is one layer."]
+  look_from(tab, 11)
+  tab.click("Send the pole")
+  expect tab.texts(css(".misses li")) == ["from 2 m 9.1 m", "from 11 m 1.6 m"]
+  tab.type("Warmth of layer A", "19")
+  tab.type("Depth of layer A", "10")
+  tab.click("Pagoda on an elephant, 25 m tall")
+  tab.type("How far", "9")
+  tab.reload()
+  expect tab.texts(css(".misses li")) == ["from 2 m 0.5 m", "from 11 m 0.2 m ✓"]
+  expect tab.is_visible("2 looks left") and tab.count("Open in the workshop") == 0
+  tab.click("Answer: on an elephant, 25 m, at 4.5 km")
+  expect tab.texts(css(".star")) == ["★", "★", "★"] and tab.is_visible("Your air misses by 0.2 m")
+  expect tab.is_visible("★ 0") and tab.stored_keys(:local) == ["challenges"]
+  tab.click("Open in the workshop")
+  expect tab.address()
+    .starts_with("/?workshop=20_5&tower=pagoda&footing=elephant&height=25&km=4.5&")
+  tab.visit("/")
+  expect tab.address() == "/?mirage=1" and tab.is_visible("★ 0") and tab.is_visible("3 looks left")
+}
+
+test "a challenge's forecast gives only the number of layers, and nothing names its truth" {
+  tab = open_tab(dawn_link)
+  expect tab.texts(css(".forecast")) == ["There are three layers."]
+  expect tab.texts(css(".suspect b")) == ["22 m", "22 m", "22 m", "25 m", "25 m", "25 m"]
+  expect tab.texts(css(".layer .figure")) == ["0°", "4.0 m", "0°", "10.0 m", "0°", "16.0 m"]
+  tab.click("Pagoda on a ship, 25 m tall")
+  look_from(tab, 9)
+  expect not tab.screen().contains("cool") and tab.value("How far") == "12"
+  expect tab.count(css("mark, .likeness, .true-air, .stars, a[href*=elephant]")) == 0
+  expect not saved_challenges(tab).contains("elephant")
+  tab.click(css(".answer"))
+  expect tab.count(css("mark, .likeness, .true-air, .stars, a[href*=elephant]")) == 5
+  expect saved_challenges(tab).contains("elephant")
+}
+
+fn saved_challenges(tab: BrowserTab) -> Text {
+  tab.stored(:local, "challenges") else panic("it's saved")
+}
+
+test "a link that's cut short, changed or unfair shows a message and a way back, and saves nothing" {
+  set_time_limit(3m)
+  tab = open_tab("/?mirage=4")
+  look_from(tab, 5)
+  tab.visit(noon_link)
+  look_from(tab, 9)
+  before = (saved_journal(tab), saved_challenges(tab))
+  cut = [noon_link.size - 1, 12, 11, 3].map(end => "{noon_link[..end]}")
+  changed = [noon_link.replace("qv", "qw"), noon_link.replace("qv", "Qv")]
+  unfair = [10, 40, 21].map(height => "/?challenge={code_of(pagoda_design(height: height)).text}")
+  for link in cut + changed + unfair {
+    tab.visit(link)
+    expect tab.is_visible("This link doesn't lead to a challenge") and tab.address() == link
+    expect tab.count(css("canvas, .suspect, input")) == 0
+  }
+
+  tab.click("Back to the mirages")
+  expect tab.is_visible("No. 4") and (saved_journal(tab), saved_challenges(tab)) == before
+}
+
+const challenge_lost = "Your saved progress on a challenge couldn't be read, so it starts afresh."
+
+test "a damaged challenge costs only itself, and the page says so" {
+  set_time_limit(2m)
+  tab = open_with_first_answered()
+  journal = saved_journal(tab)
+  for (link, height) in [(noon_link, 9), (dawn_link, 5)] {
+    tab.visit(link)
+    look_from(tab, height)
+  }
+
+  damaged = saved_challenges(tab).replace("[2,9]", "[2,99]")
+  tab.store(:local, "challenges", damaged, is_heard: false)
+  tab.reload()
+  expect notices(tab) == [challenge_lost] and tab.is_visible("2 looks left")
+  tab.visit(noon_link)
+  expect notices(tab) == [challenge_lost] and tab.is_visible("3 looks left")
+  look_from(tab, 7)
+  expect tab.stored(:local, "challenges.unread") == damaged and saved_journal(tab) == journal
+  tab.visit(dawn_link)
+  expect notices(tab) == [] and tab.is_visible("2 looks left") and tab.is_visible("★ 2")
+}
+
+test "a challenge that's damaged while the page is open is told of once, whether or not it hears" {
+  set_time_limit(2m)
+  tab = open_tab(noon_link)
+  look_from(tab, 9)
+  tab.visit(dawn_link)
+  look_from(tab, 5)
+  damaged = saved_challenges(tab).replace("[2,9]", "[2,99]")
+  tab.store(:local, "challenges", damaged, is_heard: each(true, false))
+  for height in [7, 8] { look_from(tab, height) }
+  expect notices(tab) == [challenge_lost] and tab.is_visible("0 looks left")
+}
+
+test "tabs on challenges and on a mirage keep each other's work, and share a challenge's looks" {
+  set_time_limit(2m)
+  tabs = [noon_link, dawn_link, "/?mirage=2", noon_link].map(link => open_tab(link))
+  for i, tab in tabs { tab.type("Eye height", "{5 + i}") }
+  for i, tab in tabs { tab.click("Look from {5 + i} m") }
+  tabs[1].click("Send the pole")
+  expect tabs.map(tab => tab.texts(css(".looks button")).join(" "))
+    == ["2 m 5 m 8 m", "2 m 6 m", "2 m 7 m", "2 m 5 m 8 m"]
+  expect tabs.map(tab => tab.count("Send the pole")) == [1, 0, 1, 1]
+  expect tabs[0].value("Eye height") == "5" and open_tab("/").address() == "/?mirage=2"
 }

@@ -48,6 +48,10 @@ pub fn warm_dawn() -> Air {
   }
 }
 
+// These are the links of the opening scene, and of the same in that dawn.
+pub const noon_link = "/?challenge=qv4ymkvfo433xhh"
+pub const dawn_link = "/?challenge=wpddy2fp3isgozt"
+
 // Every setting is drawn evenly from all that the workshop allows.
 pub fn drawn_design(seed: Int) -> Design {
   var rng = random.new(seed)

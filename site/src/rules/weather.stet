@@ -10,6 +10,13 @@ pub table Weather | title: Str | layers_aloft: Int | forecast: Str {
   dawn            | "Dawn"     | 2                 | "Warm sand, then a warm and a cool layer, in either order."
 }
 
+// A challenge's layers may be of any warmth, so its forecast only counts them.
+pub table challenge_forecast(sky: Weather) -> Str {
+  :noon => "There is one layer."
+  :dusk => "There are two layers."
+  :dawn => "There are three layers."
+}
+
 pub fn weather_of(number: MirageNumber) -> Weather { Weather.all[(number - 1) % Weather.all.size] }
 
 // The right number of layers, but with no warmth in them. The player's model starts like this.

@@ -7,6 +7,7 @@ import ../rules/air { Air }
 import ../rules/fit { band_middles, readings }
 import ../rules/light { Distance, Eye, eye_near }
 import ../rules/scene { Scene }
+import ../rules/weather { challenge_forecast }
 import ../workshop
 import ./controls { Drag, HandledCanvas, LayerMove }
 
@@ -14,7 +15,13 @@ pub view Charts() {
   <section class="panel" aria-labelledby="fit-title">
     <header>
       <h2 id="fit-title">"Fit the air"</h2>
-      <p class="muted">"{game.sky.title}. {game.sky.forecast}"</p>
+      <p class="muted forecast">
+        if game.place is :challenge(_) {
+          {challenge_forecast(game.sky)}
+        } else {
+          "{game.sky.title}. {game.sky.forecast}"
+        }
+      </p>
     </header>
     <div class="charts">
       <SideView shown={game.prediction} looks={game.notes.looks} pole_site={game.trial.pole_site}/>

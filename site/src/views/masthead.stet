@@ -1,6 +1,6 @@
 // The title, and the way to the other mirages.
 import ../game
-import ../rules/weather { Weather }
+import ../rules/weather { MirageNumber, Weather }
 import ../workshop
 import ./guide { Guide }
 
@@ -13,9 +13,10 @@ pub view Masthead() {
       <p>"What is really out there, and how far off?"</p>
     </hgroup>
     <nav aria-label="Mirages">
-      if game.place is :mirage(_) {
-        <Weathers/>
+      if game.place is :mirage(number) {
+        <Weathers current={number}/>
       } else {
+        if game.place is :challenge(_) { <span class="serial">"A challenge"</span> }
         <a href="?mirage={game.book.latest}">"Mirages"</a>
       }
       // A link here would undo the maker's work, and be a second step for Back.
@@ -31,14 +32,10 @@ pub view Masthead() {
   if @is_guide_open { <Guide on.close={@is_guide_open = false}/> }
 }
 
-view Weathers() {
-  <span class="serial">"No. {game.number}"</span>
+view Weathers(current: MirageNumber) {
+  <span class="serial">"No. {current}"</span>
   for sky in Weather.all {
-    number = if sky == game.sky {
-      game.number
-    } else {
-      game.book.first_unanswered(sky) else continue
-    }
+    number = if sky == game.sky { current } else { game.book.first_unanswered(sky) else continue }
     <a href="?mirage={number}" aria-current={if sky == game.sky { "page" }}>
       {sky.title}
     </a>

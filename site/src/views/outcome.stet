@@ -18,7 +18,7 @@ pub view Outcome(ruling: Verdict) {
   <section id="outcome" class="panel outcome" aria-label="The verdict" tabindex="-1">
     <header>
       <h3>{headline(ruling.stars())}</h3>
-      if game.book.next_after(game.number) is some(number) {
+      if game.place is :mirage(current) and game.book.next_after(current) is some(number) {
         <a class="button primary small" href="?mirage={number}">"Next mirage"</a>
       }
     </header>

@@ -2,7 +2,7 @@ import test_tabs { BoundingBox, BrowserTab, css, open_tab, wait }
 import ../paint/scenery { backdrop, colors_of, css_color }
 import ../rules/air { Air, Layer }
 import ../rules/landmark { Landmark }
-import ../rules/samples { aloft, dawn_air, hot_sand, still_air }
+import ../rules/samples { aloft, dawn_air, dawn_link, hot_sand, still_air, warm_dawn }
 import ../rules/shapes { Paint, paint_at, slice }
 import ../rules/textbook
 
@@ -382,4 +382,17 @@ test "the workshop's pole and landmark follow its controls, through the same air
     i => color_on(tab, "#telescope", box.width - 7.0, box.height * F64(i) / 40.0),
   )
   expect not edge.any(color => textbook.stripe_colors.has(color))
+}
+
+test "a challenge's telescope shows its maker's air and landmark, and only from a look" {
+  set_time_limit(2m)
+  tab = open_tab(dawn_link)
+  tab.set_reduced_motion(true)
+  tab.click("Send the pole")
+  tab.type("Eye height", "13")
+  expect color_seen(tab, "#telescope", -0.5) == "#000000"
+  tab.click("Look from 13 m")
+  expect_pole(tab, "#telescope", Sight { air: warm_dawn(), eye: 13, range: 4.0 })
+  sight = Sight { air: warm_dawn(), eye: 13, range: 4.5 }
+  expect expect_landmark(tab, "#telescope", sight, pagoda).size >= 10
 }
