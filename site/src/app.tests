@@ -1,4 +1,5 @@
 import test_tabs { BrowserTab, TestColor, css, open_tab, open_blank_tab, wait }
+import ./rules/samples { dawn_link }
 
 with test_tabs
 
@@ -266,4 +267,18 @@ test "random play never breaks the page" {
   tab = open_tab("/?mirage=3")
   tab.set_frame_rate(4)
   tab.run_random_steps(80)
+}
+
+test "the guide explains the workshop and challenges" {
+  tab = open_tab("/?workshop")
+  tab.click("How to play")
+  expect tab.has_text(css("dialog"), "The workshop lets you choose the weather")
+  expect tab.has_text(css("dialog"), "A challenge is your scene as a puzzle")
+}
+
+test "random play never breaks the workshop or a challenge" {
+  set_time_limit(4m)
+  tab = open_tab(each("/?workshop", dawn_link))
+  tab.set_frame_rate(4)
+  tab.run_random_steps(60)
 }

@@ -5,8 +5,10 @@ import ../rules/towers { Tower }
 import ../workshop
 import ./controls { DistanceSlider }
 import ./lineup { Portrait }
+import ./sharing { Sharing }
 
 pub view Builder() {
+  var is_sharing = false
   made = workshop.made
   landmark = made.truth.landmark
 
@@ -47,5 +49,7 @@ pub view Builder() {
       distance={made.truth.distance}
       on.slide={workshop.redesign(workshop.made.with_distance(value))}
     />
+    <button class="primary" on.click={@is_sharing = true}>"Set as a challenge"</button>
   </section>
+  if @is_sharing { <Sharing on.close={@is_sharing = false}/> }
 }

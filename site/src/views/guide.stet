@@ -35,6 +35,21 @@ pub view Guide(on.close) {
       <dt class="cool">"A cool layer"</dt>
       <dd>"traps light. From inside it, hills stretch into cliffs: the Fata Morgana."</dd>
     </dl>
+    <h3>"Build your own"</h3>
+    <p>
+      <strong>"The workshop "</strong>
+      "lets you choose the weather, shape each layer and stand any landmark out there. Looks are "
+      "free, and the second eyepiece shows the same scene with no layers. The address holds all "
+      "that you set, so you can keep it or share it. Any mirage that you've answered can be opened "
+      "there."
+    </p>
+    <p>
+      <strong>"A challenge "</strong>
+      "is your scene as a puzzle, with a link to send to a friend. From 2 m the landmark has to be "
+      "in sight with its footing hidden, and there have to be fair decoys. If not, you're offered "
+      "the nearest height that would do. A challenge is played like any mirage, but its forecast "
+      "gives only the number of layers, and its stars don't count toward your total."
+    </p>
     <button class="primary" on.click={on.close()}>"Back to the desert"</button>
   </dialog.Dialog>
 }

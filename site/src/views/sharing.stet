@@ -1,0 +1,76 @@
+// Sets the workshop's scene as a challenge, or says what's in the way.
+import browser
+import router
+import widgets/dialog
+import ../rules/challenge { Refusal, nearest_fair_height, set_challenge }
+import ../rules/code { code_of }
+import ../rules/design { Design }
+import ../rules/light { in_km }
+import ../workshop
+
+table explanation(why: Refusal) -> Str {
+  :out_of_sight   => "From 2 m, the landmark can't be seen at all."
+  :footing_shows  => "Its footing shows from 2 m: fewer than two others resemble it there."
+  :no_fair_lineup => "There's no fair lineup, in which five decoys pass for it from 2 m and other looks give them away."
+}
+
+fn refusal_for(made: Design) -> Refusal? {
+  _ = set_challenge(made) catch why { return why }
+  none
+}
+
+pub view Sharing(on.close) {
+  live refusal = refusal_for(workshop.made)
+  truth = workshop.made.truth
+
+  <dialog.Dialog class="sharing" aria-labelledby="sharing-title" on.close={on.close()}>
+    <h2 id="sharing-title">
+      if @refusal is none { "Your challenge is ready" } else { "This can't be a challenge yet" }
+    </h2>
+    <p class="muted">"{truth.landmark.description()}, at {in_km(truth.distance)}"</p>
+    if @refusal is some(why) { <Advice why={why}/> } else { <Link on.leave={on.close()}/> }
+    <button on.click={on.close()}>"Back to the workshop"</button>
+  </dialog.Dialog>
+}
+
+view Advice(why: Refusal) {
+  live offer = nearest_fair_height(workshop.made)
+
+  <p class="reason">{explanation(why)}</p>
+  if @offer is some(height) {
+    <p>"The nearest height that would do is {height} m."</p>
+    <button class="primary" on.click={workshop.redesign(workshop.made.with_height(height))}>
+      "Make it {height} m tall"
+    </button>
+  } else {
+    <p>"No other height would do. Try changing the air or the distance."</p>
+  }
+}
+
+view Link(on.leave) {
+  var status = ""
+  live code = code_of(workshop.made).text
+  live link = "{window.origin}{router.url.cut('?').0}?challenge={@code}"
+
+  action copy_link() {
+    skip if running
+
+    is_copied = await Clipboard.write(@link)
+    @status = if is_copied {
+      "Copied."
+    } else {
+      "This browser wouldn't copy it, so copy it by hand."
+    }
+  }
+
+  <p>
+    "Send this link to a friend. Don't send the workshop's own address, which shows the answer."
+  </p>
+  <input aria-label="The challenge's link" readonly value={@link}/>
+  <div class="row">
+    <button class="primary" autofocus on.click={copy_link()}>"Copy the link"</button>
+    // A dialog that outlasted the link would scroll the new page down to where its opener was.
+    <a class="button" href="?challenge={@code}" on.click={on.leave()}>"Try it"</a>
+    <span role="status">{@status}</span>
+  </div>
+}
