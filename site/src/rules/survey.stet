@@ -1,7 +1,7 @@
 // All that the player has done about one mirage, and what that lets them see.
 import json { Json }
 import ./air { Air }
-import ./fit { average_miss }
+import ./fit { average_miss, readings }
 import ./landmark { Placed }
 import ./light { Distance, Eye, first_eye }
 import ./puzzle { Puzzle }
@@ -121,4 +121,12 @@ pub fn Survey.miss_from(self, mirage: Puzzle, eye: Eye) -> Int? {
 
   if not @looks.has(eye) { return none }
   average_miss(mirage.air, @model, [eye], try @pole)
+}
+
+// A challenge's air can hide the whole pole from a look, and then any model would miss by nothing.
+pub fn Survey.shows_stripes(self, mirage: Puzzle, eye: Eye) -> Bool {
+  claim if result { @pole is not none and @looks.has(eye) }
+
+  distance = @pole else return false
+  @looks.has(eye) and not readings(mirage.air, F64(eye), distance).is_empty()
 }

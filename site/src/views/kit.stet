@@ -86,11 +86,13 @@ view Misses(distance: Distance) {
   <ul class="misses">
     for eye in game.notes.looks.sorted() {
       miss = game.notes.miss_from(game.mirage, eye) else continue
-      has_tick = earns_tick(miss, distance)
+      is_measured = game.notes.shows_stripes(game.mirage, eye)
+      has_tick = is_measured and earns_tick(miss, distance)
       <li class.good={has_tick}>
         <small>"from {eye} m "</small>
         <strong>
-          {in_meters(miss)} if has_tick { " ✓" }
+          if is_measured { {in_meters(miss)} } else { "no stripes" }
+          if has_tick { " ✓" }
         </strong>
       </li>
     }

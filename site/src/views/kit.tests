@@ -1,4 +1,9 @@
 import test_tabs { css, open_tab }
+import ../rules/air { Air, Layer }
+import ../rules/code { code_of }
+import ../rules/design { Design }
+import ../rules/landmark { Landmark, Placed }
+import ../rules/textbook
 
 with test_tabs
 
@@ -76,4 +81,28 @@ test "a look has a tick just when its miss is within the limit that's shown for 
     expect tab.texts(css(".misses li")) == ["from 2 m {miss}{tick}"]
     expect tab.count(css(".misses .good")) == Int(tick != "")
   }
+}
+
+test "a look that shows none of the pole gets no miss and no tick" {
+  air = Air {
+    layers: [
+      Layer { kind: :ground, level: 16, warmth: 26 },
+      Layer { kind: :aloft, level: 24, warmth: -1 },
+    ],
+  }
+
+  landmark = Landmark { tower: :pagoda, footing: :tortoise, height: 27 }
+  made = Design { air, truth: Placed { landmark, distance: 10 } }
+  expect textbook.bands(air, 1, 6.0) == [] and textbook.bands(air, 2, 6.0) != []
+  tab = open_tab("/?challenge={code_of(made).text}")
+  tab.type("Pole at", "12")
+  tab.click("Send the pole")
+  tab.type("Eye height", "1")
+  tab.click("Look from 1 m")
+  tab.type("Warmth of layer A", "26")
+  tab.type("Depth of layer A", "16")
+  tab.type("Warmth of layer B", "-1")
+  tab.type("Height of layer B", "24")
+  expect tab.texts(css(".misses li")) == ["from 1 m no stripes", "from 2 m 0.0 m ✓"]
+  expect tab.count(css(".misses .good")) == 1
 }
