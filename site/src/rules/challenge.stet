@@ -18,24 +18,35 @@ const other_eyes: List<Eye> = every_eye.reversed().filter(eye => eye != first_ey
 
 pub fn set_challenge(made: Design) -> Puzzle {
   var album = Album(made.air)
-  set_with(edit album, made)
+  lineup = lineup_for(edit album, made)
+  Puzzle.checked(made.air, lineup, made.truth) else panic("each entry was found to be fair")
 }
 
-// The nearest height at which the design would be accepted, and the taller of two that are as near.
-pub fn nearest_fair_height(made: Design) -> Height? {
+// `offer` is the nearest height that would be accepted, and the taller of two that are as near.
+pub data Objection { why: Refusal, offer: Height? }
+
+// This is none if the design would be accepted.
+pub fn objection_to(made: Design) -> Objection? {
   // Every height is compared with the same sizes, so each of those is only drawn once.
   var album = Album(made.air)
   for size in every_size(made.truth) { album.keep(first_eye, size) }
+  why = try refusal_of(edit album, made)
   own = made.truth.landmark.height
   for height in every_height.sorted_by(height => ((height - own).abs(), -height)) {
-    _ = set_with(edit album, made.with_height(height)) catch _ { continue }
-    return height
+    if refusal_of(edit album, made.with_height(height)) is none {
+      return Objection { why, offer: height }
+    }
   }
 
+  Objection { why, offer: none }
+}
+
+fn refusal_of(edit album: Album, made: Design) -> Refusal? {
+  _ = lineup_for(edit album, made) catch why { return why }
   none
 }
 
-fn set_with(edit album: Album, made: Design) -> Puzzle {
+fn lineup_for(edit album: Album, made: Design) -> List<Placed> {
   truth = made.truth
   album.keep(first_eye, truth)
   if album.picture(first_eye, truth).is_blank() { fail Refusal.out_of_sight }
@@ -65,8 +76,7 @@ fn set_with(edit album: Album, made: Design) -> Puzzle {
     (other, truth)
   }
 
-  lineup = row.map(footing => short.on(footing)) + row.map(footing => tall.on(footing))
-  Puzzle.checked(made.air, lineup, truth) else panic("each entry was found to be fair")
+  row.map(footing => short.on(footing)) + row.map(footing => tall.on(footing))
 }
 
 // The same landmark at each height and distance.

@@ -110,7 +110,7 @@ fn plain_refusal(made: Design) -> Refusal? {
   :no_fair_lineup
 }
 
-fn refusal_of(made: Design) -> Refusal? {
+fn outcome_of(made: Design) -> Refusal? {
   mirage = set_challenge(made) catch why { return why }
   expect_fair(made, mirage)
   none
@@ -121,7 +121,7 @@ test "a scene is accepted just when a plain search finds it a lineup" {
   var outcomes = Map<Refusal?, Int>()
   for seed in 0..300 {
     made = drawn_design(seed)
-    outcome = refusal_of(made)
+    outcome = outcome_of(made)
     expect (seed, outcome) == (seed, plain_refusal(made))
     outcomes.get_or_insert(outcome, 0) += 1
   }
@@ -131,10 +131,11 @@ test "a scene is accepted just when a plain search finds it a lineup" {
 
 test "the nearest height that would do is offered, and the taller on a tie" {
   set_time_limit(2m)
-  offers = [10, 40, 21, 20].map(height => nearest_fair_height(pagoda_design(height: height)))
+  offers = [10, 40, 21, 20].map(height => objection_to(pagoda_design(height: height))?.offer)
   expect offers == [17, 31, 24, 18]
-  expect refusal_of(pagoda_design(height: 18)) is none
-  expect nearest_fair_height(pagoda_design(air: cold_sand())) is none
+  expect objection_to(pagoda_design(height: 18)) is none
+  expect objection_to(pagoda_design(air: cold_sand()))
+    == Objection { why: :footing_shows, offer: none }
 }
 
 test "the offer is what trying each height in turn would give" {
@@ -143,10 +144,10 @@ test "the offer is what trying each height in turn would give" {
   own = made.truth.landmark.height
   var best: Int? = none
   for height in 10..=40 {
-    if refusal_of(made.with_height(height)) is not none { continue }
+    if outcome_of(made.with_height(height)) is not none { continue }
     if best is some(rival) and (rival - own).abs() < (height - own).abs() { continue }
     best = height
   }
 
-  expect nearest_fair_height(made) == best
+  expect objection_to(made) == outcome_of(made).map(why => Objection { why, offer: best })
 }

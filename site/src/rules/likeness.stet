@@ -22,11 +22,13 @@ pub fn Viewpoint.new(air: Air, eye: Eye) -> Viewpoint {
 pub fn Viewpoint.picture(self, placed: Placed) -> Picture {
   outlines = placed.landmark.shapes()
   cell_width = cell_angle * km(placed.distance)
-  var cells = List<Paint?>()
-  for ray in @rays {
-    spans = ray.height_at(placed.distance).map(height => slice(outlines, height)) else []
+  var cells = List<Paint?>.filled(@rays.size * columns, none)
+  for row, ray in @rays {
+    spans = slice(outlines, ray.height_at(placed.distance) else continue)
+    if spans.is_empty() { continue }
     for column in 0..columns {
-      cells.push(paint_at(spans, (F64(column - columns / 2) + 0.5) * cell_width))
+      cells[row * columns + column] =
+        paint_at(spans, (F64(column - columns / 2) + 0.5) * cell_width)
     }
   }
 

@@ -56,6 +56,7 @@ pub fn oval(
 pub fn slice(shapes: [Shape], y: F64) -> List<Span> {
   var spans = List<Span>()
   for shape in shapes {
+    if not shape.is_cut_at(y) { continue }
     edges = shape.crossings(y)
     for i in 1..edges.size by 2 {
       spans.push(Span { paint: shape.paint, left: edges[i - 1], right: edges[i] })
@@ -63,6 +64,11 @@ pub fn slice(shapes: [Shape], y: F64) -> List<Span> {
   }
 
   spans
+}
+
+// Most shapes miss most lines, and this is much quicker than finding no crossings.
+fn Shape.is_cut_at(self, y: F64) -> Bool {
+  @corners.any(corner => corner.1 <= y) and not @corners.all(corner => corner.1 <= y)
 }
 
 fn Shape.crossings(self, y: F64) -> List<F64> {

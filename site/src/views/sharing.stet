@@ -2,9 +2,8 @@
 import browser
 import router
 import widgets/dialog
-import ../rules/challenge { Refusal, nearest_fair_height, set_challenge }
+import ../rules/challenge { Objection, Refusal, objection_to }
 import ../rules/code { code_of }
-import ../rules/design { Design }
 import ../rules/light { in_km }
 import ../workshop
 
@@ -14,30 +13,27 @@ table explanation(why: Refusal) -> Str {
   :no_fair_lineup => "There's no fair lineup, in which five decoys pass for it from 2 m and other looks give them away."
 }
 
-fn refusal_for(made: Design) -> Refusal? {
-  _ = set_challenge(made) catch why { return why }
-  none
-}
-
 pub view Sharing(on.close) {
-  live refusal = refusal_for(workshop.made)
+  live objection = objection_to(workshop.made)
   truth = workshop.made.truth
 
   <dialog.Dialog class="sharing" aria-labelledby="sharing-title" on.close={on.close()}>
     <h2 id="sharing-title">
-      if @refusal is none { "Your challenge is ready" } else { "This can't be a challenge yet" }
+      if @objection is none { "Your challenge is ready" } else { "This can't be a challenge yet" }
     </h2>
     <p class="muted">"{truth.landmark.description()}, at {in_km(truth.distance)}"</p>
-    if @refusal is some(why) { <Advice why={why}/> } else { <Link on.leave={on.close()}/> }
+    if @objection is some(found) {
+      <Advice objection={found}/>
+    } else {
+      <Link on.leave={on.close()}/>
+    }
     <button on.click={on.close()}>"Back to the workshop"</button>
   </dialog.Dialog>
 }
 
-view Advice(why: Refusal) {
-  live offer = nearest_fair_height(workshop.made)
-
-  <p class="reason">{explanation(why)}</p>
-  if @offer is some(height) {
+view Advice(objection: Objection) {
+  <p class="reason">{explanation(objection.why)}</p>
+  if objection.offer is some(height) {
     <p>"The nearest height that would do is {height} m."</p>
     <button class="primary" on.click={workshop.redesign(workshop.made.with_height(height))}>
       "Make it {height} m tall"
