@@ -26,11 +26,20 @@ pub const opening = Bench {
 }
 
 pub fn Bench.scene(self) -> Scene {
+  // A scene has one air, so the pole and the landmark are both seen through the design's.
+  claim result.air == @design.air and result.subject == @design.truth
+  claim if @is_pole_out { result.pole == @pole_site } else { result.pole is none }
+
   pole: Distance? = if @is_pole_out { @pole_site } else { none }
   Scene { air: @design.air, subject: @design.truth, pole }
 }
 
-pub fn Bench.scene_without_layers(self) -> Scene { Scene { ..@scene(), air: Air { layers: [] } } }
+pub fn Bench.scene_without_layers(self) -> Scene {
+  claim result.air.layers.is_empty()
+  claim result.subject == @design.truth and result.pole == @scene().pole
+
+  Scene { ..@scene(), air: Air { layers: [] } }
+}
 
 // Levels are in meters here, and distances in kilometers, as they are on the page.
 pub fn Bench.address(self) -> Href {

@@ -2,21 +2,33 @@
 //
 // A link has only the design, so the lineup that's chosen for one must never change. This draws
 // only by `shuffle`, which Stet keeps the same in every release.
-import random
-import ./design { Design, Height, every_height }
+import random { Rng }
+import ./design { Design, Height, every_height, shortest, tallest }
+import ./fairness {
+  can_be_decoy, can_be_placed, has_fair_lineup, is_alike, is_another_size, is_better,
+  is_fair_choice, is_given_away, is_out_of_sight, reason_against, shows_its_footing, suits_both,
+  would_do,
+}
 import ./footings { Footing }
 import ./landmark { Placed }
-import ./light { Eye, every_distance, every_eye, first_eye }
+import ./light {
+  Distance, Eye, every_distance, every_eye, farthest, first_eye, highest_eye, lowest_eye, nearest,
+}
 import ./likeness { Album }
-import ./puzzle { Puzzle, least_for_unlike, most_for_alike }
+import ./puzzle { Puzzle, differs_somewhere, least_for_unlike, most_for_alike }
 
 pub type Refusal = out_of_sight | footing_shows | no_fair_lineup
 
-// The highest look is the likeliest to settle it, so these go downward.
-const spread_eyes: List<Eye> = [16, 11, 6]
-const other_eyes: List<Eye> = every_eye.reversed().filter(eye => eye != first_eye)
-
 pub fn set_challenge(made: Design) -> Puzzle {
+  claim if succeeds { result.air == made.air and result.truth == made.truth }
+  claim if succeeds {
+    every entry in result.lineup {
+      entry == made.truth or is_given_away(made.air, made.truth, entry)
+    }
+  }
+
+  claim if fails why { reason_against(made) == why } else { reason_against(made) is none }
+
   var album = Album(made.air)
   lineup = lineup_for(edit album, made)
   Puzzle.checked(made.air, lineup, made.truth) else panic("each entry was found to be fair")
@@ -27,13 +39,29 @@ pub data Objection { why: Refusal, offer: Height? }
 
 // This is none if the design would be accepted.
 pub fn objection_to(made: Design) -> Objection? {
+  claim result?.why == reason_against(made)
+  claim if result?.offer is some(height) { would_do(made, height) }
+  claim if result is some(found) {
+    every rival: Height {
+      not would_do(made, rival)
+        or found.offer is some(height) and not is_better(made, rival, height)
+    }
+  }
+
   // Every height is compared with the same sizes, so each of those is only drawn once.
   var album = Album(made.air)
   for size in every_size(made.truth) { album.keep(first_eye, size) }
   why = try refusal_of(edit album, made)
   own = made.truth.landmark.height
-  for height in every_height.sorted_by(height => ((height - own).abs(), -height)) {
-    if refusal_of(edit album, made.with_height(height)) is none {
+  for gap in 0..=tallest - shortest {
+    invariant album.air == made.air
+    invariant every tried: Height { (tried - own).abs() >= gap or not would_do(made, tried) }
+
+    if accepted_at(edit album, made, own + gap) is some(height) {
+      return Objection { why, offer: height }
+    }
+
+    if accepted_at(edit album, made, own - gap) is some(height) {
       return Objection { why, offer: height }
     }
   }
@@ -41,25 +69,41 @@ pub fn objection_to(made: Design) -> Objection? {
   Objection { why, offer: none }
 }
 
+fn accepted_at(edit album: Album, made: Design, meters: Int) -> Height? {
+  proved require album.air == made.air
+  claim album.air == made.air
+  claim if result is some(height) { height == meters and would_do(made, height) }
+  claim if result is none and 10 <= meters <= 40 { not would_do(made, meters) }
+
+  height = try Height.of(meters)
+  if refusal_of(edit album, made.with_height(height)) is none { height } else { none }
+}
+
 fn refusal_of(edit album: Album, made: Design) -> Refusal? {
+  proved require album.air == made.air
+  claim album.air == made.air and result == reason_against(made)
+
   _ = lineup_for(edit album, made) catch why { return why }
   none
 }
 
 fn lineup_for(edit album: Album, made: Design) -> List<Placed> {
+  proved require album.air == made.air
+  claim album.air == made.air
+  claim if succeeds {
+    every entry in result {
+      entry == made.truth or is_given_away(made.air, made.truth, entry)
+    }
+  }
+
+  claim if fails why { reason_against(made) == why } else { reason_against(made) is none }
+
   truth = made.truth
   album.keep(first_eye, truth)
-  if album.picture(first_eye, truth).is_blank() { fail Refusal.out_of_sight }
-  var footings = Footing.all.filter(footing => {
-    footing != truth.landmark.footing and resembles(album, truth, truth.on(footing))
-  })
-
+  if is_blank_at_first(album, made) { fail Refusal.out_of_sight }
+  var footings = footings_alike(album, made)
   if footings.size < 2 { fail Refusal.footing_shows }
-  var sizes = every_size(truth).filter(size => {
-    size.landmark.height != truth.landmark.height
-      and size.distance != truth.distance
-      and resembles(album, truth, size)
-  })
+  var sizes = sizes_alike(album, truth)
 
   // The choice is left to chance, so that nothing about the lineup itself points to the truth.
   var rng = random.new(made.seed())
@@ -68,6 +112,69 @@ fn lineup_for(edit album: Album, made: Design) -> List<Placed> {
   if sizes.is_empty() { fail Refusal.no_fair_lineup }
   for eye in every_eye { album.keep(eye, truth) }
   (other, one, another) = first_fair(album, truth, sizes, footings) else fail Refusal.no_fair_lineup
+  prove truth.on(truth.landmark.footing) == truth and other.on(truth.landmark.footing) == other
+  prove not is_out_of_sight(made) and not shows_its_footing(made)
+  prove identical(album.air, made.air)
+  prove is_fair_choice(made.air, truth, other, one, another)
+  prove is_another_size(made.truth, other)
+  prove has_fair_lineup(made)
+  lay_out(edit rng, truth, other, one, another)
+}
+
+fn is_blank_at_first(album: Album, made: Design) -> Bool {
+  proved require album.air == made.air
+  claim result == is_out_of_sight(made)
+
+  album.picture(first_eye, made.truth).is_blank()
+}
+
+// The other footings that pass for the true one at first.
+fn footings_alike(album: Album, made: Design) -> List<Footing> {
+  proved require album.air == made.air
+  claim (result.size < 2) == shows_its_footing(made)
+  claim every footing: Footing {
+    result.has(footing)
+      or footing == made.truth.landmark.footing
+      or not is_alike(made.air, made.truth, made.truth.on(footing))
+  }
+
+  Footing.all.filter(footing => {
+    footing != made.truth.landmark.footing and resembles(album, made.truth, made.truth.on(footing))
+  })
+}
+
+// The same landmark at other heights and distances, where it passes for the truth at first.
+fn sizes_alike(album: Album, truth: Placed) -> List<Placed> {
+  claim every size in result { is_another_size(truth, size) }
+  claim every size: Placed {
+    result.has(size) or not is_another_size(truth, size) or not is_alike(album.air, truth, size)
+  }
+
+  every_size(truth).filter(size => {
+    size.landmark.height != truth.landmark.height
+      and size.distance != truth.distance
+      and resembles(album, truth, size)
+  })
+}
+
+// The shorter size comes first, and the footings are in no particular order.
+fn lay_out(
+  edit rng: Rng,
+  truth: Placed,
+  other: Placed,
+  one: Footing,
+  another: Footing,
+) -> List<Placed> {
+  spec own = truth.landmark.footing
+  claim every entry in result {
+    entry == truth.on(own)
+      or entry == truth.on(one)
+      or entry == truth.on(another)
+      or entry == other.on(own)
+      or entry == other.on(one)
+      or entry == other.on(another)
+  }
+
   var row: List<Footing> = [truth.landmark.footing, one, another]
   rng.shuffle(edit row)
   (short, tall) = if truth.landmark.height < other.landmark.height {
@@ -81,6 +188,14 @@ fn lineup_for(edit album: Album, made: Design) -> List<Placed> {
 
 // The same landmark at each height and distance.
 fn every_size(placed: Placed) -> List<Placed> {
+  claim every height: Height {
+    every distance: Distance { result.has(placed.resized(height, distance)) }
+  }
+
+  claim every size in result {
+    10 <= size.landmark.height <= 40 and size == placed.resized(size.landmark.height, size.distance)
+  }
+
   every_height.flat_map(height => every_distance.map(distance => placed.resized(height, distance)))
 }
 
@@ -91,39 +206,116 @@ fn first_fair(
   sizes: [Placed],
   footings: [Footing],
 ) -> (Placed, Footing, Footing)? {
+  claim if result is some((size, one, another)) {
+    sizes.has(size) and is_fair_choice(album.air, truth, size, one, another)
+  }
+
+  claim if result is none {
+    every size in sizes {
+      every one in footings {
+        every another in footings { not is_fair_choice(album.air, truth, size, one, another) }
+      }
+    }
+  }
+
   if not is_fair_elsewhere(album, truth, truth) { return none }
-  for size in sizes {
+  for at, size in sizes {
+    invariant every tried in sizes[..at] {
+      every one in footings {
+        every another in footings { not is_fair_choice(album.air, truth, tried, one, another) }
+      }
+    }
+
     if not is_fair_decoy(album, truth, size) { continue }
-    var first: Footing? = none
-    for footing in footings {
-      if not is_fair_decoy(album, truth, size.on(footing)) { continue }
-      if not is_fair_decoy(album, truth, truth.on(footing)) { continue }
-      if first is some(one) { return (size, one, footing) }
-      first = footing
+    if first_two(album, truth, size, footings) is some((one, another)) {
+      return (size, one, another)
     }
   }
 
   none
 }
 
+// The first two footings that make fair decoys in both the true size and this one.
+fn first_two(
+  album: Album,
+  truth: Placed,
+  size: Placed,
+  footings: [Footing],
+) -> (Footing, Footing)? {
+  claim if result is some((one, another)) {
+    one != another
+      and suits_both(album.air, truth, size, one)
+      and suits_both(album.air, truth, size, another)
+  }
+
+  claim if result is none {
+    every one in footings {
+      every another in footings {
+        one == another
+          or not suits_both(album.air, truth, size, one)
+          or not suits_both(album.air, truth, size, another)
+      }
+    }
+  }
+
+  var first: Footing? = none
+  for at, footing in footings {
+    invariant if first is some(one) { suits_both(album.air, truth, size, one) }
+    invariant every tried in footings[..at] {
+      first == tried or not suits_both(album.air, truth, size, tried)
+    }
+
+    if footing == truth.landmark.footing { continue }
+    if not is_fair_decoy(album, truth, size.on(footing)) { continue }
+    if not is_fair_decoy(album, truth, truth.on(footing)) { continue }
+    if first is some(one) and one != footing { return (one, footing) }
+    first = footing
+  }
+
+  none
+}
+
 fn is_fair_decoy(album: Album, truth: Placed, decoy: Placed) -> Bool {
+  claim result == can_be_decoy(album.air, truth, decoy)
+
   resembles(album, truth, decoy)
-    and differs_from_any(album, truth, decoy, spread_eyes)
+    and needs_no_luck(album, truth, decoy)
     and is_fair_elsewhere(album, truth, decoy)
 }
 
-// Whether some look would rule this entry out at each of the distances that aren't its own.
 fn is_fair_elsewhere(album: Album, truth: Placed, entry: Placed) -> Bool {
-  every_distance.all(distance => {
-    distance == entry.distance
-      or differs_from_any(album, truth, Placed { ..entry, distance }, other_eyes)
-  })
+  claim result == can_be_placed(album.air, truth, entry)
+
+  for distance in nearest..=farthest {
+    if distance == entry.distance { continue }
+    if not can_tell_apart(album, truth, Placed { ..entry, distance }) { return false }
+  }
+
+  true
 }
 
 fn resembles(album: Album, truth: Placed, other: Placed) -> Bool {
+  claim result == is_alike(album.air, truth, other)
+
   album.difference(first_eye, truth, other) <= most_for_alike
 }
 
-fn differs_from_any(album: Album, truth: Placed, other: Placed, eyes: [Eye]) -> Bool {
-  eyes.any(eye => album.difference(eye, truth, other) >= least_for_unlike)
+// With only three looks to spend, a decoy that few heights give away would come down to luck.
+fn needs_no_luck(album: Album, truth: Placed, decoy: Placed) -> Bool {
+  claim result == is_given_away(album.air, truth, decoy)
+
+  album.difference(16, truth, decoy) >= least_for_unlike
+    or album.difference(11, truth, decoy) >= least_for_unlike
+    or album.difference(6, truth, decoy) >= least_for_unlike
+}
+
+fn can_tell_apart(album: Album, truth: Placed, other: Placed) -> Bool {
+  claim result == differs_somewhere(album.air, truth, other)
+
+  // The highest look is the likeliest to settle it.
+  for eye in reverse lowest_eye..=highest_eye {
+    if eye != first_eye and album.difference(eye, truth, other) >= least_for_unlike { return true }
+  }
+
+  false
 }

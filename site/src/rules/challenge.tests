@@ -42,11 +42,11 @@ fn expect_fair(made: Design, mirage: Puzzle) {
     }
 
     expect entry == Placed { landmark, distance: size.distance }
-    expect entry == made.truth or is_given_away(made, entry)
+    expect entry == made.truth or shows_from_spread(made, entry)
   }
 }
 
-fn is_given_away(made: Design, decoy: Placed) -> Bool {
+fn shows_from_spread(made: Design, decoy: Placed) -> Bool {
   eyes: List<Eye> = [6, 11, 16]
   eyes.any(eye => difference(made.air, eye, made.truth, decoy) >= 45)
 }
@@ -100,7 +100,7 @@ fn plain_refusal(made: Design) -> Refusal? {
             variant_of(made, footing, height, distance),
           ])
 
-          if not lineup[1..].all(decoy => is_given_away(made, decoy)) { continue }
+          if not lineup[1..].all(decoy => shows_from_spread(made, decoy)) { continue }
           if Puzzle.checked(air, lineup, truth) is not none { return none }
         }
       }

@@ -35,6 +35,12 @@ pub fn Design.checked(air: Air, truth: Placed) -> Design? {
 pub fn Design.sky(self) -> Weather { Weather.all[@air.layers.size - 1] }
 
 pub fn Design.with_sky(self, sky: Weather) -> Design {
+  // The layers that remain keep their settings, and added ones start as in an untouched model.
+  claim result.truth == @truth and result.air.layers.size == 1 + sky.layers_aloft
+  claim every i, layer in result.air.layers {
+    layer == if i < @air.layers.size { @air.layers[i] } else { sky.blank_air().layers[i] }
+  }
+
   var layers = sky.blank_air().layers
   for i in 0..min(layers.size, @air.layers.size) { layers[i] = @air.layers[i] }
   Design { ..self, air: Air { layers } }
@@ -66,14 +72,19 @@ pub fn Design.with_height(self, height: Height) -> Design {
 // The whole design in ten numbers from 0 to 31. Links and lineups are made from these, so they
 // must never change. A layer that's missing is two zeros.
 pub fn Design.digits(self) -> List<Int> {
-  layers = @air.layers.flat_map(layer => {
-    [1 + layer.level - layer.kind.lowest, layer.warmth - layer.kind.coolest]
-  })
+  claim result.size == 10 and every digit in result { 0 <= digit < 32 }
 
   landmark = @truth.landmark
-  [Int(landmark.tower), Int(landmark.footing), landmark.height - shortest, @truth.distance]
-    + layers
-    + List.filled(6 - layers.size, 0)
+  (a, b, c) = (@layer_digits(0), @layer_digits(1), @layer_digits(2))
+  [
+    Int(landmark.tower), Int(landmark.footing), landmark.height - shortest, @truth.distance,
+    a.0, a.1, b.0, b.1, c.0, c.1,
+  ]
+}
+
+fn Design.layer_digits(self, index: Int) -> (Int, Int) {
+  layer = @air.layers.get(index) else return (0, 0)
+  (1 + layer.level - layer.kind.lowest, layer.warmth - layer.kind.coolest)
 }
 
 // No two designs have the same seed.

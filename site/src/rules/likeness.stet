@@ -84,19 +84,44 @@ pub type Album {
   viewpoints: List<Viewpoint>,
   kept: Map<(Eye, Placed), Picture>,
 }
+  // Nothing in it differs from what would be worked out afresh.
+  claim @viewpoints.size == 16
+  claim every eye: Eye { identical(some(@viewpoints[eye - 1]), traced(@air, eye)) }
+  claim every key, picture in @kept { identical(some(picture), drawn(@air, key.0, key.1)) }
+
+// These three are for claims. An optional result lets a proof tell that the call has returned.
+fn traced(air: Air, eye: Eye) -> Viewpoint? { Viewpoint(air, eye) }
+
+fn drawn(air: Air, eye: Eye, placed: Placed) -> Picture? { Viewpoint(air, eye).picture(placed) }
+
+pub fn measured(air: Air, eye: Eye, one: Placed, other: Placed) -> Int? {
+  difference(air, eye, one, other)
+}
+
+spec fn is_difference(air: Air, eye: Eye, one: Placed, other: Placed, percent: Int) -> Bool {
+  measured(air, eye, one, other) is some(found) and found == percent
+}
 
 pub fn Album.new(air: Air) -> Album {
+  claim result.air == air
+
   Album { air, viewpoints: every_eye.map(eye => Viewpoint(air, eye)), kept: Map() }
 }
 
 pub fn Album.keep(edit self, eye: Eye, placed: Placed) {
+  claim @air == old @air
+
   @kept[(eye, placed)] = @picture(eye, placed)
 }
 
 pub fn Album.picture(self, eye: Eye, placed: Placed) -> Picture {
+  claim identical(some(result), drawn(@air, eye, placed))
+
   @kept.get((eye, placed)) else @viewpoints[eye - lowest_eye].picture(placed)
 }
 
 pub fn Album.difference(self, eye: Eye, one: Placed, other: Placed) -> Int {
+  claim is_difference(@air, eye, one, other, result)
+
   @picture(eye, one).difference(@picture(eye, other))
 }

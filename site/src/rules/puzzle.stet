@@ -31,7 +31,7 @@ pub type Puzzle {
     }
   }
 
-spec fn differs_somewhere(air: Air, truth: Placed, other: Placed) -> Bool {
+pub spec fn differs_somewhere(air: Air, truth: Placed, other: Placed) -> Bool {
   any eye: Eye {
     eye != first_eye and difference(air, eye, truth, other) >= least_for_unlike
   }
