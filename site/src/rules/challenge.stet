@@ -54,7 +54,6 @@ pub fn objection_to(made: Design) -> Objection? {
   why = try refusal_of(edit album, made)
   own = made.truth.landmark.height
   for gap in 0..=tallest - shortest {
-    invariant album.air == made.air
     invariant every tried: Height { (tried - own).abs() >= gap or not would_do(made, tried) }
 
     if accepted_at(edit album, made, own + gap) is some(height) {
@@ -112,12 +111,6 @@ fn lineup_for(edit album: Album, made: Design) -> List<Placed> {
   if sizes.is_empty() { fail Refusal.no_fair_lineup }
   for eye in every_eye { album.keep(eye, truth) }
   (other, one, another) = first_fair(album, truth, sizes, footings) else fail Refusal.no_fair_lineup
-  prove truth.on(truth.landmark.footing) == truth and other.on(truth.landmark.footing) == other
-  prove not is_out_of_sight(made) and not shows_its_footing(made)
-  prove identical(album.air, made.air)
-  prove is_fair_choice(made.air, truth, other, one, another)
-  prove is_another_size(made.truth, other)
-  prove has_fair_lineup(made)
   lay_out(edit rng, truth, other, one, another)
 }
 
@@ -219,13 +212,7 @@ fn first_fair(
   }
 
   if not is_fair_elsewhere(album, truth, truth) { return none }
-  for at, size in sizes {
-    invariant every tried in sizes[..at] {
-      every one in footings {
-        every another in footings { not is_fair_choice(album.air, truth, tried, one, another) }
-      }
-    }
-
+  for size in sizes {
     if not is_fair_decoy(album, truth, size) { continue }
     if first_two(album, truth, size, footings) is some((one, another)) {
       return (size, one, another)

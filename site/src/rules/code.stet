@@ -93,7 +93,7 @@ pub proof fn shows_any_change(one: Code, other: Code, at: Int) {
   require every i in 0..15 { i == at or one.text[i] == other.text[i] }
   claim one == other
 
-  prove every i in 0..15 { digit_for(one.text[i]) == digit_for(other.text[i]) } by { cases at }
+  prove every i in 0..15 { digit_for(one.text[i]) == digit_for(other.text[i]) }
 }
 
 // The last letter checks the rest.
