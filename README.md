@@ -8,7 +8,7 @@ A puzzle of bent light. Something on the horizon looks like a tower standing on 
 
 There's a star each for the landmark, its distance and the air. The air earns one if its rays would miss a pole at 4 km by no more than 0.5 m, averaged over the colored stripes that show from every eye height. The miss is first rounded to the tenth of a meter that you read, so 0.54 m earns it. Afterward you can ride the mast freely, and see what gave each decoy away.
 
-There are 300 mirages. Noon has one layer, dusk two and dawn three. Each has an address to share, such as `/?mirage=6`, and your browser keeps your progress, including the pick and the distance that you're trying.
+There are 300 mirages. Noon has one layer, dusk two and dawn three. Each has an address to share, such as `/?mirage=6`, and your browser keeps your progress, including the pick and the distance that you're trying. You can also build a mirage of your own, and set it for a friend.
 
     stet run --watch    # serves it at http://127.0.0.1:8080
     stet prove          # proves the claims
@@ -49,7 +49,7 @@ Once the pole is out, each look shows how far your rays miss it, and the page sh
 | 4 or 4.5 km | 0.3 m |
 | 5 km or more | 0.5 m |
 
-Ticks aren't a promise of the air's star, least of all from looks that are close together. Nor does the star need them.
+Ticks aren't a promise of the air's star, least of all from looks that are close together. Nor does the star need them. A challenge's air can hide the whole pole from a look, which then reads "no stripes" and has no tick.
 
 ## Saved progress
 
@@ -79,16 +79,21 @@ Two landmarks are compared on a grid of 80 by 48 cells, counting the cells that 
 - Every decoy, at a distance of its own, resembles the truth from the first viewpoint, and differs visibly from some other allowed height. Every other wrong answer, such as the right landmark at the wrong distance, also differs visibly from some height. The counting of cells and both limits are proved, but tracing the pictures is only tested. Two empty pictures would count as alike.
 - A survey starts with the look from 2 m, and has at most four, all at different heights. Until the answer, the telescope is given a scene only at those heights.
 - No move gives a look back or shifts the pole once it's out. The first answer is final, and no move changes the survey after it. Moving one layer leaves the others alone.
-- Trying out a pick, a distance or a site for the pole changes no survey and no other mirage.
+- Trying out a pick, a distance or a site for the pole changes no survey, and no other mirage or challenge.
 - The landmark and the distance are each marked right just when they're the true ones.
 - A look has a miss only once the pole is out, and it's measured on the pole where it was sent. The air's star is judged on a pole at 4 km from all 16 heights, and is earned just when that rounded miss is 0.5 m or less. Working out a miss is only tested.
 - An answer's count of stars is the number that it earned.
 - A miss earns a tick just when it's within the table's limit for the pole's distance, and no miss over 0.5 m does. That the kit shows that tick and that limit is only tested.
-- Once a saved journal's entries have been read, each is either kept or counted as left out, and a mirage gets the first readable one with its own number. Reading the entries, putting two with one number in order, and the notice are only tested.
+- Once a saved journal's entries have been read, each is either kept or counted as left out, and a mirage or a challenge gets the first readable one with its own number or code. Reading the entries, putting two with one number in order, and the notice are only tested.
+- In the workshop, the scene that holds the pole and the landmark has the maker's air, and the second one has the same two things and no layers. A change of weather keeps the layers that remain, and adds those of an untouched model.
+- A design's code reads back as exactly that design, and no other text reads as it. No two codes differ in just one character.
+- A challenge has exactly its design's air and landmark. It's a puzzle like any other, so all of the above holds for it, and a look from 6, 11 or 16 m gives each decoy away.
+- A scene is refused just when one of the three reasons applies, and for the first. So one that has a fair lineup is never turned away. That the lineup is then laid out as three footings in two sizes is only tested.
+- The height that's offered would be accepted, no nearer one would be, and it's the taller on a tie. None is offered only if none would do.
 
-The rules about the lineup are checked on every puzzle as it's set, and one that fails is thrown away. What's proved is that no puzzle gets past that check. The rules about a survey's looks are checked again when a saved one is read.
+The rules about the lineup are checked on every puzzle as it's set, and a numbered one that fails is thrown away. What's proved is that no puzzle gets past that check. That a challenge's lineup always passes it is only tested. The rules about a survey's looks are checked again when a saved one is read.
 
-The proofs are about calls that return, and stop at the edge of rules/. Beyond it, the compiler checks that only the four moves in game.stet and its `keep_trial` write to the browser's storage. That they change the right survey, and that the panels show what the rules give them, is only tested.
+The proofs are about calls that return, and stop at the edge of rules/. Beyond it, the compiler checks that only the four moves in game.stet and its `keep_trial` write to the browser's storage, so the workshop's controls can't. That they change the right survey, and that the panels show what the rules give them, is only tested.
 
 **Only tested**
 
@@ -100,9 +105,14 @@ The proofs are about calls that return, and stop at the edge of rules/. Beyond i
 - That damage to any field of a saved mirage costs only what holds it, that a lost survey gets its notice, and that the text is kept aside. That's tried with a second tab and with full storage too.
 - That the page gives neither the truth nor the true air away before the answer.
 - That a move touches only its own mirage, that saving loses nothing, that the pick and the sliders are there after a reload, and the total of stars.
+- That the air and landmark of all 300 mirages are accepted as challenges, with the truth in each of the six places. That 300 drawn scenes are accepted or refused as a plain search says.
+- That each of 100 recorded codes means the challenge that's recorded for it, and that similar scenes don't get similar codes.
+- That the workshop's address gives back every setting, that a bad one is refused, and that Back leaves in one step. Both of its eyepieces are compared with the plain ray tracer.
+- That a challenge leaves the journal and the total of stars alone, hides its truth until the answer, and loses only its own progress to damage. That a bad link shows no puzzle.
+- That a challenge can be built and set by keyboard, and on a phone.
 - Dragging by mouse and by finger, second tabs, the layout on a phone, and that no label covers a pole.
 
-Nothing checks the shading of the sky, or how the sand looks.
+Nothing checks the shading of the sky, or how the sand looks. The time to answer a maker was measured by hand: the slowest of 6,000 drawn scenes took 0.6 s in Chromium, and 2.5 s with the processor slowed to a quarter. The page waits meanwhile.
 
 ## Choices and limits
 
@@ -110,13 +120,18 @@ Nothing checks the shading of the sky, or how the sand looks.
 - The air's star judges how the air bends light, so it may be earned with a layer to spare. In at least 11 dawns, such as mirage 3, one can be left at 0°.
 - A few wrong answers differ visibly only from an unlikely height. In mirages 66, 118, 169, 211 and 283, one wrong size or distance differs by under 45% from 2, 6, 11 and 16 m. In 118, 211 and 283, only the look from 1 m reaches 45%.
 - A look is spent even if the air hides the landmark, as it does from 1 m in mirages 71, 123, 137 and 220.
+- A challenge needn't open on a tower and its reflection, and its air may be so mild that an untouched model earns the air's star. That was so for about 1 in 65 drawn challenges. Neither is a reason for refusal.
+- The side view is 38 m high, so it cuts the tip off a taller landmark. The eyepieces cut off one that's both tall and near.
+- Browsers limit how often an address may change, so it can lag a moment behind a long drag in the workshop.
+- A link that's cut all the way back to `/` or `/?` is the bare address.
+- Two dawns that differ only in which of layers B and C is which count as different air, and get different links.
 - A killed browser may lose its last minute of saves.
 - The pole is drawn wider than life, and so are the landmarks in the side view.
 - Tabs on the same mirage share everything but the eye's height and the tracing, and each visit opens on the look from 2 m.
-- Each mirage is answered once. Clearing the site's data starts them all again.
-- A mirage's number is its seed, and it's all that a saved survey or a link has. So site/src/rules/mirages.txt records the puzzle for each number, and a test fails if a change to the setter, the optics or the landmarks' shapes alters one. Never edit that record to suit a change.
-- It uses Stet's look, its dialog and its toasts. It has no table, tabs or menus, so no other ready-made part fits.
+- Each mirage or challenge is answered once. Clearing the site's data starts them all again.
+- A mirage's number is its seed, and it's all that a saved survey or a link has. So site/src/rules/mirages.txt records the puzzle for each number, and a test fails if a change to the setter, the optics or the landmarks' shapes alters one. challenges.txt does the same for a sample of challenges. Never edit those records to suit a change.
+- It uses Stet's look, its dialog and its toasts. The tower and the footing are short lists of plain words, so they're the browser's own selects, and not widgets/menus or widgets/combobox. The weather is a setting and not a choice of panel, so it's a row of buttons, and not widgets/tabs. No other ready-made part fits.
 
 ## The code
 
-In site/src, rules/ has the optics, the puzzles and the game's rules, with no vars or views. paint/ draws on the canvases, game.stet has the state, and views/ has the panels.
+In site/src, rules/ has the optics, the puzzles and the game's rules, with no vars or views. paint/ draws on the canvases, game.stet and workshop.stet have the state, and views/ has the panels.
