@@ -17,6 +17,20 @@ There are 300 mirages. Noon has one layer, dusk two and dawn three. Each has an 
 
 It's written in Stet, whose pages are experimental. It has only been tried in Chromium.
 
+## Kinds of mirage
+
+The telescope names the kind of mirage that it shows, and a mark beside each of the mast's 16 heights gives the kind that's seen from there. Both come from the telescope's own air and landmark, and never from your model or pick. Each kind's mark has its own shape, a screen reader reads it as in "9 m: Fata Morgana", and the guide has the key.
+
+**Until you answer, only the heights that you've looked from are marked,** and a capped telescope has no name. A mark anywhere else would be a free look at the true air. After the answer, and always in the workshop, all 16 are marked. During a ride, the name is for the whole meter that the mast shows.
+
+The kind is judged on the 80 rows on which landmarks are compared. A pair of neighboring rows counts if both rays reach the landmark's distance, no higher than its top. It's *inverted* if the upper row's ray lands lower, and otherwise it's *upright*. An unbroken run of inverted pairs is one inverted image, and a pair that doesn't count breaks a run. The kind is the first of these that applies:
+
+1. **Out of sight:** the landmark covers no cell.
+2. **No mirage:** there's no inverted image.
+3. **Fata Morgana:** there are two or more.
+4. **Superior mirage:** there's an upright pair somewhere below the inverted image.
+5. **Inferior mirage:** otherwise.
+
 ## The workshop
 
 The masthead leads to a workshop, where you build a mirage of your own. An answered mirage or challenge can be opened there too, with its true air and landmark.
