@@ -10,7 +10,7 @@ const columns = 48
 const cell_angle = 2.0 * half_field / F64(rows)
 
 // The rays of one viewpoint, which can be used for any number of landmarks.
-pub type Viewpoint { rays: List<Ray> }
+pub type Viewpoint { pub readonly rays: List<Ray> }
 
 // A coarse picture of a landmark, with none where the background shows.
 pub type Picture { cells: List<Paint?> }
