@@ -10,6 +10,7 @@ import ./rules/journal { Journal }
 import ./rules/landmark { Placed }
 import ./rules/light { Distance, Eye, eye_near, first_eye, highest_eye, lowest_eye }
 import ./rules/logbook { Logbook }
+import ./rules/mirage_kind { kind_in }
 import ./rules/puzzle { Puzzle }
 import ./rules/salvage { Salvage, salvage, salvage_logbook, undamaged, undamaged_logbook }
 import ./rules/setter { set_puzzle }
@@ -85,6 +86,8 @@ pub live telescope = if workshop.is_open {
 } else {
   @notes.telescope(@mirage, @eye)
 }
+
+pub live kind = kind_in(@telescope, @eye)
 
 live are_looks_free = workshop.is_open or @notes.is_over()
 

@@ -3,6 +3,7 @@ import ./air { Air }
 import ./landmark { Placed }
 import ./light { Eye }
 import ./likeness { Viewpoint }
+import ./scene { Scene }
 
 pub table MirageKind | title: Str {
   out_of_sight       | "Out of sight"
@@ -15,7 +16,13 @@ pub table MirageKind | title: Str {
 // Which way up the landmark is in two neighboring rows, unless either row's ray misses it.
 type Pair = upright | inverted | missed
 
-pub fn kind_seen(air: Air, eye: Eye, placed: Placed) -> MirageKind {
+// This takes what the telescope is given, so a height that's capped has no kind.
+pub fn kind_in(telescope: Scene?, eye: Eye) -> MirageKind? {
+  shown = try telescope
+  kind_seen(shown.air, eye, try shown.subject)
+}
+
+fn kind_seen(air: Air, eye: Eye, placed: Placed) -> MirageKind {
   viewpoint = Viewpoint(air, eye)
   if viewpoint.picture(placed).is_blank() { return :out_of_sight }
   landings = viewpoint.rays.map(ray => ray.height_at(placed.distance))

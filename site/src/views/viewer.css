@@ -48,6 +48,7 @@
 .predicted { border-radius: 0 0.5rem 0.5rem 0; }
 
 figcaption,
+.kind,
 .nudge,
 .trace {
   position: absolute;
@@ -62,6 +63,10 @@ figcaption,
 
 .real figcaption { top: 0.4rem; left: 0.4rem; }
 .predicted figcaption { top: 0.4rem; right: 0.4rem; }
+
+/* In a narrow telescope the name takes two lines, which keeps it left of the tower. */
+.kind { top: 1.9rem; left: 0.4rem; min-width: min-content; max-width: max(3.4rem, 50% - 2rem); }
+
 .nudge { bottom: 1.1rem; left: 0.2rem; }
 .trace { right: 0.4rem; bottom: 0.4rem; align-items: center; }
 
@@ -91,7 +96,7 @@ figcaption,
   .looks, .prompt, .lens-cap { font-size: 0.8rem; }
   .looks { gap: 0.15rem; }
   .looks button { padding-inline: 0.3rem; font-size: 0.7rem; }
-  figcaption, .nudge, .trace { gap: 0.3rem; padding-inline: 0.3rem; font-size: 0.68rem; }
+  figcaption, .kind, .nudge, .trace { gap: 0.3rem; padding-inline: 0.3rem; font-size: 0.68rem; }
 
   /* Beside a prediction, the telescope is too narrow to hold the hint clear of the mirage. */
   .real:not(:last-child) .nudge { display: none; }

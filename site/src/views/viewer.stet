@@ -122,6 +122,7 @@ view Telescope(children: view()) {
       extent={edit @measured}
     />
     children()
+    if game.kind is some(kind) { <p class="kind">{kind.title}</p> }
     <figcaption>"Telescope"</figcaption>
   </figure>
 }

@@ -396,3 +396,83 @@ test "a challenge's telescope shows its maker's air and landmark, and only from 
   sight = Sight { air: warm_dawn(), eye: 13, range: 4.5 }
   expect expect_landmark(tab, "#telescope", sight, pagoda).size >= 10
 }
+
+fn kind_named(tab: BrowserTab) -> Text { tab.texts(css(".real .kind")).join(", ") }
+
+test "the telescope names the true mirage from each look, whatever the model and the pick are" {
+  tab = open_tab("/?mirage=2")
+  expect kind_named(tab) == "Inferior mirage"
+  tab.type("Eye height", "11")
+  expect kind_named(tab) == ""
+  tab.click("Look from 11 m")
+  expect kind_named(tab) == "Fata Morgana" and tab.is_visible("2 looks left")
+  tab.type("Warmth of layer A", "26")
+  tab.click("Windmill on an elephant, 31 m tall")
+  tab.type("How far", "6")
+  expect kind_named(tab) == "Fata Morgana"
+  tab.click("Return to 2 m")
+  expect kind_named(tab) == "Inferior mirage"
+}
+
+// A ride climbs 0.36 m in each of these frames, so it's seen on both sides of each whole meter.
+test "during a ride, the name changes just as the mast's figure does" {
+  set_time_limit(2m)
+  tab = open_tab(
+    each(
+      "/?mirage=2",
+      "/?workshop=18_4_-3_11.5&tower=windmill&footing=mesa&height=28&km=5.5&eye=2&site=4&pole=in",
+    )
+  )
+  tab.set_frame_rate(5)
+  if tab.count(css(".answer")) == 1 {
+    tab.click("Windmill on an elephant, 31 m tall")
+    tab.click(css(".answer"))
+  }
+
+  tab.type("Eye height", "7")
+  tab.click("Ride the mast")
+  var figures = Set<Text>()
+  for _ in 0..26 {
+    wait(200ms)
+    figure = tab.texts(css(".mast output"))[0]
+    is_fata = figure.strip_suffix(" m")?.to_int() is some(9..=14)
+    expect (figure, kind_named(tab))
+      == (figure, if is_fata { "Fata Morgana" } else { "Inferior mirage" })
+    figures.add(figure)
+  }
+
+  expect [8, 9, 14, 15].all(height => figures.has("{height} m"))
+}
+
+fn expect_name_in_the_clear(tab: BrowserTab) {
+  for width in [320, 360, 430, 896, 900, 1280] {
+    tab.resize(width, 800)
+    (name, telescope) = (tab.bounding_box(css(".kind")), tab.bounding_box(css("#telescope")))
+    expect (width, labels_over(tab, name)) == (width, [name])
+    expect not tab.overflows_horizontally(css(".kind"))
+
+    // The tower is in the middle of the telescope, and the pole is at its right.
+    expect telescope.x < name.x and name.x + name.width < telescope.x + telescope.width / 2.0
+    expect telescope.y < name.y and name.y + name.height < telescope.y + telescope.height
+  }
+}
+
+test "each name is whole, and clear of the other labels, the tower and the pole, at any width" {
+  set_time_limit(3m)
+  tab = open_tab("/?mirage=6")
+  expect tab.count(css(".nudge")) == 1
+  expect_name_in_the_clear(tab)
+  for (air, height, eye, name) in [
+    ("20_5", 10, 1, "Out of sight"),
+    ("0_5", 25, 2, "No mirage"),
+    ("20_5", 25, 2, "Inferior mirage"),
+    ("0_5_4_10", 25, 5, "Superior mirage"),
+    ("20_5_2_10_3_16", 25, 6, "Fata Morgana"),
+  ] {
+    tab.visit(
+      "/?workshop={air}&tower=pagoda&footing=elephant&height={height}&km=4.5&eye={eye}&site=4&pole=out"
+    )
+    expect kind_named(tab) == name
+    expect_name_in_the_clear(tab)
+  }
+}
