@@ -8,9 +8,9 @@ import ./rules/code { Code }
 import ./rules/design { Design }
 import ./rules/journal { Journal }
 import ./rules/landmark { Placed }
-import ./rules/light { Distance, Eye, eye_near, first_eye, highest_eye, lowest_eye }
+import ./rules/light { Distance, Eye, every_eye, eye_near, first_eye, highest_eye, lowest_eye }
 import ./rules/logbook { Logbook }
-import ./rules/mirage_kind { kind_in }
+import ./rules/mirage_kind { marks_for }
 import ./rules/puzzle { Puzzle }
 import ./rules/salvage { Salvage, salvage, salvage_logbook, undamaged, undamaged_logbook }
 import ./rules/setter { set_puzzle }
@@ -81,13 +81,15 @@ pub live sky = match @place {
 
 pub live eye = if workshop.is_open { workshop.settings.eye } else { eye_near(@mast_height) }
 
-pub live telescope = if workshop.is_open {
-  some(workshop.settings.scene())
-} else {
-  @notes.telescope(@mirage, @eye)
-}
+// What the telescope is given at each height, from the lowest up. The marks come from nothing else,
+// so they wait for a look or the answer as the picture does.
+live scenes = every_eye.map(height => {
+  if workshop.is_open { some(workshop.settings.scene()) } else { @notes.telescope(@mirage, height) }
+})
 
-pub live kind = kind_in(@telescope, @eye)
+pub live marks = marks_for(@scenes)
+pub live telescope = @scenes[@eye - lowest_eye]
+pub live kind = @marks[@eye - lowest_eye]
 
 live are_looks_free = workshop.is_open or @notes.is_over()
 

@@ -1,7 +1,7 @@
 // Names the kind of mirage that's seen from a height, by the rows on which landmarks are compared.
 import ./air { Air }
 import ./landmark { Placed }
-import ./light { Eye }
+import ./light { Eye, every_eye, highest_eye, lowest_eye }
 import ./likeness { Viewpoint }
 import ./scene { Scene }
 
@@ -16,10 +16,14 @@ pub table MirageKind | title: Str {
 // Which way up the landmark is in two neighboring rows, unless either row's ray misses it.
 type Pair = upright | inverted | missed
 
-// This takes what the telescope is given, so a height that's capped has no kind.
-pub fn kind_in(telescope: Scene?, eye: Eye) -> MirageKind? {
-  shown = try telescope
-  kind_seen(shown.air, eye, try shown.subject)
+// This takes what the telescope is given at each height, so one that's capped has no mark.
+pub fn marks_for(scenes: [Scene?]) -> List<MirageKind?> {
+  require scenes.size == highest_eye
+
+  every_eye.map(eye => {
+    shown = try scenes[eye - lowest_eye]
+    kind_seen(shown.air, eye, try shown.subject)
+  })
 }
 
 fn kind_seen(air: Air, eye: Eye, placed: Placed) -> MirageKind {

@@ -1,6 +1,5 @@
 import ./air { Layer }
 import ./design { Design }
-import ./light { every_eye }
 import ./samples { drawn_design, pagoda_design, warm_dawn }
 import ./setter { set_puzzle }
 

@@ -4,7 +4,7 @@
 
 .instrument {
   display: grid;
-  grid-template-columns: 2.6rem;
+  grid-template-columns: 2.9rem;
   grid-auto-columns: minmax(0, 1fr);
   grid-auto-flow: column;
   gap: 2px;
@@ -13,14 +13,14 @@
 }
 
 .mast {
+  --handle-height: 1.1rem;
   display: grid;
-  grid-template-rows: auto 1fr;
+  grid-template: auto 1fr / 2rem 1fr;
   justify-items: center;
-  gap: 0.3rem;
-  padding-right: 0.4rem;
+  row-gap: 0.3rem;
 }
 
-.mast output { font-weight: 600; white-space: nowrap; color: var(--amber); }
+.mast output { grid-column: 1 / -1; margin-right: 0.6rem; font-weight: 600; white-space: nowrap; color: var(--amber); }
 
 /* The slider is dressed as a ladder. */
 .mast input {
@@ -39,8 +39,8 @@
 .mast input::-webkit-slider-runnable-track { width: 2rem; height: 100%; background: none; }
 .mast input::-moz-range-track { background: none; }
 .mast input::-moz-range-progress { background: none; }
-.mast input::-webkit-slider-thumb { width: 2rem; height: 1.1rem; margin: 0; border-radius: 0.4rem; }
-.mast input::-moz-range-thumb { width: 2rem; height: 1.1rem; border-radius: 0.4rem; }
+.mast input::-webkit-slider-thumb { width: 2rem; height: var(--handle-height); margin: 0; border-radius: 0.4rem; }
+.mast input::-moz-range-thumb { width: 2rem; height: var(--handle-height); border-radius: 0.4rem; }
 
 .eyepiece { position: relative; margin: 0; overflow: hidden; }
 .real { border-radius: 0.5rem 0 0 0.5rem; }
@@ -65,7 +65,7 @@ figcaption,
 .predicted figcaption { top: 0.4rem; right: 0.4rem; }
 
 /* In a narrow telescope the name takes two lines, which keeps it left of the tower. */
-.kind { top: 1.9rem; left: 0.4rem; min-width: min-content; max-width: max(3.4rem, 50% - 2rem); }
+.kind { top: 1.9rem; left: 0.4rem; min-width: min-content; max-width: max(3rem, 50% - 2rem); }
 
 .nudge { bottom: 1.1rem; left: 0.2rem; }
 .trace { right: 0.4rem; bottom: 0.4rem; align-items: center; }

@@ -7,6 +7,7 @@ import ../rules/light { highest_eye, lowest_eye }
 import ../rules/scene { Scene }
 import ../workshop
 import ./controls { FittedCanvas }
+import ./marks { Marks }
 
 var is_tracing = true
 
@@ -91,6 +92,7 @@ view Mast() {
       value={game.eye}
       on.input={game.move_eye(value)}
     />
+    <Marks/>
   </div>
 }
 

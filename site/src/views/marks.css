@@ -1,0 +1,9 @@
+/* The middle of the mast's handle stops half its height short of each end. */
+.marks { position: relative; width: 0.68rem; margin-block: calc(var(--handle-height) / 2); }
+.marks span { position: absolute; display: flex; width: 100%; translate: 0 50%; }
+.marks .mark { width: 100%; height: auto; }
+
+.mark { stroke-width: 4; color: var(--faint); }
+.mark-inferior { color: #ffa473; }
+.mark-superior { color: #7cc6ff; }
+.mark-fata_morgana { color: white; fill: currentColor; stroke-width: 1; }

@@ -1,0 +1,164 @@
+import test_tabs { BrowserTab, css, open_tab }
+import ../rules/samples { dawn_link }
+
+with test_tabs
+
+fn mark_at(height: Int) -> Text { css(".marks [aria-label^='{height} m: ']") }
+
+// What a screen reader says of each mark, with a run of one kind as "3 to 7 m: No mirage".
+fn marks_read(tab: BrowserTab) -> List<Text> {
+  var runs = List<(Int, Int, Text)>()
+  for height in 1..=16 {
+    if tab.count(mark_at(height)) == 0 { continue }
+    kind = tab.name_of(mark_at(height)).replace("{height} m: ", "")
+    if runs.last() is some((_, to, last_kind)) and to == height - 1 and last_kind == kind {
+      runs[runs.size - 1].1 = height
+    } else {
+      runs.push((height, height, kind))
+    }
+  }
+
+  expect tab.count(css(".marks .mark")) == runs.sum(((from, to, _)) => to - from + 1)
+  runs.map(((from, to, kind)) => if from == to {
+    "{to} m: {kind}"
+  } else {
+    "{from} to {to} m: {kind}"
+  })
+}
+
+fn answer(tab: BrowserTab) {
+  tab.click(css(".suspect:first-child"))
+  tab.click(css(".answer"))
+}
+
+test "in the workshop, the name and the marks follow the air and the landmark" {
+  set_time_limit(2m)
+  tab = open_tab("/?workshop")
+  expect tab.texts(css(".kind")) == ["Inferior mirage"]
+  expect marks_read(tab) == ["1 to 16 m: Inferior mirage"]
+  tab.type("How tall", "10")
+  expect tab.texts(css(".kind")) == ["Out of sight"]
+  expect marks_read(tab) == ["1 to 2 m: Out of sight", "3 to 16 m: Inferior mirage"]
+  tab.type("How tall", "25")
+  tab.type("Warmth of layer A", "0")
+  expect tab.texts(css(".kind")) == ["No mirage"]
+  expect marks_read(tab) == ["1 to 16 m: No mirage"]
+}
+
+test "a layer aloft makes a superior mirage, and the pole changes no mark" {
+  set_time_limit(2m)
+  tab = open_tab("/?workshop")
+  tab.click("Dusk")
+  tab.type("Warmth of layer A", "0")
+  tab.type("Warmth of layer B", "4")
+  expect marks_read(tab) == [
+    "1 to 2 m: No mirage",
+    "3 to 7 m: Superior mirage",
+    "8 to 12 m: No mirage",
+    "13 to 16 m: Superior mirage",
+  ]
+
+  tab.type("Warmth of layer B", "-3")
+  cool: List<Text> = ["1 to 7 m: No mirage", "8 to 12 m: Superior mirage", "13 to 16 m: No mirage"]
+  expect marks_read(tab) == cool
+  tab.click("Send the pole")
+  expect marks_read(tab) == cool
+}
+
+test "only the looks are marked until the answer, and never by the model or the pick" {
+  set_time_limit(3m)
+  tab = open_tab("/?mirage=2")
+  tab.type("Eye height", "11")
+  expect marks_read(tab) == ["2 m: Inferior mirage"]
+  tab.click("Look from 11 m")
+  tab.type("Warmth of layer A", "26")
+  tab.click("Windmill on an elephant, 31 m tall")
+  tab.type("How far", "6")
+  expect marks_read(tab) == ["2 m: Inferior mirage", "11 m: Fata Morgana"]
+
+  tab.click(css(".answer"))
+  whole_mast: List<Text> = [
+    "1 to 8 m: Inferior mirage",
+    "9 to 14 m: Fata Morgana",
+    "15 to 16 m: Inferior mirage",
+  ]
+
+  expect marks_read(tab) == whole_mast
+  tab.click("Windmill on a ziggurat, 28 m tall")
+  tab.type("How far", "7")
+  expect marks_read(tab) == whole_mast
+  tab.click("Open in the workshop")
+  expect marks_read(tab) == whole_mast
+  tab.back()
+  tab.click("Next mirage")
+  expect marks_read(tab) == ["2 m: Inferior mirage"]
+}
+
+test "a single pair of rows is an inverted image, and a hairline is out of sight" {
+  set_time_limit(2m)
+  tab = open_tab("/?mirage=3")
+  answer(tab)
+  expect marks_read(tab)
+    == ["1 to 5 m: Inferior mirage", "6 to 13 m: Fata Morgana", "14 to 16 m: Inferior mirage"]
+  tab.visit("/?mirage=71")
+  answer(tab)
+  expect marks_read(tab) == [
+    "1 m: Out of sight",
+    "2 to 7 m: Inferior mirage",
+    "8 to 10 m: Fata Morgana",
+    "11 to 16 m: Inferior mirage",
+  ]
+}
+
+test "a challenge keeps its link, and is marked as a mirage is" {
+  set_time_limit(2m)
+  tab = open_tab("/?workshop")
+  tab.click("Dawn")
+  tab.type("Warmth of layer B", "2")
+  tab.type("Warmth of layer C", "3")
+  tab.click("Set as a challenge")
+  tab.click("Try it")
+  expect tab.address() == dawn_link
+  expect tab.texts(css(".kind")) == ["Inferior mirage"]
+  expect marks_read(tab) == ["2 m: Inferior mirage"]
+  answer(tab)
+  expect marks_read(tab) == [
+    "1 to 5 m: Inferior mirage",
+    "6 m: Fata Morgana",
+    "7 to 10 m: Inferior mirage",
+    "11 to 14 m: Fata Morgana",
+    "15 to 16 m: Inferior mirage",
+  ]
+}
+
+// The handle has no box to measure, but a press on the mast sends it to the nearest height. So a
+// mark is level with it if presses well above and below the mark both give the mark's height.
+test "each mark is level with the mast's handle at its height, and the mast drags past them" {
+  set_time_limit(4m)
+  tab = open_tab("/?mirage=6")
+  tab.set_reduced_motion(true)
+  tab.resize(each(360, 1280), 740)
+  tab.click("Send the pole")
+  answer(tab)
+  expect not tab.overflows_horizontally(css("html"))
+  tab.focus("Eye height")
+  (mast, marks) = (tab.bounding_box(css("#mast")), tab.bounding_boxes(css(".marks .mark")))
+  expect marks.size == 16
+  expect marks.all(mark => not mark.overlaps(mast) and mark.height >= 10.0)
+  expect marks.all(mark => not mark.overlaps(tab.bounding_box(css("#telescope"))))
+  levels = marks.map(mark => mark.y + mark.height / 2.0 - mast.y)
+  meter = (levels[0] - levels[15]) / 15.0
+  expect meter >= marks[0].height
+
+  // Taking hold of the handle off its middle would shift the whole drag.
+  tab.point_at(css("#mast"), mast.width / 2.0, levels[8])
+  tab.pointer_down()
+  for i, level in levels {
+    for off in [0.35, -0.35] {
+      tab.point_at(css("#mast"), mast.width / 2.0, level + off * meter)
+      expect tab.value("Eye height") == "{i + 1}"
+    }
+  }
+
+  tab.pointer_up()
+}
