@@ -13,6 +13,7 @@ import ./rules/logbook { Logbook }
 import ./rules/mirage_kind { marks_for }
 import ./rules/puzzle { Puzzle }
 import ./rules/salvage { Salvage, salvage, salvage_logbook, undamaged, undamaged_logbook }
+import ./rules/scene { Scene }
 import ./rules/setter { set_puzzle }
 import ./rules/survey { Survey }
 import ./rules/trial { Trial }
@@ -87,7 +88,10 @@ live scenes = every_eye.map(height => {
   if workshop.is_open { some(workshop.settings.scene()) } else { @notes.telescope(@mirage, height) }
 })
 
-pub live marks = marks_for(@scenes)
+// The pole changes no mark, so dragging it needn't trace all 16 heights again.
+live scenes_without_pole = @scenes.map(scene => scene.map(shown => Scene { ..shown, pole: none }))
+
+pub live marks = marks_for(@scenes_without_pole)
 pub live telescope = @scenes[@eye - lowest_eye]
 pub live kind = @marks[@eye - lowest_eye]
 
