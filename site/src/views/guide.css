@@ -8,3 +8,4 @@ dt, dd { margin: 0; }
 dt { font: inherit; font-weight: 600; }
 .warm { color: #ffa473; }
 .cool { color: #7cc6ff; }
+.key dt { display: flex; align-items: center; align-self: start; gap: 0.4rem; }

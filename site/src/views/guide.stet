@@ -1,5 +1,15 @@
 // The field guide, which explains the game and the optics.
 import widgets/dialog
+import ../rules/mirage_kind { MirageKind }
+import ./marks { Mark }
+
+table meaning(kind: MirageKind) -> Str {
+  :out_of_sight => "None of the landmark shows, or only a hairline."
+  :no_mirage    => "The landmark may be stretched or squeezed, but none of it is upside down."
+  :inferior     => "There's one upside-down image, with nothing upright below it, like a reflection."
+  :superior     => "There's one upside-down image, and it hangs above an upright one."
+  :fata_morgana => "There are two or more upside-down images, stacked one above another."
+}
 
 pub view Guide(on.close) {
   <dialog.Dialog class="guide" aria-labelledby="guide-title" on.close={on.close()}>
@@ -33,7 +43,18 @@ pub view Guide(on.close) {
       <dt class="warm">"A warm layer"</dt>
       <dd>"pushes light away. Seen from its own height, it squeezes whatever is behind it."</dd>
       <dt class="cool">"A cool layer"</dt>
-      <dd>"traps light. From inside it, hills stretch into cliffs: the Fata Morgana."</dd>
+      <dd>"traps light. From inside it, hills stretch into cliffs, often in a Fata Morgana."</dd>
+    </dl>
+    <h3>"Kinds of mirage"</h3>
+    <p>
+      "The telescope names what it shows, and the marks beside the mast give the kind that's seen "
+      "from each height. Until you answer, only the heights that you've looked from are marked."
+    </p>
+    <dl class="key">
+      for kind in MirageKind.all {
+        <dt><Mark kind={kind}/>{kind.title}</dt>
+        <dd>{meaning(kind)}</dd>
+      }
     </dl>
     <h3>"Build your own"</h3>
     <p>

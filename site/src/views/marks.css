@@ -3,7 +3,7 @@
 .marks span { position: absolute; display: flex; width: 100%; translate: 0 50%; }
 .marks .mark { width: 100%; height: auto; }
 
-.mark { stroke-width: 4; color: var(--faint); }
+.mark { width: 1rem; height: 1rem; stroke-width: 4; color: var(--faint); }
 .mark-inferior { color: #ffa473; }
-.mark-superior { color: #7cc6ff; }
+.mark-superior { color: #8fe0a0; }
 .mark-fata_morgana { color: white; fill: currentColor; stroke-width: 1; }

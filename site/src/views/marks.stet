@@ -24,6 +24,6 @@ pub view Marks() {
   </div>
 }
 
-view Mark(kind: MirageKind) {
+pub view Mark(kind: MirageKind) {
   <Icon class="mark mark-{kind.name}" name={shape_of(kind)}/>
 }

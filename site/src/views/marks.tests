@@ -162,3 +162,46 @@ test "each mark is level with the mast's handle at its height, and the mast drag
 
   tab.pointer_up()
 }
+
+// The outline of each icon that matches, which is all that's left of it without color.
+fn outlines(tab: BrowserTab, selector: Str) -> List<Text> {
+  List.filled_by(tab.count(css("{selector} .mark > *")), i => {
+    tab.attribute(css("{selector} .mark > :nth-child({i + 1})"), "d") else panic("it's a path")
+  })
+}
+
+test "the guide's key has each kind, with a shape of its own that's the same as on the mast" {
+  set_time_limit(2m)
+  tab = open_tab("/?workshop")
+  tab.click("How to play")
+  titles: List<Text> = [
+    "Out of sight", "No mirage", "Inferior mirage", "Superior mirage", "Fata Morgana",
+  ]
+
+  expect tab.texts(css(".key dt")) == titles
+  sentences = tab.texts(css(".key dd"))
+  for i, words in [
+    "hairline",
+    "none of it is upside down",
+    "reflection",
+    "hangs above",
+    "two or more",
+  ] {
+    expect sentences[i].contains(words)
+  }
+
+  shapes = List.filled_by(5, i => outlines(tab, ".key dt:nth-of-type({i + 1})"))
+  expect Set.of(shapes).size == 5
+  for i, (air, height, eye) in [
+    ("20_5", 10, 1),
+    ("0_5", 25, 2),
+    ("20_5", 25, 2),
+    ("0_5_4_10", 25, 5),
+    ("20_5_2_10_3_16", 25, 6),
+  ] {
+    tab.visit(
+      "/?workshop={air}&tower=pagoda&footing=elephant&height={height}&km=4.5&eye=2&site=4&pole=in"
+    )
+    expect outlines(tab, ".marks [aria-label='{eye} m: {titles[i]}']") == shapes[i]
+  }
+}
