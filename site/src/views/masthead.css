@@ -17,3 +17,15 @@ a, [aria-current] { padding: 0.25rem 0.6rem; border-radius: 1rem; }
 a { color: white; text-decoration: none; }
 a:hover { background: var(--edge); }
 nav [aria-current] { background: #f8dcae; color: var(--night); }
+
+/* On a phone the guide's button moves up beside the title, so that the links fit on one row. */
+@media (max-width: 31rem) {
+  .masthead { justify-content: start; column-gap: 0.2rem; }
+  hgroup, nav { display: contents; }
+  h1 { order: -3; flex: 1; font-size: min(1.6rem, 6.4vw); }
+  button { order: -2; }
+  p { order: -1; width: 100%; }
+  a, [aria-current] { padding-inline: 0.4rem; }
+  .serial { margin-right: 0.2rem; }
+  .tally { margin-inline: auto 0; }
+}
