@@ -104,6 +104,8 @@ Two landmarks are compared on a grid of 80 by 48 cells, counting the cells that 
 - A challenge has exactly its design's air and landmark. It's a puzzle like any other, so all of the above holds for it, and a look from 6, 11 or 16 m gives each decoy away.
 - A scene is refused just when one of the three reasons applies, and for the first. So one that has a fair lineup is never turned away. That the lineup is then laid out as three footings in two sizes is only tested.
 - The height that's offered would be accepted, no nearer one would be, and it's the taller on a tie. None is offered only if none would do.
+- Given where the rays land, a mirage's kind is the first of the five that applies. Tracing the rays is only tested.
+- Given the telescope's scene at each height, a mark is the kind for that scene's air and landmark, and a height with no scene has no mark. That the page passes those scenes, and shows the right name and marks, is only tested.
 
 The rules about the lineup are checked on every puzzle as it's set, and a numbered one that fails is thrown away. What's proved is that no puzzle gets past that check. That a challenge's lineup always passes it is only tested. The rules about a survey's looks are checked again when a saved one is read.
 
@@ -123,10 +125,12 @@ The proofs are about calls that return, and stop at the edge of rules/. Beyond i
 - That each of 100 recorded codes means the challenge that's recorded for it, and that similar scenes don't get similar codes.
 - That the workshop's address gives back every setting, that a bad one is refused, and that Back leaves in one step. Both of its eyepieces are compared with the plain ray tracer.
 - That a challenge leaves the journal and the total of stars alone, hides its truth until the answer, and loses only its own progress to damage. That a bad link shows no puzzle.
+- That 100 drawn scenes get the kinds that a plain count of their images gives, from every height. That count uses the game's own rays.
+- That the name and the marks ignore the model, the pick and the pole, wait for a look or the answer, and keep up with the workshop and a ride. That each mark is level with the mast's handle, and has the shape that the guide's key gives it.
 - That a challenge can be built and set by keyboard, and on a phone.
-- Dragging by mouse and by finger, second tabs, the layout on a phone, and that no label covers a pole.
+- Dragging by mouse and by finger, second tabs, the layout on a phone with its three rows of masthead, that no label covers a pole, and that the kind's name covers no label.
 
-Nothing checks the shading of the sky, or how the sand looks. The time to answer a maker was measured by hand: the slowest of 6,000 drawn scenes took 0.6 s in Chromium, and 2.5 s with the processor slowed to a quarter. The page waits meanwhile.
+Nothing checks the shading of the sky, or how the sand looks. The time to answer a maker was measured by hand: the slowest of 6,000 drawn scenes took 0.6 s in Chromium, and 2.5 s with the processor slowed to a quarter. The page waits meanwhile. Working out all 16 marks adds about 17 ms to a change of air or landmark in the workshop, with three layers and the largest landmark.
 
 ## Choices and limits
 
@@ -134,6 +138,7 @@ Nothing checks the shading of the sky, or how the sand looks. The time to answer
 - The air's star judges how the air bends light, so it may be earned with a layer to spare. In at least 11 dawns, such as mirage 3, one can be left at 0°.
 - A few wrong answers differ visibly only from an unlikely height. In mirages 66, 118, 169, 211 and 283, one wrong size or distance differs by under 45% from 2, 6, 11 and 16 m. In 118, 211 and 283, only the look from 1 m reaches 45%.
 - A look is spent even if the air hides the landmark, as it does from 1 m in mirages 71, 123, 137 and 220.
+- A kind goes by the landmark on the 80 rows, and the telescope's picture is finer. So from 1 m, mirage 71 is "Out of sight" though a hairline of its spire shows, and an inverted image can be too thin to notice. The hills and the pole don't count.
 - A challenge needn't open on a tower and its reflection, and its air may be so mild that an untouched model earns the air's star. That was so for about 1 in 65 drawn challenges. Neither is a reason for refusal.
 - The side view is 38 m high, so it cuts the tip off a taller landmark. The eyepieces cut off one that's both tall and near.
 - Browsers limit how often an address may change, so it can lag a moment behind a long drag in the workshop.
@@ -144,7 +149,7 @@ Nothing checks the shading of the sky, or how the sand looks. The time to answer
 - Tabs on the same mirage share everything but the eye's height and the tracing, and each visit opens on the look from 2 m.
 - Each mirage or challenge is answered once. Clearing the site's data starts them all again.
 - A mirage's number is its seed, and it's all that a saved survey or a link has. So site/src/rules/mirages.txt records the puzzle for each number, and a test fails if a change to the setter, the optics or the landmarks' shapes alters one. challenges.txt does the same for a sample of challenges. Never edit those records to suit a change.
-- It uses Stet's look, its dialog and its toasts. The tower and the footing are short lists of plain words, so they're the browser's own selects, and not widgets/menus or widgets/combobox. The weather is a setting and not a choice of panel, so it's a row of buttons, and not widgets/tabs. No other ready-made part fits.
+- It uses Stet's look, its dialog, its toasts and its icons. The tower and the footing are short lists of plain words, so they're the browser's own selects, and not widgets/menus or widgets/combobox. The weather is a setting and not a choice of panel, so it's a row of buttons, and not widgets/tabs. The marks have a key in the guide, and not widgets/tooltips, since they're too small to point at on a phone, and take no focus. No other ready-made part fits.
 
 ## The code
 
