@@ -83,33 +83,53 @@ There's no checksum, so damage that leaves a possible journal goes unnoticed. Th
 
 ## The rules that it keeps
 
-Two landmarks are compared on a grid of 80 by 48 cells, counting the cells that either covers. They *resemble* each other if fewer than 21% of those differ in color, and *differ visibly* if at least 45% do. So a decoy may differ by just under 21% from the first viewpoint, as one in mirage 9 does by 20.8%.
+Two landmarks are compared on a grid of 80 by 48 cells, counting the cells that either covers. They *resemble* each other if fewer than 21% of those differ in color, and *differ visibly* if at least 45% do. So a decoy may differ by just under 21% from the first viewpoint, as one in mirage 9 does by 20.8%. The counting of cells and both limits are proved. They're shares of however few cells show, and two empty pictures count as alike. So a challenge with a tiny landmark can keep both limits, and still look easier or harder than they suggest.
 
 **Proved**
 
-- The pole and the landmark are seen along the same rays, through the same air. The telescope's scene has the puzzle's own air and its true landmark.
-- Until the answer, the prediction's scene has only the player's air, pick and pole, and nothing from the puzzle.
+Three jobs that these rules lean on are only tested: tracing the rays, drawing a landmark on the grid, and working out a miss. The proofs take their results as given.
+
+*What you see*
+
+- The pole and the landmark are seen along the same rays, through the same air. The telescope is given the puzzle's own air and its true landmark.
+- Until the answer, the prediction is given only your air, pick and pole, and nothing from the puzzle.
+- A mirage's kind is the first of the five that applies.
+- Each mark is the kind for the air and landmark that the telescope is given at that height. A height where it's capped has no mark.
+
+*The lineup*
+
 - Exactly one landmark in a puzzle's lineup is the true one.
-- Every decoy, at a distance of its own, resembles the truth from the first viewpoint, and differs visibly from some other allowed height. Every other wrong answer, such as the right landmark at the wrong distance, also differs visibly from some height. The counting of cells and both limits are proved, but tracing the pictures is only tested. Two empty pictures would count as alike.
-- A survey starts with the look from 2 m, and has at most four, all at different heights. Until the answer, the telescope is given a scene only at those heights.
-- No move gives a look back or shifts the pole once it's out. The first answer is final, and no move changes the survey after it. Moving one layer leaves the others alone.
-- Trying out a pick, a distance or a site for the pole changes no survey, and no other mirage or challenge.
-- The landmark and the distance are each marked right just when they're the true ones.
-- A look has a miss only once the pole is out, and it's measured on the pole where it was sent. The air's star is judged on a pole at 4 km from all 16 heights, and is earned just when that rounded miss is 0.5 m or less. Working out a miss is only tested.
-- An answer's count of stars is the number that it earned.
-- A miss earns a tick just when it's within the table's limit for the pole's distance, and no miss over 0.5 m does. That the kit shows that tick and that limit is only tested.
-- Once a saved journal's entries have been read, each is either kept or counted as left out, and a mirage or a challenge gets the first readable one with its own number or code. Reading the entries, putting two with one number in order, and the notice are only tested.
-- In the workshop, the scene that holds the pole and the landmark has the maker's air, and the second one has the same two things and no layers. A change of weather keeps the layers that remain, and adds those of an untouched model.
-- A design's code reads back as exactly that design, and no other text reads as it. No two codes differ in just one character.
-- A challenge has exactly its design's air and landmark. It's a puzzle like any other, so all of the above holds for it, and a look from 6, 11 or 16 m gives each decoy away.
-- A scene is refused just when one of the three reasons applies, and for the first. So one that has a fair lineup is never turned away. That the lineup is then laid out as three footings in two sizes is only tested.
+- Every decoy, at a distance of its own, resembles the truth from 2 m, and differs visibly from some other height on the mast.
+- Every other wrong answer, such as the right landmark at the wrong distance, also differs visibly from some height.
+
+These three rules are checked on every puzzle as it's set, and a numbered one that fails is thrown away. What's proved is that no puzzle gets past that check. That a challenge's lineup always passes it is only tested.
+
+*A round*
+
+- You start with the look from 2 m, and have at most four, all at different heights. Until the answer, the telescope is capped at every other height.
+- No move gives a look back or shifts the pole once it's out. Moving one layer of your model leaves the others alone.
+- The first answer is final, and after it no move changes your looks, pole or model.
+- Trying out a pick, a distance or a site for the pole changes no looks, pole, model or answer, and no other mirage or challenge.
+- A look has a miss only once the pole is out, and it's measured on the pole where it was sent.
+- A miss earns a tick just when it's within the table's limit for the pole's distance, and no miss over 0.5 m does.
+- The landmark and the distance each earn a star just when they're the true ones. The air earns one just when its rounded miss is 0.5 m or less, on a pole at 4 km from all 16 heights. An answer's count of stars is the number that it earned.
+
+*Saved progress*
+
+- Each saved survey is either kept or counted as lost. A mirage or a challenge gets the first readable one that has its own number or code. Reading the text, choosing which of two with one number comes first, and the notice are only tested.
+
+The rules about looks are checked again when a saved survey is read. Its answer isn't judged again.
+
+*The workshop and challenges*
+
+- The workshop's telescope is given the maker's air, landmark and pole. The second eyepiece is given the same landmark and pole, and no layers.
+- A change of weather keeps the layers that remain, and adds those of an untouched model.
+- A challenge's code reads back as exactly its maker's air and landmark, and no other text does. No two codes differ in just one character.
+- A challenge has exactly that air and landmark. It's a puzzle like any other, so the rules above hold for it, and a look from 6, 11 or 16 m gives each decoy away.
+- A scene is refused just when one of the three reasons applies, and for the first. So "no fair lineup" means that no three footings in two sizes would do. That an accepted lineup is laid out that way is only tested.
 - The height that's offered would be accepted, no nearer one would be, and it's the taller on a tie. None is offered only if none would do.
-- Given where the rays land, a mirage's kind is the first of the five that applies. Tracing the rays is only tested.
-- Given the telescope's scene at each height, a mark is the kind for that scene's air and landmark, and a height with no scene has no mark. That the page passes those scenes, and shows the right name and marks, is only tested.
 
-The rules about the lineup are checked on every puzzle as it's set, and a numbered one that fails is thrown away. What's proved is that no puzzle gets past that check. That a challenge's lineup always passes it is only tested. The rules about a survey's looks are checked again when a saved one is read.
-
-The proofs are about calls that return, and stop at the edge of rules/. Beyond it, the compiler checks that only the four moves in game.stet and its `keep_trial` write to the browser's storage, so the workshop's controls can't. That they change the right survey, and that the panels show what the rules give them, is only tested.
+The proofs cover the code in rules/, and don't show that it always finishes. That the page hands it the right things, and shows what it gives back, is only tested. The compiler checks that only five functions write to the browser's storage: those for a look, the pole, a layer, the answer, and what you're trying out. That they change the right survey, and that the workshop saves nothing, is only tested.
 
 **Only tested**
 
