@@ -32,3 +32,43 @@ All of it was on the released site in Chromium, or on the rules built as native 
 - **Addresses:** 25 odd ones, such as cut links, changed case, extra parameters, `NaN` and huge numbers.
 - **Saved progress:** 12 damaged journals, full storage, storage cleared under an open tab, and 299 answered mirages. Two tabs that raced for the last look got one between them. When a script moved sliders in two tabs at the same instant, one last move was lost, which a person couldn't do.
 - **Doing things twice, or midway:** repeated Enter on a look, Back and Forward during a ride or with a dialog open, setting a challenge during a ride, and leaving the workshop after a long drag.
+
+## 2027-01-08, a second look, at 8308038
+
+Three small bugs, all in the controls and the layout. I found no wrong verdict, lost progress or panic. The code hasn't changed since the review above, so its bug and its questions stand.
+
+### Bug 1: with forced colors, the mast can't be seen
+
+- **Input:** turn on forced colors, as a Windows contrast theme does. I used Chromium's emulation of `forced-colors: active`. Open `/?mirage=2`, and answer it.
+- **The right answer:** the mast and its handle show, as the other sliders do, since the mast is the game's main control. And 9 to 14 m have the mark of a Fata Morgana, as in the ticket's case 5. The ticket says that the marks can be told apart without color.
+- **What it did:** in both the light and the dark theme, there's no ladder and no handle, only an empty strip under "2 m". In the light theme, the six Fata Morgana marks are white on white too, so those heights look unmarked. The eye in the side view still shows.
+
+### Bug 2: on a 360 px touch screen, the masthead takes four rows
+
+- **Input:** 360 by 740 px with touch emulated, so that `(pointer: coarse)` matches. With three stars saved for each of mirages 1 to 34, open `/?mirage=35`. Or with 12 stars, open `/?mirage=102`.
+- **The right answer:** three rows. The ticket asks for that on a 360 px phone, and README.md lists it as tested.
+- **What it did:** "★ 102" drops to a fourth row, by itself. That happened whenever the number and the total had five digits or more between them, and all three weathers had a link.
+
+The ticket's own case 8 passes. So does a 360 px window with a mouse, and a 375 px touch screen. The font here was Liberation Sans, so a real phone's may wrap a little sooner or later.
+
+### Bug 3: where two handles meet, the one that shows isn't the one that moves
+
+- **Input:** open `/?mirage=2`. In the temperature chart, drag B down to 0° and 8 m, and A up to the same point. Only B shows now. Drag it to +3° and 14 m.
+- **The right answer:** B goes to +3° and 14 m, and A stays. The guide says to drag the lettered layers, and README.md says that each handle bears its layer's letter.
+- **What it did:** B stayed, and A went to +3° and 8 m. In mirage 3, dragging a C that lies on B moves B. The sliders aren't affected.
+
+### For the owner to decide
+
+1. **Should a swipe that scrolls the page also move a slider?** On a touch screen, one that began on a slider's track turned layer A from +23° to +7°, and another turned "How far" from 5.5 to 4 km. A move is saved at once, with no undo. A plain slider does the same in Chromium, but here they fill much of the part that scrolls.
+2. **Is a 360 px touch screen worth more fitting?** At 640 px high, the verdict of mirage 6 opens with its headline and "Next mirage" half under the telescope's panel. At 740 px, "Ride the mast" turns into a "Stop here" on another row, 147 px to the right, and the mast jumps by 27 px.
+
+### What I tried
+
+All of it was on the released site in Chromium, except the finer rays. Touch and forced colors were emulated, and I used no other browser, real phone or screen reader.
+
+- **The whole game:** a script played all 300 mirages in one sitting, by "Next mirage", and then the 100 recorded challenges. Each had its recorded lineup, and the true air got four ticks and three stars. The total ended at 900, and no step to the next mirage took over 0.8 s.
+- **Kinds, with rays 25 times as fine:** the rules on inverted images give the same kind from all 16 heights of the 300 mirages. Of 196,560 views with one layer, 32 change between "No mirage" and "Inferior mirage", and none is a false Fata Morgana or superior mirage.
+- **Touch, from 320 to 897 px, upright and sideways:** nothing scrolls sideways. A finger that's level with a mark puts the eye at that height, and each name is clear of the pole and the caption.
+- **Storage and history:** a round with storage blocked outright, and a page that came back from the browser's back-forward cache after another tab had answered.
+- **Slips of the hand:** a double click on "Answer", and on "Next mirage", which "Send the pole" replaces under the pointer. A drag that ends off the chart, and where the focus goes after each move by keyboard.
+- **A two-minute ride** in the workshop, which added nothing to the history, and kept the script's memory under 6 MB.
