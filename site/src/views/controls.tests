@@ -1,4 +1,6 @@
+import random
 import test_tabs { BrowserTab, css, open_blank_tab }
+import ../rules/samples { dawn_link }
 
 with test_tabs
 
@@ -61,4 +63,79 @@ test "a swipe down from the workshop's height leaves it alone, in the address to
   expect touch(tab, "How tall", 0.05, [(0.0, 100.0)]) < -50.0
   expect tab.texts(css(".naming .figure"))[0] == "30 m" and tab.value("How tall") == "30"
   expect tab.address().contains("&height=30&")
+}
+
+// These are read from the screen, so that a slider that's added later is tried too.
+fn level_sliders(tab: BrowserTab) -> List<Text> {
+  screen = tab.screen()
+  fields = screen.split('<').list()[1..].map(field => "{field.cut(':').0}")
+  sliders =
+    fields.filter(label => label != "Eye height" and tab.attribute(label, "type") == "range")
+  expect sliders.size == tab.count(css("[type=range]")) - 1 and sliders.size >= 4
+  sliders
+}
+
+// Everywhere that a setting is shown or kept.
+fn settings_of(tab: BrowserTab) -> (Text, List<Text?>) {
+  (tab.screen(), tab.stored_keys(:local).map(key => tab.stored(:local, key)))
+}
+
+const places: List<Text> = ["/?mirage=2", dawn_link, "/?workshop"]
+
+// Each swipe wobbles as it starts, leans to one side, and then veers off sideways.
+test "no swipe up or down from any slider changes what's shown, saved or in the address" {
+  set_time_limit(5m)
+  tab = open_phone(places[each(0..places.size)])
+  tab.set_frame_rate(10)
+  before = settings_of(tab)
+  var rng = random.new(1)
+  for slider in level_sliders(tab) {
+    for down in [-1.0, 1.0] {
+      (along, lean, veer) = (0.05 + 0.9 * rng.float(), rng.float() - 0.5, rng.float() - 0.5)
+      path = [(16.0 * lean, 0.0), (50.0 * lean, 50.0 * down), (120.0 * veer, 60.0 * down)]
+      _ = touch(tab, slider, along, path)
+      expect (slider, settings_of(tab)) == (slider, before)
+    }
+  }
+}
+
+test "every slider is set by a tap, follows a sideways drag, and then still takes keys" {
+  set_time_limit(5m)
+  tab = open_phone(places[each(0..places.size)])
+  tab.set_frame_rate(10)
+  for slider in level_sliders(tab) {
+    (least, most) = (tab.attribute(slider, "min"), tab.attribute(slider, "max"))
+    width = tab.bounding_box(slider).width
+    _ = touch(tab, slider, 0.04, [])
+    expect tab.value(slider) == least
+    tapped = tab.attribute(slider, "aria-valuetext")
+
+    // Once a drag has begun, it may stray up or down.
+    expect touch(tab, slider, 0.5, [(30.0, 5.0), (0.5 * width, -40.0)]) == 0.0
+    expect tab.value(slider) == most and tab.attribute(slider, "aria-valuetext") != tapped
+    tab.press_in(slider, "home")
+    expect tab.attribute(slider, "aria-valuetext") == tapped
+  }
+}
+
+// At just this slant, Chromium both scrolls the page and slides the slider.
+test "a swipe that's as much sideways as up scrolls, and so sets nothing" {
+  set_time_limit(2m)
+  tab = open_phone("/?mirage=6")
+  tab.type("Warmth of layer A", "23")
+  before = settings_of(tab)
+  expect touch(tab, "Warmth of layer A", 0.25, [(128.0, -128.0)]) > 50.0
+  expect settings_of(tab) == before
+}
+
+test "a finger that rests on a slider sets nothing, and nor does one that's interrupted" {
+  set_time_limit(2m)
+  tab = open_phone("/?workshop")
+  before = settings_of(tab)
+  tab.finger_down("How tall", 20.0, 12.0)
+  expect settings_of(tab) == before
+  tab.cancel_touch()
+  expect settings_of(tab) == before
+  tab.press_in("How tall", "right")
+  expect tab.address().contains("&height=26&")
 }
