@@ -65,6 +65,10 @@ Once the pole is out, each look shows how far your rays miss it, and the page sh
 
 Ticks aren't a promise of the air's star, least of all from looks that are close together. Nor does the star need them. A challenge's air can hide the whole pole from a look, which then reads "no stripes" and has no tick.
 
+## Controls and what shows
+
+- **Scrolling changes no setting.** A swipe up or down from a horizontal slider only scrolls, and a touch that stops a gliding page sets nothing. A tap sets the slider as the finger lifts, and a sideways drag sets it as it goes.
+
 ## Saved progress
 
 Only what can't be read is lost.

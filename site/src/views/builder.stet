@@ -3,7 +3,7 @@ import ../rules/design { shortest, tallest }
 import ../rules/footings { Footing }
 import ../rules/towers { Tower }
 import ../workshop
-import ./controls { DistanceSlider }
+import ./controls { DistanceSlider, Slider }
 import ./lineup { Portrait }
 import ./sharing { Sharing }
 
@@ -33,14 +33,13 @@ pub view Builder() {
     </div>
     <label class="slider">
       <span>"How tall"</span>
-      <input
-        type="range"
-        aria-label="How tall"
-        aria-valuetext="{landmark.height} m"
+      <Slider
+        label="How tall"
+        reading="{landmark.height} m"
         min={shortest}
         max={tallest}
-        value={landmark.height}
-        on.input={workshop.redesign(workshop.made.with_height(value))}
+        setting={landmark.height}
+        on.slide={workshop.redesign(workshop.made.with_height(value))}
       />
       <span class="figure">"{landmark.height} m"</span>
     </label>

@@ -4,17 +4,63 @@ import ../paint/surface { Extent, extent_of }
 import ../rules/light { Distance, farthest, in_km, nearest }
 import ../rules/shapes { Point }
 
+// What a finger on a slider is doing. One that's braking has landed to stop a gliding page.
+type Finger = lifted | resting(on_value: Int?) | braking | moving | scrolling
+
+// The browser sets a slider as soon as a finger lands, before it knows whether that's to scroll.
+// This one waits until the finger lifts or moves, since the browser only follows one that goes
+// sideways.
+pub view Slider(label: Str, reading: Str, min: Int, max: Int, setting: Int, on.slide: Int) {
+  var finger = Finger.lifted
+
+  fn hear_input(value: Int, handle: EventHandle) {
+    match @finger {
+      :lifted | :moving => return on.slide(value)
+      :resting(_) => @finger = :resting(value)
+      :braking | :scrolling => {}
+    }
+
+    // The browser has already moved the thumb.
+    input = event_of(handle)?.target?.as<HTMLInputElement>() else panic("it's the slider's event")
+    input.value = "{setting}"
+  }
+
+  // The browser doesn't let a touch be canceled if it lands while the page is still gliding.
+  fn land(handle: EventHandle) {
+    @finger = if event_of(handle)?.cancelable == true { :resting(none) } else { :braking }
+  }
+
+  fn lift() {
+    if @finger is :resting(some(tapped)) { on.slide(tapped) }
+    @finger = :lifted
+  }
+
+  <input
+    type="range"
+    aria-label={label}
+    aria-valuetext={reading}
+    min={min}
+    max={max}
+    value={setting}
+    on.input={hear_input(value, event.handle)}
+    on.touchstart={land(event.handle)}
+    on.touchmove={if @finger is :resting(_) | :braking { @finger = :moving }}
+    on.pointercancel={if @finger != :lifted { @finger = :scrolling }}
+    on.touchend={lift()}
+    on.touchcancel={@finger = :lifted}
+  />
+}
+
 pub view DistanceSlider(label: Str, distance: Distance, on.slide: Distance) {
   <label class="slider">
     <span>{label}</span>
-    <input
-      type="range"
-      aria-label={label}
-      aria-valuetext={in_km(distance)}
+    <Slider
+      label={label}
+      reading={in_km(distance)}
       min={nearest}
       max={farthest}
-      value={distance}
-      on.input={on.slide(value)}
+      setting={distance}
+      on.slide={on.slide(value)}
     />
     <span class="figure">{in_km(distance)}</span>
   </label>

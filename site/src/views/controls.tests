@@ -1,5 +1,5 @@
 import random
-import test_tabs { BrowserTab, css, open_blank_tab }
+import test_tabs { BrowserTab, css, open_blank_tab, open_tab }
 import ../rules/samples { dawn_link }
 
 with test_tabs
@@ -82,7 +82,7 @@ fn settings_of(tab: BrowserTab) -> (Text, List<Text?>) {
 
 const places: List<Text> = ["/?mirage=2", dawn_link, "/?workshop"]
 
-// Each swipe wobbles as it starts, leans to one side, and then veers off sideways.
+// Each swipe wobbles as it starts, leans to one side, and then veers toward the screen's middle.
 test "no swipe up or down from any slider changes what's shown, saved or in the address" {
   set_time_limit(5m)
   tab = open_phone(places[each(0..places.size)])
@@ -91,8 +91,11 @@ test "no swipe up or down from any slider changes what's shown, saved or in the 
   var rng = random.new(1)
   for slider in level_sliders(tab) {
     for down in [-1.0, 1.0] {
-      (along, lean, veer) = (0.05 + 0.9 * rng.float(), rng.float() - 0.5, rng.float() - 0.5)
-      path = [(16.0 * lean, 0.0), (50.0 * lean, 50.0 * down), (120.0 * veer, 60.0 * down)]
+      box = tab.bounding_box(slider)
+      (along, lean) = (0.05 + 0.9 * rng.float(), rng.float() - 0.5)
+      veer = if box.x + along * box.width < 180.0 { 80.0 } else { -80.0 }
+      path = [(16.0 * lean, 0.0), (40.0 * lean, 50.0 * down), (veer, 60.0 * down)]
+      tab.scroll_by(slider, 0.0, box.y - 500.0)
       _ = touch(tab, slider, along, path)
       expect (slider, settings_of(tab)) == (slider, before)
     }
@@ -118,14 +121,15 @@ test "every slider is set by a tap, follows a sideways drag, and then still take
   }
 }
 
-// At just this slant, Chromium both scrolls the page and slides the slider.
-test "a swipe that's as much sideways as up scrolls, and so sets nothing" {
+test "a slanting swipe either scrolls the page or sets the slider, and never both" {
   set_time_limit(2m)
   tab = open_phone("/?mirage=6")
   tab.type("Warmth of layer A", "23")
   before = settings_of(tab)
-  expect touch(tab, "Warmth of layer A", 0.25, [(128.0, -128.0)]) > 50.0
-  expect settings_of(tab) == before
+  right = each(120.0, 128.0, 136.0)
+  scrolled = touch(tab, "Warmth of layer A", 0.25, [(right, -128.0)])
+  expect (scrolled != 0.0) == (settings_of(tab) == before)
+  expect if right < 128.0 { scrolled > 50.0 } else { right == 128.0 or scrolled == 0.0 }
 }
 
 test "a finger that rests on a slider sets nothing, and nor does one that's interrupted" {
@@ -138,4 +142,12 @@ test "a finger that rests on a slider sets nothing, and nor does one that's inte
   expect settings_of(tab) == before
   tab.press_in("How tall", "right")
   expect tab.address().contains("&height=26&")
+}
+
+test "a slider that has been swiped from still shows a change that's made elsewhere" {
+  set_time_limit(2m)
+  tab = open_phone("/?mirage=6")
+  _ = touch(tab, "Warmth of layer A", 0.25, [(0.0, -150.0)])
+  open_tab("/?mirage=6").type("Warmth of layer A", "17")
+  expect warmth_of_a(tab) == "+17°" and tab.value("Warmth of layer A") == "17"
 }

@@ -7,7 +7,7 @@ import ../rules/light { Distance, in_km }
 import ../rules/verdict { checking_distance }
 import ../rules/weather { Weather }
 import ../workshop
-import ./controls { DistanceSlider, LayerMove }
+import ./controls { DistanceSlider, LayerMove, Slider }
 
 pub view Kit() {
   <section class="panel kit" aria-label="Field kit" tabindex="-1">
@@ -107,26 +107,24 @@ view LayerSliders(index: Int, layer: Layer, on.move: LayerMove) {
     <b aria-hidden="true">{letter}</b>
     <label>
       <span>"Warmth " <span class="figure">{layer.warmth_text()}</span></span>
-      <input
-        type="range"
-        aria-label="Warmth of layer {letter}"
-        aria-valuetext={layer.warmth_text()}
+      <Slider
+        label="Warmth of layer {letter}"
+        reading={layer.warmth_text()}
         min={layer.kind.coolest}
         max={layer.kind.warmest}
-        value={layer.warmth}
-        on.input={on.move(LayerMove { index, meters: layer.meters(), degrees: F64(value) })}
+        setting={layer.warmth}
+        on.slide={on.move(LayerMove { index, meters: layer.meters(), degrees: F64(value) })}
       />
     </label>
     <label>
       <span>"{measure} " <span class="figure">{layer.level_text()}</span></span>
-      <input
-        type="range"
-        aria-label="{measure} of layer {letter}"
-        aria-valuetext={layer.level_text()}
+      <Slider
+        label="{measure} of layer {letter}"
+        reading={layer.level_text()}
         min={layer.kind.lowest}
         max={layer.kind.highest}
-        value={layer.level}
-        on.input={on.move(LayerMove {
+        setting={layer.level}
+        on.slide={on.move(LayerMove {
           index,
           meters: F64(value) / 2.0,
           degrees: F64(layer.warmth),
