@@ -60,25 +60,27 @@ async function openTab(command, origin) {
     });
   }
 
-  // The screen's pixels in a box, as rows of [red, green, blue].
-  async function pixels({ x, y, width, height }) {
+  // Gives a function from a box to the pixels that were in it, as rows of [red, green, blue].
+  async function screenshot() {
     const { data } = await send("Page.captureScreenshot");
-    return run(async (png, ...box) => {
-      const bytes = Uint8Array.from(atob(png), letter => letter.charCodeAt(0));
-      const picture = await createImageBitmap(new Blob([bytes]), ...box);
+    const [columns, decoded] = await run(async png => {
+      const picture = await createImageBitmap(new Blob([Uint8Array.from(atob(png), it => it.charCodeAt(0))]));
       const pen = new OffscreenCanvas(picture.width, picture.height).getContext("2d");
       pen.drawImage(picture, 0, 0);
-      return Array.from({ length: picture.height }, (_, y) => {
-        const row = pen.getImageData(0, y, picture.width, 1).data;
-        return Array.from({ length: picture.width }, (_, x) => [...row.slice(4 * x, 4 * x + 3)]);
-      });
-    }, data, ...[x, y, width, height].map(Math.round));
+      const pixels = pen.getImageData(0, 0, picture.width, picture.height).data;
+      return [picture.width, new Uint8Array(pixels).toBase64()];
+    }, data);
+
+    const bytes = Buffer.from(decoded, "base64");
+    const colorAt = (x, y) => [0, 1, 2].map(part => bytes.readUInt8(4 * (y * columns + x) + part));
+    const span = (from, size) => Array.from({ length: Math.round(size) }, (_, i) => Math.round(from) + i);
+    return box => span(box.y, box.height).map(y => span(box.x, box.width).map(x => colorAt(x, y)));
   }
 
   const click = selector => run(found => document.querySelector(found).click(), selector);
   const boxes = selector =>
     run(all => [...document.querySelectorAll(all)].map(it => it.getBoundingClientRect().toJSON()), selector);
-  return { send, run, visit, pixels, click, boxes };
+  return { send, run, visit, screenshot, click, boxes };
 }
 
 // Takes the steps in a browser that has nothing saved.
