@@ -7,3 +7,8 @@
 .mark-inferior { color: #ffa473; }
 .mark-superior { color: #8fe0a0; }
 .mark-fata_morgana { color: white; fill: currentColor; stroke-width: 1; }
+
+/* Forced colors leave an icon's own color alone, whatever they put behind it. */
+@media (forced-colors: active) {
+  .mark { color: CanvasText; }
+}

@@ -24,6 +24,7 @@
 
 /* The slider is dressed as a ladder. */
 .mast input {
+  --ladder: #646b8f;
   appearance: none;
   writing-mode: vertical-lr;
   direction: rtl;
@@ -32,8 +33,8 @@
   cursor: ns-resize;
   touch-action: none;
   background:
-    linear-gradient(90deg, #646b8f 2px, transparent 2px 12px, #646b8f 12px) center / 14px no-repeat,
-    linear-gradient(transparent 45%, #646b8f 45% 55%, transparent 55%) top / 14px 6.25% repeat-y;
+    linear-gradient(90deg, var(--ladder) 2px, transparent 2px 12px, var(--ladder) 12px) center / 14px no-repeat,
+    linear-gradient(transparent 45%, var(--ladder) 45% 55%, transparent 55%) top / 14px 6.25% repeat-y;
 }
 
 .mast input::-webkit-slider-runnable-track { width: 2rem; height: 100%; background: none; }
@@ -41,6 +42,12 @@
 .mast input::-moz-range-progress { background: none; }
 .mast input::-webkit-slider-thumb { width: 2rem; height: var(--handle-height); margin: 0; border-radius: 0.4rem; }
 .mast input::-moz-range-thumb { width: 2rem; height: var(--handle-height); border-radius: 0.4rem; }
+
+/* Forced colors drop gradients and shadows, which are all that the ladder and its handle are. */
+@media (forced-colors: active) {
+  .mast input { --ladder: CanvasText; --ring: Highlight; forced-color-adjust: none; }
+  .looks [aria-pressed="true"] { border-color: Highlight; color: HighlightText; }
+}
 
 .eyepiece { position: relative; margin: 0; overflow: hidden; }
 .real { border-radius: 0.5rem 0 0 0.5rem; }
