@@ -476,3 +476,52 @@ test "each name is whole, and clear of the other labels, the tower and the pole,
     expect_name_in_the_clear(tab)
   }
 }
+
+// The middle of each of the ten pixels across an eyepiece's pole.
+fn pole_columns(tab: BrowserTab, id: Str) -> List<F64> {
+  left = if id == "#telescope" { tab.bounding_box(css(id)).width.round() - 12.0 } else { 2.0 }
+  List.filled_by(10, i => left + F64(i) + 0.5)
+}
+
+// The colored stripes that show in an eyepiece, and that are the pole's full width wherever they
+// do.
+fn whole_stripes(tab: BrowserTab, id: Str) -> List<Text> {
+  wait(50ms)
+  (columns, height) = (pole_columns(tab, id), tab.bounding_box(css(id)).height)
+  var seen = Set<Text>(), cut = Set<Text>()
+  for row in 0..height.to_int_clamped() {
+    colors = [columns[0], columns[9]].map(x => color_on(tab, id, x, F64(row) + 0.5))
+    for color in colors {
+      if colors[0] == colors[1] { seen.add(color) } else { cut.add(color) }
+    }
+  }
+
+  textbook.stripe_colors.filter(color => seen.has(color) and not cut.has(color))
+}
+
+test "on a phone, an aqueduct hides no stripe, whether it's behind the pole or in front" {
+  set_time_limit(3m)
+  tab = open_tab(
+    "/?workshop=20_5&tower=pagoda&footing=aqueduct&height=40&km=3.5&eye=14&site=3&pole=out"
+  )
+  tab.set_reduced_motion(true)
+  tab.resize(360, 740)
+  expect whole_stripes(tab, "#telescope") == textbook.stripe_colors
+  expect whole_stripes(tab, "#prediction") == textbook.stripe_colors
+  tab.type("Pole at", "12")
+  expect whole_stripes(tab, "#telescope") == textbook.stripe_colors[1..]
+  expect whole_stripes(tab, "#prediction") == textbook.stripe_colors
+}
+
+test "on a phone, a challenge's landmark hides no stripe, and its misses are as they were" {
+  set_time_limit(2m)
+  tab = open_tab("/?challenge=2njjdrpcigfebyo")
+  tab.set_reduced_motion(true)
+  tab.resize(360, 740)
+  tab.type("Pole at", "6")
+  tab.click("Send the pole")
+  tab.type("Eye height", "16")
+  tab.click("Look from 16 m")
+  expect tab.texts(css(".misses li")) == ["from 2 m 9.7 m", "from 16 m 0.3 m"]
+  expect whole_stripes(tab, "#telescope") == textbook.stripe_colors
+}
