@@ -1,8 +1,10 @@
 import test_tabs { BoundingBox, BrowserTab, css, open_tab, wait }
 import ../paint/scenery { backdrop, colors_of, css_color }
 import ../rules/air { Air, Layer }
+import ../rules/bench { Bench }
+import ../rules/footings { Footing }
 import ../rules/landmark { Landmark }
-import ../rules/samples { aloft, dawn_air, dawn_link, hot_sand, still_air, warm_dawn }
+import ../rules/samples { aloft, dawn_air, dawn_link, drawn_design, hot_sand, still_air, warm_dawn }
 import ../rules/shapes { Paint, paint_at, slice }
 import ../rules/textbook
 
@@ -524,4 +526,60 @@ test "on a phone, a challenge's landmark hides no stripe, and its misses are as 
   tab.click("Look from 16 m")
   expect tab.texts(css(".misses li")) == ["from 2 m 9.7 m", "from 16 m 0.3 m"]
   expect whole_stripes(tab, "#telescope") == textbook.stripe_colors
+}
+
+// The landmarks are as large and as near as they come, so that they reach the poles.
+test "in narrow eyepieces, both edges of the pole are as the textbook has them, for any footing" {
+  set_time_limit(5m)
+  tab = open_tab("/?workshop")
+  tab.set_reduced_motion(true)
+  for i, footing in Footing.all {
+    design = drawn_design(i).with_footing(footing).with_height(40).with_distance(6 + i % 2)
+    bench = Bench { design, eye: 16 - i, pole_site: 6 + i % 7, is_pole_out: true }
+    tab.resize([320, 360, 280][i % 3], 740)
+    tab.visit("/{bench.address()}")
+    for (id, air) in [("#telescope", design.air), ("#prediction", still_air())] {
+      sight = Sight { air, eye: bench.eye, range: 0.5 * F64(bench.pole_site) }
+      rows = rows_of(tab, id, sight, height => textbook.pole_color(height))
+      columns = pole_columns(tab, id)
+      for (y, expected) in rows {
+        color = expected else continue
+        edges = [columns[0], columns[9]].map(x => color_on(tab, id, x, y))
+        expect (footing, id, y, edges) == (footing, id, y, [color, color])
+      }
+
+      expect rows.count(((_, color)) => color is not none) >= 10
+    }
+  }
+}
+
+// How many rows of the tracing have any ink at `x`.
+fn traced_rows(tab: BrowserTab, x: F64) -> Int {
+  wait(50ms)
+  rows = tab.bounding_box(css("#tracing")).height.to_int_clamped(0, 999)
+  List.filled_by(rows / 2, i => 2.0 * F64(i)).count(y => tab.color_at(css("#tracing"), x, y).a > 0)
+}
+
+// The shimmer can sway the pole two pixels to the left.
+test "no pick's outline is traced over the pole, though it's whole until the pole goes out" {
+  set_time_limit(5m)
+  tab = open_tab("/?challenge=2njjdrpcigfebyo")
+  tab.set_reduced_motion(true)
+  tab.resize(320, 740)
+  tab.type("Eye height", "16")
+  tab.click("Look from 16 m")
+  tab.type("How far", "6")
+  picks = List.filled_by(6, i => css(".suspect:nth-child({i + 1})"))
+  expect picks.any(pick => {
+    tab.click(pick)
+    traced_rows(tab, pole_columns(tab, "#telescope")[5]) > 0
+  })
+
+  tab.click("Send the pole")
+  columns = pole_columns(tab, "#telescope")
+  for pick in picks {
+    tab.click(pick)
+    expect traced_rows(tab, tab.bounding_box(css("#tracing")).width / 2.0) > 0
+    expect [columns[0] - 2.0, columns[9]].map(x => traced_rows(tab, x)) == [0, 0]
+  }
 }
