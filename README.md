@@ -170,6 +170,7 @@ Nothing checks the shading of the sky, or how the sand looks. The time to answer
 - A link that's cut all the way back to `/` or `/?` is the bare address.
 - Two dawns that differ only in which of layers B and C is which count as different air, and get different links.
 - A killed browser may lose its last minute of saves.
+- In either eyepiece, no landmark covers any of the pole, even one that's nearer than the pole, since the pole is what you measure by. Once it's out, the tracing stops short of it too.
 - The pole is drawn wider than life, and so are the landmarks in the side view.
 - Tabs on the same mirage share everything but the eye's height and the tracing, and each visit opens on the look from 2 m.
 - Each mirage or challenge is answered once. Clearing the site's data starts them all again.

@@ -3,9 +3,11 @@ import browser
 import ../rules/light { km }
 import ../rules/scene { Scene, half_field, row_angles }
 import ../rules/shapes { Point, slice }
+import ./plate { pole_margin, pole_width }
 import ./surface { Extent, stroke_line }
 
 const strip_rows = 3
+const widest_sway = 2.0  // The shimmer is two waves, of up to a CSS pixel each.
 
 pub fn paint_still(pen: CanvasRenderingContext2D, plate: OffscreenCanvas, extent: Extent) {
   pen.draw_image(plate, 0, 0, extent.width, extent.height)
@@ -68,4 +70,10 @@ pub fn paint_outlines(pen: CanvasRenderingContext2D, outlines: [List<Point>]) {
     stroke_line(pen, outline, "rgb(20 30 70 / 0.75)", width: 3.0)
     stroke_line(pen, outline, "#7dfff0", width: 1.25)
   }
+}
+
+// Wipes the strip of a tracing that lies over the telescope's pole.
+pub fn uncover_pole(pen: CanvasRenderingContext2D, extent: Extent) {
+  strip = pole_margin + pole_width + widest_sway
+  pen.clear_rect(extent.width - strip, 0, strip, extent.height)
 }

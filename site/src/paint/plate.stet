@@ -12,8 +12,8 @@ import ./scenery { backdrop, colors_of, css_color, mix }
 import ./surface { Extent }
 
 // These are in CSS pixels. The pole is drawn wider than life, so that its colors can be read.
-const pole_width = 10.0
-const pole_margin = 2.0
+pub const pole_width = 10.0
+pub const pole_margin = 2.0
 
 type Plate { pen: OffscreenCanvasRenderingContext2D, extent: Extent, lines: List<Sightline> }
 
@@ -27,25 +27,20 @@ pub fn expose(desert: Scene, eye_height: F64, style: Style, extent: Extent) -> O
   lines = row_angles(extent.rows()).map(angle => desert.sightline(eye_height, angle))
   plate = Plate { pen, extent, lines }
 
-  // The two plates are shown side by side, and their poles meet at the seam.
   match style {
-    :photograph(sky) => {
+    :photograph(sky) | :companion(sky) => {
       plate.paint_scenery(sky)
       plate.paint_ripples(sky)
-      plate.paint_pole(extent.width - pole_margin - pole_width)
     }
-    :companion(sky) => {
-      plate.paint_scenery(sky)
-      plate.paint_ripples(sky)
-      plate.paint_pole(pole_margin)
-    }
-    :sketch => {
-      plate.paint_paper()
-      plate.paint_pole(pole_margin)
-    }
+    :sketch => plate.paint_paper()
   }
 
   if desert.subject is some(placed) { plate.paint_landmark(placed) }
+
+  // The player measures by the pole, so it goes over even a landmark that's nearer. The two plates
+  // are shown side by side, and their poles meet at the seam.
+  is_left_plate = style is :photograph(_)
+  plate.paint_pole(if is_left_plate { extent.width - pole_margin - pole_width } else { pole_margin })
   canvas
 }
 

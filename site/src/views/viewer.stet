@@ -1,6 +1,8 @@
 // The telescope, the mast that raises and lowers it, and the prediction to compare it with.
 import ../game
-import ../paint/eyepiece { outlines_of, paint_outlines, paint_shimmering, paint_still }
+import ../paint/eyepiece {
+  outlines_of, paint_outlines, paint_shimmering, paint_still, uncover_pole,
+}
 import ../paint/plate { Style, expose }
 import ../paint/surface { Extent, fresh_pen }
 import ../rules/light { highest_eye, lowest_eye }
@@ -139,6 +141,7 @@ view Tracing() {
 
     pen = fresh_pen("tracing", @extent) else return
     paint_outlines(pen, outlines_of(game.prediction, game.eye_height, @extent))
+    if game.prediction.pole is not none { uncover_pole(pen, @extent) }
   }
 
   <FittedCanvas id="tracing" aria-label="The outline of your prediction" extent={edit @measured}/>
