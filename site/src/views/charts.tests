@@ -412,3 +412,34 @@ test "in the workshop the layers and the eye can be dragged, and both charts fol
   (lamp_x, lamp_y) = on_side(tab, 4.0, 24.0)
   expect tab.color_at(css("#side"), lamp_x, lamp_y).g > 190
 }
+
+// Both points are in degrees and meters.
+fn drag_on_profile(tab: BrowserTab, from: (F64, F64), to: (F64, F64)) {
+  point_on_profile(tab, from.0, from.1)
+  tab.pointer_down()
+  point_on_profile(tab, to.0, to.1)
+  tab.pointer_up()
+}
+
+test "where two handles lie on one point, a drag moves the one that shows" {
+  tab = open_tab("/?mirage=2")
+  tab.resize(1366, 768, pixel_ratio: 2.0)
+  drag_on_profile(tab, (0.0, 10.0), (0.0, 8.0))
+  drag_on_profile(tab, (0.0, 4.0), (0.0, 8.0))
+  expect layer_figures(tab) == ["0°", "8.0 m", "0°", "8.0 m"] and letter_at(tab, 0.0, 8.0) == "B"
+  drag_on_profile(tab, (0.0, 8.0), (3.0, 14.0))
+  expect layer_figures(tab) == ["0°", "8.0 m", "+3°", "14.0 m"]
+}
+
+test "where two handles partly overlap, a drag moves the one that shows at its start" {
+  (level, from, to, figures) = each(
+    (21, 10.0, (3.0, 14.0), "0° 10.0 m +3° 14.5 m"),
+    (24, 9.0, (-2.0, 7.0), "−2° 8.0 m 0° 12.0 m"),
+  )
+
+  tab = open_tab("/?mirage=3")
+  tab.resize(1366, 768)
+  tab.type("Height of layer C", "{level}")
+  drag_on_profile(tab, (0.0, from), to)
+  expect layer_figures(tab).join(" ") == "0° 4.0 m {figures}"
+}
