@@ -1,6 +1,7 @@
 // The chart of temperature against height, with a handle for each layer.
 import browser
 import ../rules/air { Air }
+import ../rules/grip { face_radius }
 import ../rules/shapes { Point }
 import ./plot { Plot, amber, paint_dot, paint_label }
 import ./surface { Extent, stroke_line }
@@ -32,7 +33,7 @@ pub fn paint_handles(pen: CanvasRenderingContext2D, chart: Plot, air: Air) {
       stroke_line(pen, [(left, handle.1), handle, (handle.0, bottom)], amber, dashes: [2.0, 3.0])
     }
 
-    paint_dot(pen, handle, 10.0, amber)
+    paint_dot(pen, handle, F64(face_radius) / 100.0, amber)
     paint_label(pen, handle, layer_letter(i), color: "#11131f")
   }
 }

@@ -443,3 +443,45 @@ test "where two handles partly overlap, a drag moves the one that shows at its s
   drag_on_profile(tab, (0.0, from), to)
   expect layer_figures(tab).join(" ") == "0° 4.0 m {figures}"
 }
+
+// The layers whose warmth changes when this point of the chart is dragged to the right.
+fn layers_moved_from(tab: BrowserTab, x: F64, y: F64, by_finger: Bool) -> List<Text> {
+  if by_finger {
+    tab.finger_down(css("#profile"), x, y)
+    tab.finger_move(css("#profile"), x + 30.0, y)
+    tab.finger_up()
+  } else {
+    tab.point_at(css("#profile"), x, y)
+    tab.pointer_down()
+    tab.point_at(css("#profile"), x + 30.0, y)
+    tab.pointer_up()
+  }
+
+  letters: List<Text> = ["A", "B", "C"]
+  moved = letters.filter(letter => tab.value("Warmth of layer {letter}") != "0")
+  for letter in moved { tab.type("Warmth of layer {letter}", "0") }
+  moved
+}
+
+// The handles are 2 m apart, so each covers part of the one below. A line down them, clear of their
+// letters, crosses each one's amber face and then its dark rim.
+test "a press takes the handle whose pixels it's on, right up to the rim, by mouse or finger" {
+  set_time_limit(5m)
+  (width, by_finger) = each((1366, false), (1366, true), (360, true))
+  tab = open_tab(
+    "/?workshop=0_6_0_8_0_10&tower=pagoda&footing=ship&height=20&km=3&eye=2&site=6&pole=in"
+  )
+  tab.set_reduced_motion(true)
+  tab.resize(width, 768, pixel_ratio: 2.0)
+  (middle, top) = on_profile(tab, 0.0, 10.0)
+  x = middle - 6.0
+  is_amber = List.filled_by(90, i => tab.color_at(css("#profile"), x, top + 0.5 * F64(i)).r > 200)
+  rims = List.filled_by(89, i => i + 1).filter(i => is_amber[i - 1] and not is_amber[i])
+  expect rims.size == 3
+  for i, letter in ["C", "B", "A"] {
+    // These are on the face, on the rim, and just past it.
+    y = top + 0.5 * F64(rims[i])
+    moved = [y - 1.0, y + 0.5, y + 2.5].map(at => layers_moved_from(tab, x, at, by_finger).join(""))
+    expect moved == ["{letter}", "{letter}", ["B", "A", "A"].map(next => "{next}")[i]]
+  }
+}

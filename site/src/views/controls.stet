@@ -1,6 +1,7 @@
 // Controls that more than one panel uses.
 import browser
 import ../paint/surface { Extent, extent_of }
+import ../rules/grip { handle_taken }
 import ../rules/light { Distance, farthest, in_km, nearest }
 import ../rules/shapes { Point }
 
@@ -78,15 +79,14 @@ pub view FittedCanvas(edit extent: Extent, ...canvas) {
   ></canvas>
 }
 
-const grab_radius = 24.0
-
 pub data Drag { handle: Int, to: Point }
 
 // `offset` is from the pointer to the handle's middle, so that the handle doesn't jump.
 data Grip { pointer: Int, handle: Int, offset: Point }
 
-// A fitted canvas with points on it that can be dragged, one at a time. While a finger holds one,
-// the browser isn't allowed to take it over for scrolling.
+// A fitted canvas with points on it that can be dragged, one at a time. They're listed in the order
+// that they're painted. While a finger holds one, the browser isn't allowed to take it over for
+// scrolling.
 pub view HandledCanvas(
   id: Literal,
   label: Str,
@@ -98,10 +98,10 @@ pub view HandledCanvas(
   var is_over_handle = false
 
   fn grip_at(event: PointerEvent) -> Grip? {
-    (x, y) = try handles.min_by(at => (at.0 - event.x).hypot(at.1 - event.y))
-    offset = (x - event.x, y - event.y)
-    if offset.0.hypot(offset.1) > grab_radius { return none }
-    Grip { pointer: event.id, handle: try handles.find((x, y)), offset }
+    offsets = handles.map(((x, y)) => (x - event.x, y - event.y))
+    gaps = offsets.map(((x, y)) => (100.0 * x.hypot(y)).round().to_int_clamped())
+    handle = try handle_taken(gaps)
+    Grip { pointer: event.id, handle, offset: offsets[handle] }
   }
 
   fn follow_pointer(event: PointerEvent) {
