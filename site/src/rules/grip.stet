@@ -12,7 +12,9 @@ pub fn handle_taken(gaps: [Int]) -> Int? {
 
   // A press on the handles takes one that's there, and never one that's hidden there.
   claim if result is some(taken) {
-    every i, gap in gaps { if gap <= rim_radius { gaps[taken] <= rim_radius and taken >= i } }
+    every i, gap in gaps {
+      if gap <= rim_radius { gaps[taken] <= rim_radius and taken >= i }
+    }
   }
 
   // A press beside them takes the nearest, and on a tie the one on top.
@@ -22,5 +24,5 @@ pub fn handle_taken(gaps: [Int]) -> Int? {
 
   nearest = try gaps.min()
   if nearest > grab_radius { return none }
-  gaps.find(nearest)
+  gaps.find_last_where(gap => gap <= max(nearest, rim_radius))
 }
