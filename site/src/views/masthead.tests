@@ -48,3 +48,24 @@ test "the masthead keeps to three rows everywhere, with the longest number and t
     }
   }
 }
+
+// The first `answered` mirages have three stars each.
+fn open_touch_screen(address: Str, answered: Size) -> BrowserTab {
+  surveys =
+    List.filled_by(answered, i => saved_survey(i + 1).replace(`"air_miss":26`, `"air_miss":0`))
+  tab = open_blank_tab()
+  tab.add_touch_screen()
+  tab.resize(360, 740)
+  tab.store(:local, "journal", saved_text(surveys, []))
+  tab.visit(address)
+  tab
+}
+
+test "on a touch screen, the masthead has three rows with nothing left out" {
+  set_time_limit(2m)
+  (number, answered) = each((35, 34), (102, 4), (300, 297))
+  tab = open_touch_screen("/?mirage={number}", answered)
+  expect rows_in(tab) == 3
+  expect tab.texts(css(".masthead nav > *")).join(", ")
+    == "No. {number}, Noon, Dusk, Dawn, Workshop, ★ {3 * answered}, How to play"
+}
