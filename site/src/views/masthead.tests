@@ -69,3 +69,20 @@ test "on a touch screen, the masthead has three rows with nothing left out" {
   expect tab.texts(css(".masthead nav > *")).join(", ")
     == "No. {number}, Noon, Dusk, Dawn, Workshop, ★ {3 * answered}, How to play"
 }
+
+// All digits are equally wide, so these are the longest that each kind of masthead can be. With 297
+// answered each weather still has a link, and with 300 the total is at its highest.
+test "on any phone's touch screen, the longest mastheads fit in three rows" {
+  set_time_limit(4m)
+  answered = each(297, 300)
+  tab = open_touch_screen("/", answered)
+  for address in ["/?mirage=298", "/?mirage=300", "/?workshop", dawn_link] {
+    tab.visit(address)
+    expect tab.is_visible("★ {3 * answered}")
+    for width in [360, 320, 344, 375, 390, 412, 430, 496, 497, 600] {
+      tab.resize(width, 740)
+      expect (address, width, rows_in(tab) <= 3) == (address, width, true)
+      expect not tab.overflows_horizontally(css(".masthead nav > *"))
+    }
+  }
+}
