@@ -70,6 +70,7 @@ Ticks aren't a promise of the air's star, least of all from looks that are close
 - **Scrolling changes no setting.** A swipe up or down from a horizontal slider only scrolls, and a touch that stops a gliding page sets nothing. A tap sets the slider as the finger lifts, and a sideways drag sets it as it goes.
 - **A press on a chart's handle takes the one that shows at that point,** on its face or its dark rim. A later letter lies on top. A press just beside the handles takes the nearest whose middle is within 24 px, and on a tie the one on top.
 - **With forced colors,** as in a Windows contrast theme, the mast, its handle and the marks take the theme's colors, so the marks differ only in shape. The canvases and the landmarks' portraits keep their own.
+- **On a phone, the masthead takes three rows at most,** with any number and any total. Its text shrinks with the screen to fit.
 
 ## Saved progress
 

@@ -18,9 +18,10 @@ a { color: white; text-decoration: none; }
 a:hover { background: var(--edge); }
 nav [aria-current] { background: #f8dcae; color: var(--night); }
 
-/* On a phone the guide's button moves up beside the title, so that the links fit on one row. */
-@media (max-width: 31rem) {
-  .masthead { justify-content: start; column-gap: 0.2rem; }
+/* On a phone the guide's button moves up beside the title, so that the links fit on one row.
+   A touch screen gets larger text, so that's capped at what fits the longest number and tally. */
+@media (max-width: 31rem), (max-width: 35rem) and (pointer: coarse) {
+  .masthead { justify-content: start; column-gap: 0.2rem; font-size: min(1em, 3.8vw); }
   hgroup, nav { display: contents; }
   h1 { order: -3; flex: 1; font-size: min(1.6rem, 6.4vw); }
   button { order: -2; }

@@ -79,7 +79,7 @@ test "on any phone's touch screen, the longest mastheads fit in three rows" {
   for address in ["/?mirage=298", "/?mirage=300", "/?workshop", dawn_link] {
     tab.visit(address)
     expect tab.is_visible("★ {3 * answered}")
-    for width in [360, 320, 344, 375, 390, 412, 430, 496, 497, 600] {
+    for width in [360, 320, 344, 375, 390, 412, 430, 497, 560, 561, 600] {
       tab.resize(width, 740)
       expect (address, width, rows_in(tab) <= 3) == (address, width, true)
       expect not tab.overflows_horizontally(css(".masthead nav > *"))
