@@ -10,10 +10,10 @@ There's a star each for the landmark, its distance and the air. The air earns on
 
 There are 300 mirages. Noon has one layer, dusk two and dawn three. Each has an address to share, such as `/?mirage=6`, and your browser keeps your progress, including the pick and the distance that you're trying. You can also build a mirage of your own, and set it for a friend.
 
-    stet run --watch    # serves it at http://127.0.0.1:8080
-    stet prove          # proves the claims
-    stet test           # runs the tests, which need Node 22.15 or later, and Chromium
-    stet release        # writes the site to site/dist
+    stet run --watch      # serves it at http://127.0.0.1:8080
+    stet prove            # proves the claims
+    stet test --scripts   # runs the tests, which need Node 22.15 or later, and Chromium
+    stet release          # writes the site to site/dist
 
 It's written in Stet, whose pages are experimental. It has only been tried in Chromium.
 
@@ -136,6 +136,10 @@ The rules about looks are checked again when a saved survey is read. Its answer 
 - A scene is refused just when one of the three reasons applies, and for the first. So "no fair lineup" means that no three footings in two sizes would do. That an accepted lineup is laid out that way is only tested.
 - The height that's offered would be accepted, no nearer one would be, and it's the taller on a tie. None is offered only if none would do.
 
+*The charts*
+
+- A press on the handles takes the top one of those that it's on. A press beside them takes the nearest within 24 px, and on a tie the one on top, and any other takes none. Measuring from the press to each handle, and that they're painted at that size and in that order, are only tested.
+
 The proofs cover the code in rules/, and don't show that it always finishes. That the page hands it the right things, and shows what it gives back, is only tested. The compiler checks that only five functions write to the browser's storage: those for a look, the pole, a layer, the answer, and what you're trying out. That they change the right survey, and that the workshop saves nothing, is only tested.
 
 **Only tested**
@@ -155,7 +159,11 @@ The proofs cover the code in rules/, and don't show that it always finishes. Tha
 - That 100 drawn scenes get the kinds that a plain count of their images gives, from every height. That count uses the game's own rays.
 - That the name and the marks ignore the model, the pick and the pole, wait for a look or the answer, and keep up with the workshop and a ride. That each mark is level with the mast's handle, and has the shape that the guide's key gives it.
 - That a challenge can be built and set by keyboard, and on a phone.
-- Dragging by mouse and by finger, second tabs, the layout on a phone with its three rows of masthead, that no label covers a pole, and that the kind's name covers no label.
+- That a swipe up or down from any horizontal slider leaves the page, storage and the address as they were, and that a tap or a sideways drag sets it. The touch that stops a gliding page was only tried by hand. All touch was emulated, and no real phone was tried.
+- That no footing, at its largest, covers either edge of a pole in a window from 280 to 360 px wide, and that the tracing keeps off it.
+- That with forced colors, light and dark, the mast shows with its handle at the eye's height, and the guide's key has five different marks. Every mark, link, field and enabled button has some pixels with a contrast of 3 to 1, in a round, its verdict, the guide and the workshop. site/test/forced_colors.mjs reads that from screenshots of Chromium's emulation, at one window size. No real contrast theme was tried, and focus rings, notices and the dialog that sets a challenge aren't looked at.
+- That the longest mastheads keep to three rows on touch screens from 320 to 600 px. That's in the test machine's font, and a much wider one could still wrap.
+- Dragging by mouse and by finger, second tabs, the layout on a phone, that no label covers a pole, and that the kind's name covers no label.
 
 Nothing checks the shading of the sky, or how the sand looks. The time to answer a maker was measured by hand: the slowest of 6,000 drawn scenes took 0.6 s in Chromium, and 2.5 s with the processor slowed to a quarter. The page waits meanwhile. Working out all 16 marks adds about 17 ms to a change of air or landmark in the workshop, with three layers and the largest landmark.
 
@@ -173,12 +181,14 @@ Nothing checks the shading of the sky, or how the sand looks. The time to answer
 - Two dawns that differ only in which of layers B and C is which count as different air, and get different links.
 - A killed browser may lose its last minute of saves.
 - In either eyepiece, no landmark covers any of the pole, even one that's nearer than the pole, since the pole is what you measure by. Once it's out, the tracing stops short of it too.
+- An eyepiece has one ray for each row of pixels, so it can miss a stripe that the air squeezes thinner than that, though the side view has a ray for it. In the smallest eyepiece, of 208 rows, that was so in 23 of 14,400 views of the numbered mirages.
+- On a 360 px touch screen, the verdict can open with its headline partly under the telescope's panel, as it does at 640 px high. And after an answer, "Ride the mast" turns into a "Stop here" on another row, which makes the mast jump.
 - The pole is drawn wider than life, and so are the landmarks in the side view.
 - Tabs on the same mirage share everything but the eye's height and the tracing, and each visit opens on the look from 2 m.
 - Each mirage or challenge is answered once. Clearing the site's data starts them all again.
 - A mirage's number is its seed, and it's all that a saved survey or a link has. So site/src/rules/mirages.txt records the puzzle for each number, and a test fails if a change to the setter, the optics or the landmarks' shapes alters one. challenges.txt does the same for a sample of challenges. Never edit those records to suit a change.
-- It uses Stet's look, its dialog, its toasts and its icons. The tower and the footing are short lists of plain words, so they're the browser's own selects, and not widgets/menus or widgets/combobox. The weather is a setting and not a choice of panel, so it's a row of buttons, and not widgets/tabs. The marks have a key in the guide, and not widgets/tooltips, since they're too small to point at on a phone, and take no focus. No other ready-made part fits.
+- It uses Stet's look, its dialog, its toasts and its icons. The tower and the footing are short lists of plain words, so they're the browser's own selects, and not widgets/menus or widgets/combobox. The weather is a setting and not a choice of panel, so it's a row of buttons, and not widgets/tabs. The marks have a key in the guide, and not widgets/tooltips, since they're too small to point at on a phone, and take no focus. Each slider has one thumb, so it's the browser's own, and not widgets/range_slider. No other ready-made part fits.
 
 ## The code
 
-In site/src, rules/ has the optics, the puzzles and the game's rules, with no vars or views. paint/ draws on the canvases, game.stet and workshop.stet have the state, and views/ has the panels.
+In site/src, rules/ has the optics, the puzzles and the game's rules, with no vars or views. paint/ draws on the canvases, game.stet and workshop.stet have the state, and views/ has the panels. A horizontal slider has to be the `Slider` in views/controls.stet, since a bare one is set by a swipe.
