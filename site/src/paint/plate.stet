@@ -39,8 +39,8 @@ pub fn expose(desert: Scene, eye_height: F64, style: Style, extent: Extent) -> O
 
   // The player measures by the pole, so it goes over even a landmark that's nearer. The two plates
   // are shown side by side, and their poles meet at the seam.
-  is_left_plate = style is :photograph(_)
-  plate.paint_pole(if is_left_plate { extent.width - pole_margin - pole_width } else { pole_margin })
+  at_right_edge = extent.width - pole_margin - pole_width
+  plate.paint_pole(if style is :photograph(_) { at_right_edge } else { pole_margin })
   canvas
 }
 
