@@ -1,19 +1,19 @@
 import test_tabs { BrowserTab, TestColor, css, open_tab, open_blank_tab, wait }
 import ./rules/samples { dawn_link }
+import ./steps { give_answer, layer_figures, level_sliders, look_from }
 
 with test_tabs
 
 test "a reload keeps the work, and gives no look back" {
   tab = open_tab("/?mirage=2")
-  tab.type("Eye height", "9")
-  tab.click("Look from 9 m")
+  look_from(tab, 9)
   tab.click("Send the pole")
   tab.type("Warmth of layer B", "-3")
   tab.visit("/")
   expect tab.address() == "/?mirage=2"
   expect tab.texts(css(".looks > *")) == ["2 m", "9 m", "2 looks left"]
   expect tab.is_visible("Striped pole at 4.0 km")
-  expect tab.texts(css(".layer .figure")) == ["0°", "4.0 m", "−3°", "10.0 m"]
+  expect layer_figures(tab) == ["0°", "4.0 m", "−3°", "10.0 m"]
 }
 
 test "a reload keeps the landmark and the distance that the player has settled on" {
@@ -24,12 +24,6 @@ test "a reload keeps the landmark and the distance that the player has settled o
   expect tab.texts(css(".answer")) == ["Answer: on an aqueduct, 28 m, at 5.0 km"]
 }
 
-// The labels are read from the screen, so that a slider that's added later is tried too.
-fn sliders_of(tab: BrowserTab) -> List<Text> {
-  screen = tab.screen()
-  screen.split('<').list()[1..].map(field => "{field.cut(':').0}")
-}
-
 type Interruption = reload | other_mirage | new_tab
 
 test "whatever a player sets on a mirage is there when they come back to it" {
@@ -37,14 +31,11 @@ test "whatever a player sets on a mirage is there when they come back to it" {
   (interruption, is_answered) =
     (each(Interruption.reload, :other_mirage, :new_tab), each(false, true))
   var tab = open_tab("/?mirage=3")
-  if is_answered {
-    tab.click("Domed turret in an oasis, 29 m tall")
-    tab.click(css(".answer"))
-  }
+  if is_answered { give_answer(tab, "Domed turret in an oasis, 29 m tall") }
 
   // The eye is left out, since every visit opens on the first viewpoint.
   tab.click("Domed turret on a mesa, 29 m tall")
-  for label in sliders_of(tab).filter(label => label != "Eye height") {
+  for label in level_sliders(tab) {
     untouched = tab.value(label)
     tab.press_in(label, "end")
     tab.press_in(label, "left")
@@ -74,8 +65,7 @@ test "a shared link opens the puzzle that's recorded for its number" {
   tab = open_tab("/?mirage=152")
   phrases: List<Text> = ["on a mesa", "in an oasis", "on a ship"]
   expect tab.texts(css(".suspect span")) == phrases + phrases
-  tab.click("Domed turret on a mesa, 19 m tall")
-  tab.click(css(".answer"))
+  give_answer(tab, "Domed turret on a mesa, 19 m tall")
   expect tab.texts(css(".stars strong"))[..2]
     == ["Domed turret on a ship, 21 m tall", "4.5 km away"]
   expect tab.texts(css(".true-air li"))
@@ -101,22 +91,19 @@ test "a journal that was saved long ago means what it did then" {
   tab.visit("/?mirage=2")
   expect tab.texts(css(".looks > *")) == ["2 m", "9 m", "2 looks left"]
   expect tab.is_visible("Striped pole at 4.0 km")
-  expect tab.texts(css(".layer .figure")) == ["0°", "4.0 m", "−3°", "10.0 m"]
+  expect layer_figures(tab) == ["0°", "4.0 m", "−3°", "10.0 m"]
 }
 
 test "the next mirage starts afresh, even in the middle of a ride, and stars add up" {
   tab = open_tab("/")
-  tab.click("Lighthouse on an aqueduct, 28 m tall")
-  tab.type("How far", "10")
-  tab.click(css(".answer"))
+  give_answer(tab, "Lighthouse on an aqueduct, 28 m tall", 10)
   tab.type("Eye height", "9")
   tab.click("Ride the mast")
   tab.click("Next mirage")
   expect tab.is_visible("No. 2") and tab.is_visible("★ 2")
   expect tab.value("Eye height") == "2" and tab.is_disabled(css(".answer"))
 
-  tab.click("Windmill on a mesa, 28 m tall")
-  tab.click(css(".answer"))
+  give_answer(tab, "Windmill on a mesa, 28 m tall")
   expect tab.is_visible("★ 3") and tab.is_visible("Ride the mast")
   tab.back()
   expect tab.is_visible("No. 1") and tab.texts(css(".star")) == ["★", "★", "☆"]
@@ -197,11 +184,7 @@ test "two tabs on different mirages keep each other's work" {
 
 test "two tabs share one allowance of looks, and one answer" {
   (one, other) = (open_tab("/"), open_tab("/"))
-  for (tab, height) in [(one, 5), (other, 8), (one, 11)] {
-    tab.type("Eye height", "{height}")
-    tab.click("Look from {height} m")
-  }
-
+  for (tab, height) in [(one, 5), (other, 8), (one, 11)] { look_from(tab, height) }
   expect other.is_visible("0 looks left")
   other.click("Lighthouse on an aqueduct, 28 m tall")
   one.click("Lighthouse on a mesa, 28 m tall")
@@ -219,15 +202,9 @@ test "a bad address or a damaged journal leads to the first mirage" {
 test "the game goes on when nothing can be saved" {
   tab = open_tab("/")
   tab.set_storage_full(true)
-  for height in [5, 8] {
-    tab.type("Eye height", "{height}")
-    tab.click("Look from {height} m")
-  }
-
+  for height in [5, 8] { look_from(tab, height) }
   expect tab.is_visible("1 look left")
-  tab.click("Lighthouse on an aqueduct, 28 m tall")
-  tab.type("How far", "10")
-  tab.click(css(".answer"))
+  give_answer(tab, "Lighthouse on an aqueduct, 28 m tall", 10)
   expect tab.texts(css(".star")) == ["★", "★", "☆"]
 }
 
@@ -246,11 +223,7 @@ test "a newcomer is shown where to start, and can open and close the guide" {
 test "a whole round fits a phone" {
   tab = open_tab("/?mirage=3")
   tab.resize(360, 740)
-  for height in [10, 13, 16] {
-    tab.type("Eye height", "{height}")
-    tab.click("Look from {height} m")
-  }
-
+  for height in [10, 13, 16] { look_from(tab, height) }
   tab.click("Send the pole")
   tab.click("Domed turret on a mesa, 29 m tall")
   expect not tab.overflows_horizontally(css("html"))

@@ -3,21 +3,15 @@ import ./rules/code { code_of }
 import ./rules/samples {
   dawn_link, noon_link, pagoda_design, saved_survey, saved_text, saved_trial, with_each_field_as,
 }
+import ./steps { give_answer, layer_figures, look_from }
 
 with test_tabs
 
 // This earns two stars.
 fn open_with_first_answered() -> BrowserTab {
   tab = open_tab("/?mirage=1")
-  tab.click("Lighthouse on an aqueduct, 28 m tall")
-  tab.type("How far", "10")
-  tab.click(css(".answer"))
+  give_answer(tab, "Lighthouse on an aqueduct, 28 m tall", 10)
   tab
-}
-
-fn look_from(tab: BrowserTab, height: Int) {
-  tab.type("Eye height", "{height}")
-  tab.click("Look from {height} m")
 }
 
 fn saved_journal(tab: BrowserTab) -> Text { tab.stored(:local, "journal") else panic("it's saved") }
@@ -209,7 +203,7 @@ test "a challenge's forecast gives only the number of layers, and nothing names 
   tab = open_tab(dawn_link)
   expect tab.texts(css(".forecast")) == ["There are three layers."]
   expect tab.texts(css(".suspect b")) == ["22 m", "22 m", "22 m", "25 m", "25 m", "25 m"]
-  expect tab.texts(css(".layer .figure")) == ["0°", "4.0 m", "0°", "10.0 m", "0°", "16.0 m"]
+  expect layer_figures(tab) == ["0°", "4.0 m", "0°", "10.0 m", "0°", "16.0 m"]
   tab.click("Pagoda on a ship, 25 m tall")
   look_from(tab, 9)
   expect not tab.screen().contains("cool") and tab.value("How far") == "12"

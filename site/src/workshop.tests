@@ -1,4 +1,5 @@
 import test_tabs { BrowserTab, css, open_tab, wait }
+import ./steps { layer_figures }
 
 with test_tabs
 
@@ -74,10 +75,10 @@ test "an answered mirage opens in the workshop, which leaves it as it was" {
   expect settings_in(tab)
     == "Dusk +18° 4.0 m −3° 11.5 m 4.0 km in | windmill mesa 28 m 5.5 km | 2 m"
   tab.click("Dawn")
-  expect tab.texts(css(".layer .figure")) == ["+18°", "4.0 m", "−3°", "11.5 m", "0°", "16.0 m"]
+  expect layer_figures(tab) == ["+18°", "4.0 m", "−3°", "11.5 m", "0°", "16.0 m"]
   tab.click("Noon")
   tab.click("Dusk")
-  expect tab.texts(css(".layer .figure")) == ["+18°", "4.0 m", "0°", "10.0 m"]
+  expect layer_figures(tab) == ["+18°", "4.0 m", "0°", "10.0 m"]
   tab.back()
   expect tab.address() == "/?mirage=2" and tab.screen() == answered
   expect tab.stored(:local, "journal") == journal

@@ -2,6 +2,7 @@ import test_tabs { BrowserTab, TestColor, css, open_tab, wait }
 import ../rules/air { Air }
 import ../rules/samples { dawn_air, hot_sand, still_air }
 import ../rules/textbook
+import ../steps { color_on, give_answer, layer_figures, look_from }
 
 with test_tabs
 
@@ -16,8 +17,6 @@ fn point_on_profile(tab: BrowserTab, degrees: F64, meters: F64) {
   (x, y) = on_profile(tab, degrees, meters)
   tab.point_at(css("#profile"), x, y)
 }
-
-fn layer_figures(tab: BrowserTab) -> List<Text> { tab.texts(css(".layer .figure")) }
 
 test "a layer follows its handle, stops at its limits, and stays when it's let go" {
   tab = open_tab("/")
@@ -207,8 +206,7 @@ test "after the answer the chart draws the true air, and its handle is gone" {
   // The true layer is 20 degrees warm and 5.5 m deep, so it's 2.5 degrees halfway up.
   (x, y) = on_profile(tab, 2.5, 2.75)
   expect tab.color_at(css("#profile"), x, y).b < 100
-  tab.click("Lighthouse on a mesa, 28 m tall")
-  tab.click(css(".answer"))
+  give_answer(tab, "Lighthouse on a mesa, 28 m tall")
   (handle_x, handle_y) = on_profile(tab, -1.0, 4.0)
   expect tab.color_at(css("#profile"), x, y).b > 200
   expect tab.color_at(css("#profile"), handle_x, handle_y).r < 100
@@ -218,8 +216,7 @@ test "after the answer the chart still has the player's own curve" {
   tab = open_tab("/")
   tab.type("Warmth of layer A", "24")
   tab.type("Depth of layer A", "16")
-  tab.click("Lighthouse on a mesa, 28 m tall")
-  tab.click(css(".answer"))
+  give_answer(tab, "Lighthouse on a mesa, 28 m tall")
 
   // It's dashed, so any one point may be in a gap.
   expect [2.0, 2.2, 2.4, 2.6].any(meters => {
@@ -282,8 +279,7 @@ fn open_with_far_pole() -> BrowserTab {
 test "the colored rays are those of the look that's shown, bent by the player's air" {
   set_time_limit(2m)
   tab = open_with_far_pole()
-  tab.type("Eye height", "12")
-  tab.click("Look from 12 m")
+  look_from(tab, 12)
   expect_rays(tab, 12, still_air())
   tab.type("Warmth of layer A", "20")
   tab.type("Depth of layer A", "10")
@@ -294,8 +290,7 @@ test "the colored rays are those of the look that's shown, bent by the player's 
 test "after the answer the colored rays go through the true air, from any height" {
   set_time_limit(2m)
   tab = open_with_far_pole()
-  tab.click("Windmill on a fort, 29 m tall")
-  tab.click(css(".answer"))
+  give_answer(tab, "Windmill on a fort, 29 m tall")
   tab.type("Eye height", "16")
   expect_rays(tab, 16, dawn_air())
 }
@@ -308,9 +303,11 @@ test "the side view stands the pole where it was sent, with each stripe at its o
   for i in 0..32 {
     height = F64(i) + 0.5
     (x, y) = on_side(tab, 5.5, height)
-    pixel = tab.color_at(css("#side"), x, y)
-    color = "#{pixel.r.hex(2)}{pixel.g.hex(2)}{pixel.b.hex(2)}"
-    if height < 30.0 { expect textbook.pole_color(height) == color } else { expect pixel.r < 100 }
+    if height < 30.0 {
+      expect textbook.pole_color(height) == color_on(tab, "#side", x, y)
+    } else {
+      expect tab.color_at(css("#side"), x, y).r < 100
+    }
   }
 }
 
@@ -371,8 +368,7 @@ test "a ride passes through the heights between whole meters, in the side view a
   tab = open_tab("/")
   tab.set_reduced_motion(true)
   tab.set_frame_rate(5)
-  tab.click("Lighthouse on a mesa, 28 m tall")
-  tab.click(css(".answer"))
+  give_answer(tab, "Lighthouse on a mesa, 28 m tall")
   tab.click("Ride the mast")
   var heights = List<F64>(), strips = List<List<TestColor>>()
   for _ in 0..8 {

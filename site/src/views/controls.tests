@@ -1,17 +1,9 @@
 import random
 import test_tabs { BrowserTab, css, open_blank_tab, open_tab }
 import ../rules/samples { dawn_link }
+import ../steps { layer_figures, level_sliders, open_phone }
 
 with test_tabs
-
-fn open_phone(address: Str) -> BrowserTab {
-  tab = open_blank_tab()
-  tab.add_touch_screen()
-  tab.resize(360, 740)
-  tab.set_reduced_motion(true)
-  tab.visit(address)
-  tab
-}
 
 // Puts a finger this share of the way along a slider, takes it through points that are measured
 // from there, and lifts it. The result is how far the page scrolled.
@@ -28,7 +20,7 @@ fn touch(tab: BrowserTab, slider: Str, along: F64, path: [(F64, F64)]) -> F64 {
   landed.y - tab.bounding_box(slider).y
 }
 
-fn warmth_of_a(tab: BrowserTab) -> Text { tab.texts(css(".layer .figure"))[0] }
+fn warmth_of_a(tab: BrowserTab) -> Text { layer_figures(tab)[0] }
 
 test "a swipe from a layer's slider only scrolls, and a tap or a sideways drag sets it" {
   set_time_limit(2m)
@@ -65,16 +57,6 @@ test "a swipe down from the workshop's height leaves it alone, in the address to
   expect tab.address().contains("&height=30&")
 }
 
-// These are read from the screen, so that a slider that's added later is tried too.
-fn level_sliders(tab: BrowserTab) -> List<Text> {
-  screen = tab.screen()
-  fields = screen.split('<').list()[1..].map(field => "{field.cut(':').0}")
-  sliders =
-    fields.filter(label => label != "Eye height" and tab.attribute(label, "type") == "range")
-  expect sliders.size == tab.count(css("[type=range]")) - 1 and sliders.size >= 4
-  sliders
-}
-
 // Everywhere that a setting is shown or kept.
 fn settings_of(tab: BrowserTab) -> (Text, List<Text?>) {
   (tab.screen(), tab.stored_keys(:local).map(key => tab.stored(:local, key)))
@@ -89,7 +71,9 @@ test "no swipe up or down from any slider changes what's shown, saved or in the 
   tab.set_frame_rate(10)
   before = settings_of(tab)
   var rng = random.new(1)
-  for slider in level_sliders(tab) {
+  sliders = level_sliders(tab)
+  expect sliders.size >= 4
+  for slider in sliders {
     for down in [-1.0, 1.0] {
       box = tab.bounding_box(slider)
       (along, lean) = (0.05 + 0.9 * rng.float(), rng.float() - 0.5)
@@ -106,7 +90,9 @@ test "every slider is set by a tap, follows a sideways drag, and then still take
   set_time_limit(5m)
   tab = open_phone(places[each(0..places.size)])
   tab.set_frame_rate(10)
-  for slider in level_sliders(tab) {
+  sliders = level_sliders(tab)
+  expect sliders.size >= 4
+  for slider in sliders {
     (least, most) = (tab.attribute(slider, "min"), tab.attribute(slider, "max"))
     width = tab.bounding_box(slider).width
     _ = touch(tab, slider, 0.04, [])

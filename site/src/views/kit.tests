@@ -4,6 +4,7 @@ import ../rules/code { code_of }
 import ../rules/design { Design }
 import ../rules/landmark { Landmark, Placed }
 import ../rules/textbook
+import ../steps { look_from }
 
 with test_tabs
 
@@ -36,8 +37,7 @@ fn misses_at(half_kilometers: Int, sand: Int) -> List<Text> {
   tab = open_tab("/?mirage=300")
   tab.type("Pole at", "{half_kilometers}")
   tab.click("Send the pole")
-  tab.type("Eye height", "12")
-  tab.click("Look from 12 m")
+  look_from(tab, 12)
   tab.type("Depth of layer A", "10")
   tab.type("Height of layer B", "14")
   tab.type("Height of layer C", "28")
@@ -97,8 +97,7 @@ test "a look that shows none of the pole gets no miss and no tick" {
   tab = open_tab("/?challenge={code_of(made).text}")
   tab.type("Pole at", "12")
   tab.click("Send the pole")
-  tab.type("Eye height", "1")
-  tab.click("Look from 1 m")
+  look_from(tab, 1)
   tab.type("Warmth of layer A", "26")
   tab.type("Depth of layer A", "16")
   tab.type("Warmth of layer B", "-1")

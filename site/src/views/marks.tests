@@ -1,7 +1,10 @@
 import test_tabs { BrowserTab, css, open_tab }
 import ../rules/samples { dawn_link }
+import ../steps { give_answer }
 
 with test_tabs
+
+const first_suspect = css(".suspect:first-child")
 
 fn mark_at(height: Int) -> Text { css(".marks [aria-label^='{height} m: ']") }
 
@@ -24,11 +27,6 @@ fn marks_read(tab: BrowserTab) -> List<Text> {
   } else {
     "{from} to {to} m: {kind}"
   })
-}
-
-fn answer(tab: BrowserTab) {
-  tab.click(css(".suspect:first-child"))
-  tab.click(css(".answer"))
 }
 
 test "in the workshop, the name and the marks follow the air and the landmark" {
@@ -97,11 +95,11 @@ test "only the looks are marked until the answer, and never by the model or the 
 test "a single pair of rows is an inverted image, and a hairline is out of sight" {
   set_time_limit(2m)
   tab = open_tab("/?mirage=3")
-  answer(tab)
+  give_answer(tab, first_suspect)
   expect marks_read(tab)
     == ["1 to 5 m: Inferior mirage", "6 to 13 m: Fata Morgana", "14 to 16 m: Inferior mirage"]
   tab.visit("/?mirage=71")
-  answer(tab)
+  give_answer(tab, first_suspect)
   expect marks_read(tab) == [
     "1 m: Out of sight",
     "2 to 7 m: Inferior mirage",
@@ -121,7 +119,7 @@ test "a challenge keeps its link, and is marked as a mirage is" {
   expect tab.address() == dawn_link
   expect tab.texts(css(".kind")) == ["Inferior mirage"]
   expect marks_read(tab) == ["2 m: Inferior mirage"]
-  answer(tab)
+  give_answer(tab, first_suspect)
   expect marks_read(tab) == [
     "1 to 5 m: Inferior mirage",
     "6 m: Fata Morgana",
@@ -139,7 +137,7 @@ test "each mark is level with the mast's handle at its height, and the mast drag
   tab.set_reduced_motion(true)
   tab.resize(each(360, 1280), 740)
   tab.click("Send the pole")
-  answer(tab)
+  give_answer(tab, first_suspect)
   expect not tab.overflows_horizontally(css("html"))
   tab.focus("Eye height")
   (mast, marks) = (tab.bounding_box(css("#mast")), tab.bounding_boxes(css(".marks .mark")))

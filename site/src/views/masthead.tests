@@ -1,5 +1,6 @@
 import test_tabs { BoundingBox, BrowserTab, css, open_blank_tab, open_tab }
 import ../rules/samples { dawn_link, saved_survey, saved_text }
+import ../steps { give_answer, open_phone }
 
 with test_tabs
 
@@ -25,8 +26,7 @@ test "on a phone, an answered mirage has three rows of masthead, and its name cl
   tab = open_tab("/?mirage=6")
   tab.resize(360, 740)
   tab.click("Send the pole")
-  tab.click("Lighthouse on a ship, 30 m tall")
-  tab.click(css(".answer"))
+  give_answer(tab, "Lighthouse on a ship, 30 m tall")
   expect rows_in(tab) == 3
   telescope = tab.bounding_box(css("#telescope"))
   pole = BoundingBox { ..telescope, x: telescope.x + telescope.width - 13.0, width: 13.0 }
@@ -50,21 +50,16 @@ test "the masthead keeps to three rows everywhere, with the longest number and t
 }
 
 // The first `answered` mirages have three stars each.
-fn open_touch_screen(address: Str, answered: Size) -> BrowserTab {
+fn starry_journal(answered: Size) -> Text {
   surveys =
     List.filled_by(answered, i => saved_survey(i + 1).replace(`"air_miss":26`, `"air_miss":0`))
-  tab = open_blank_tab()
-  tab.add_touch_screen()
-  tab.resize(360, 740)
-  tab.store(:local, "journal", saved_text(surveys, []))
-  tab.visit(address)
-  tab
+  saved_text(surveys, [])
 }
 
 test "on a touch screen, the masthead has three rows with nothing left out" {
   set_time_limit(2m)
   (number, answered) = each((35, 34), (102, 4), (300, 297))
-  tab = open_touch_screen("/?mirage={number}", answered)
+  tab = open_phone("/?mirage={number}", journal: starry_journal(answered))
   expect rows_in(tab) == 3
   expect tab.texts(css(".masthead nav > *")).join(", ")
     == "No. {number}, Noon, Dusk, Dawn, Workshop, ★ {3 * answered}, How to play"
@@ -75,7 +70,7 @@ test "on a touch screen, the masthead has three rows with nothing left out" {
 test "on any phone's touch screen, the longest mastheads fit in three rows" {
   set_time_limit(4m)
   answered = each(297, 300)
-  tab = open_touch_screen("/", answered)
+  tab = open_phone("/", journal: starry_journal(answered))
   for address in ["/?mirage=298", "/?mirage=300", "/?workshop", dawn_link] {
     tab.visit(address)
     expect tab.is_visible("★ {3 * answered}")

@@ -4,14 +4,9 @@ import test_tabs { BrowserTab, css, open_tab, wait }
 import ../rules/landmark { Placed }
 import ../rules/likeness { difference }
 import ../rules/setter { set_puzzle }
+import ../steps { give_answer, look_from }
 
 with test_tabs
-
-fn answer(tab: BrowserTab, suspect: Str, half_kilometers: Int) {
-  tab.click("Lighthouse {suspect} tall")
-  tab.type("How far", "{half_kilometers}")
-  tab.click(css(".answer"))
-}
 
 test "an answer needs a pick, and its button says what it will be" {
   tab = open_tab("/")
@@ -25,7 +20,7 @@ test "the right landmark, distance and air earn three stars" {
   tab = open_tab("/")
   tab.type("Warmth of layer A", "20")
   tab.type("Depth of layer A", "11")
-  answer(tab, "on an aqueduct, 28 m", 10)
+  give_answer(tab, "Lighthouse on an aqueduct, 28 m tall", 10)
   expect tab.is_visible("Read like a book") and tab.is_focused(css("#outcome"))
   expect tab.texts(css(".outcome li")) == [
     "★ Lighthouse on an aqueduct, 28 m tall You named it.",
@@ -43,7 +38,7 @@ test "a miss of 0.5 m earns the star and 0.6 m doesn't, wherever the player's ow
   tab.click("Send the pole")
   tab.type("Warmth of layer A", "18")
   tab.type("Depth of layer A", "{depth}")
-  answer(tab, "on an aqueduct, 28 m", 11)
+  give_answer(tab, "Lighthouse on an aqueduct, 28 m tall", 11)
   expect tab.texts(css(".star")) == ["★", "☆", star]
   expect tab.texts(css(".stars strong"))[2] == "Your air misses by {miss}"
 }
@@ -54,18 +49,14 @@ test "a model that loses the air's star loses ticks on a near pole, and the kit 
   expect tab.texts(css(".star-rule")) == [rule]
   tab.type("Pole at", "6")
   tab.click("Send the pole")
-  for height in [6, 11, 16] {
-    tab.type("Eye height", "{height}")
-    tab.click("Look from {height} m")
-  }
-
+  for height in [6, 11, 16] { look_from(tab, height) }
   tab.type("Warmth of layer A", "15")
   tab.type("Depth of layer A", "14")
   expect tab.texts(css(".misses li"))
     == ["from 2 m 0.5 m", "from 6 m 0.5 m", "from 11 m 0.2 m ✓", "from 16 m 0.0 m ✓"]
   expect tab.texts(css(".tick-rule")) == ["Up to 0.2 m earns a tick."]
   expect tab.count(css(".misses .good")) == 2 and tab.texts(css(".star-rule")) == [rule]
-  answer(tab, "on an aqueduct, 28 m", 10)
+  give_answer(tab, "Lighthouse on an aqueduct, 28 m tall", 10)
   expect tab.texts(css(".stars li"))[2]
     == "☆ Your air misses by 1.3 m That's over all eye heights, at 4.0 km. Up to 0.5 m earns the star."
 }
@@ -76,14 +67,14 @@ test "a miss of 0.52 m reads 0.5 m and earns the star, even with no tick" {
   tab.type("Warmth of layer A", "18")
   tab.type("Depth of layer A", "12")
   expect tab.texts(css(".misses li")) == ["from 2 m 1.1 m"]
-  answer(tab, "on an aqueduct, 28 m", 10)
+  give_answer(tab, "Lighthouse on an aqueduct, 28 m tall", 10)
   expect tab.texts(css(".stars li"))[2]
     == "★ Your air misses by 0.5 m That's over all eye heights, at 4.0 km. Up to 0.5 m earns the star."
 }
 
 test "the right footing in the wrong size earns nothing, and can't be taken back" {
   tab = open_tab("/")
-  answer(tab, "on an aqueduct, 31 m", 11)
+  give_answer(tab, "Lighthouse on an aqueduct, 31 m tall", 11)
   tab.click("Lighthouse on an aqueduct, 28 m tall")
   expect tab.count(css(".answer")) == 0 and tab.texts(css(".star")) == ["☆", "☆", "☆"]
   expect tab.texts(css(".stars div"))[..2] == [
@@ -96,7 +87,7 @@ test "the right footing in the wrong size earns nothing, and can't be taken back
 
 test "afterward every height is open, and each decoy can be compared with the truth" {
   tab = open_tab("/")
-  answer(tab, "in an oasis, 31 m", 6)
+  give_answer(tab, "Lighthouse in an oasis, 31 m tall", 6)
   tab.click("Lighthouse on a mesa, 28 m tall")
   expect tab.value("How far") == "10"
   expect tab.texts(css(".likeness")) == ["From 2 m, this looks 100% like the truth."]
@@ -108,7 +99,7 @@ test "afterward every height is open, and each decoy can be compared with the tr
 test "the likeness is for the height and the distance that are being tried" {
   tab = open_tab("/")
   first = set_puzzle(1)
-  answer(tab, "on a mesa, 28 m", 10)
+  give_answer(tab, "Lighthouse on a mesa, 28 m tall", 10)
   for (eye, distance) in [(2, 9), (7, 10), (16, 12)] {
     tab.type("Eye height", "{eye}")
     tab.type("How far", "{distance}")
@@ -127,7 +118,7 @@ test headline {
 test "a ride on the mast goes on until the player takes the eye back" {
   tab = open_tab("/")
   tab.set_frame_rate(5)
-  answer(tab, "in an oasis, 31 m", 6)
+  give_answer(tab, "Lighthouse in an oasis, 31 m tall", 6)
   tab.click("Ride the mast")
   wait(3s)
   expect tab.value("Eye height").to_int() is some(4..=16)

@@ -7,6 +7,7 @@ import ../rules/landmark { Landmark }
 import ../rules/samples { aloft, dawn_air, dawn_link, drawn_design, hot_sand, still_air, warm_dawn }
 import ../rules/shapes { Paint, paint_at, slice }
 import ../rules/textbook
+import ../steps { color_on, give_answer, look_from }
 
 with test_tabs
 
@@ -19,20 +20,11 @@ fn color_seen(tab: BrowserTab, id: Str, angle: F64, across: F64 = 0.0) -> Text {
   color_on(tab, id, x, box.height * (0.5 - angle / 16.0))
 }
 
-fn color_on(tab: BrowserTab, id: Str, x: F64, y: F64) -> Text {
-  color = tab.color_at(css(id), x, y)
-  "#{color.r.hex(2)}{color.g.hex(2)}{color.b.hex(2)}"
-}
-
 test "moving the eye is free, and only three looks can be spent" {
   tab = open_tab("/")
   tab.type("Eye height", "5")
   expect tab.is_visible("3 looks left")
-  for height in [12, 1, 7] {
-    tab.type("Eye height", "{height}")
-    tab.click("Look from {height} m")
-  }
-
+  for height in [12, 1, 7] { look_from(tab, height) }
   expect tab.texts(css(".looks > *")) == ["1 m", "2 m", "7 m", "12 m", "0 looks left"]
   tab.type("Eye height", "9")
   expect tab.texts(css(".lens-cap")) == ["Your looks are spent, but you can return to any of them."]
@@ -104,8 +96,7 @@ test "a landmark's width is drawn to scale" {
 // From 14 m, that same edge is 6.7 m below the eye and 8 m to the right.
 test "the prediction and its outline shrink with distance, and follow the eye" {
   tab = open_tab("/")
-  tab.type("Eye height", "14")
-  tab.click("Look from 14 m")
+  look_from(tab, 14)
   tab.click("Lighthouse on a mesa, 28 m tall")
   for (half_kilometers, range) in [(6, 3.0), (12, 6.0)] {
     tab.type("How far", "{half_kilometers}")
@@ -120,8 +111,7 @@ test "the prediction and its outline shrink with distance, and follow the eye" {
 // The true lamp is 24 m up and 5 km off, and the air above 5.5 m doesn't bend light.
 test "going back and forth between two looks shows each one's own view" {
   tab = open_tab("/")
-  tab.type("Eye height", "12")
-  tab.click("Look from 12 m")
+  look_from(tab, 12)
   expect color_seen(tab, "#telescope", 12.0 / 5.0) == Paint.gold.color
   tab.click("Return to 2 m")
   expect color_seen(tab, "#telescope", 12.0 / 5.0) != Paint.gold.color
@@ -177,8 +167,7 @@ test "the telescope shows each stripe where the true air puts it, whatever the m
   tab.click("Send the pole")
   tab.type("Warmth of layer B", "5")
   expect_pole(tab, "#telescope", Sight { air: dawn_air(), eye: 2, range })
-  tab.type("Eye height", "13")
-  tab.click("Look from 13 m")
+  look_from(tab, 13)
   expect_pole(tab, "#telescope", Sight { air: dawn_air(), eye: 13, range })
 }
 
@@ -190,8 +179,7 @@ test "the prediction shows the pole through the model, and through the true air 
   tab.type("Height of layer B", "24")
   tab.type("Eye height", "9")
   expect_pole(tab, "#prediction", Sight { air: aloft(5), eye: 9, range: 4.5 })
-  tab.click("Windmill on a fort, 29 m tall")
-  tab.click(css(".answer"))
+  give_answer(tab, "Windmill on a fort, 29 m tall")
   expect_pole(tab, "#prediction", Sight { air: dawn_air(), eye: 9, range: 4.5 })
 }
 
@@ -210,8 +198,7 @@ test "the telescope shows the true landmark through that same air, whatever has 
   tab.type("How far", "6")
   truth = Landmark { tower: :windmill, footing: :ship, height: 32 }
   for eye in [13, 2] {
-    tab.type("Eye height", "{eye}")
-    if eye == 13 { tab.click("Look from 13 m") }
+    if eye == 13 { look_from(tab, eye) } else { tab.type("Eye height", "{eye}") }
     sight = Sight { air: dawn_air(), eye, range: 5.5 }
     rows = rows_of(tab, "#telescope", sight, height => paint_beside_middle(truth, height))
     box = tab.bounding_box(css("#telescope"))
@@ -241,8 +228,7 @@ test "each row shows the hills and the sun where its ray reaches 8 km, through t
   tab = open_tab("/?mirage=2")
   tab.set_reduced_motion(true)
   eye = each(2, 11)
-  tab.type("Eye height", "{eye}")
-  if eye == 11 { tab.click("Look from 11 m") }
+  if eye == 11 { look_from(tab, eye) }
   ground = Layer { kind: :ground, level: 8, warmth: 18 }
   air = Air { layers: [ground, Layer { kind: :aloft, level: 23, warmth: -3 }] }
   sight = Sight { air, eye, range: 8.0 }
@@ -426,10 +412,7 @@ test "during a ride, the name changes just as the mast's figure does" {
     )
   )
   tab.set_frame_rate(5)
-  if tab.count(css(".answer")) == 1 {
-    tab.click("Windmill on an elephant, 31 m tall")
-    tab.click(css(".answer"))
-  }
+  if tab.count(css(".answer")) == 1 { give_answer(tab, "Windmill on an elephant, 31 m tall") }
 
   tab.type("Eye height", "7")
   tab.click("Ride the mast")
@@ -522,8 +505,7 @@ test "on a phone, a challenge's landmark hides no stripe, and its misses are as 
   tab.resize(360, 740)
   tab.type("Pole at", "6")
   tab.click("Send the pole")
-  tab.type("Eye height", "16")
-  tab.click("Look from 16 m")
+  look_from(tab, 16)
   expect tab.texts(css(".misses li")) == ["from 2 m 9.7 m", "from 16 m 0.3 m"]
   expect whole_stripes(tab, "#telescope") == textbook.stripe_colors
 }
@@ -566,8 +548,7 @@ test "no pick's outline is traced over the pole, though it's whole until the pol
   tab = open_tab("/?challenge=2njjdrpcigfebyo")
   tab.set_reduced_motion(true)
   tab.resize(320, 740)
-  tab.type("Eye height", "16")
-  tab.click("Look from 16 m")
+  look_from(tab, 16)
   tab.type("How far", "6")
   picks = List.filled_by(6, i => css(".suspect:nth-child({i + 1})"))
   expect picks.any(pick => {
