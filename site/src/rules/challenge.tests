@@ -2,14 +2,10 @@ import ./air { Air, Layer }
 import ./landmark { Landmark }
 import ./light { Distance }
 import ./likeness { difference }
-import ./samples { drawn_design, pagoda_design, warm_dawn }
+import ./samples { drawn_design, pagoda_design, sand_at, warm_dawn }
 import ./setter { set_puzzle }
 
 fn heights_of(mirage: Puzzle) -> List<Int> { mirage.lineup.map(entry => entry.landmark.height) }
-
-fn cold_sand() -> Air {
-  Air { layers: [Layer { kind: :ground, level: 10, warmth: 0 }] }
-}
 
 test "the opening scene is accepted, and so are two that are like it" {
   expect heights_of(set_challenge(pagoda_design())) == [25, 25, 25, 28, 28, 28]
@@ -22,10 +18,10 @@ test "a scene is refused for the first reason that applies" {
   expect set_challenge(pagoda_design(height: 10)) fails :out_of_sight
   expect set_challenge(pagoda_design(height: 40)) fails :footing_shows
   expect set_challenge(pagoda_design(height: 21)) fails :no_fair_lineup
-  expect set_challenge(pagoda_design(air: cold_sand())) fails :footing_shows
+  expect set_challenge(pagoda_design(air: sand_at(0))) fails :footing_shows
 }
 
-// This is the ticket's rule for a lineup, apart from what `Puzzle.checked` sees to.
+// This is README.md's rule for a lineup, apart from what `Puzzle.checked` sees to.
 fn expect_fair(made: Design, mirage: Puzzle) {
   expect mirage.air == made.air and mirage.truth == made.truth and mirage.lineup.size == 6
   (short, tall) = (mirage.lineup[0], mirage.lineup[3])
@@ -134,7 +130,7 @@ test "the nearest height that would do is offered, and the taller on a tie" {
   offers = [10, 40, 21, 20].map(height => objection_to(pagoda_design(height: height))?.offer)
   expect offers == [17, 31, 24, 18]
   expect objection_to(pagoda_design(height: 18)) is none
-  expect objection_to(pagoda_design(air: cold_sand()))
+  expect objection_to(pagoda_design(air: sand_at(0)))
     == Objection { why: :footing_shows, offer: none }
 }
 

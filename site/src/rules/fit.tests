@@ -1,9 +1,7 @@
 import ./air { Layer }
 import ./light { every_eye }
-import ./samples { aloft, dawn_air, hot_sand, still_air }
+import ./samples { aloft, dawn_air, hot_sand, sand_at, still_air }
 import ./textbook
-
-fn sand_at(warmth: Int) -> Air { Air { layers: [Layer { kind: :ground, level: 10, warmth }] } }
 
 test "the true air misses by nothing" {
   expect average_miss(hot_sand(), hot_sand(), [2, 9], each(6, 12)) == 0

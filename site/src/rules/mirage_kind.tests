@@ -1,6 +1,6 @@
 import ./air { Layer }
 import ./design { Design }
-import ./samples { drawn_design, pagoda_design, warm_dawn }
+import ./samples { drawn_design, pagoda_design, sand_at, warm_dawn }
 import ./setter { set_puzzle }
 
 table letter(kind: MirageKind) -> Str {
@@ -23,16 +23,11 @@ fn in_mirage(number: Int) -> Text {
   up_the_mast(mirage.air, mirage.truth)
 }
 
-fn cold_sand(warmth_aloft: Int) -> Air {
-  ground = Layer { kind: :ground, level: 10, warmth: 0 }
-  Air { layers: [ground, Layer { kind: :aloft, level: 20, warmth: warmth_aloft }] }
-}
-
 expect in_design(pagoda_design()) == "IIIIIIIIIIIIIIII"
-expect in_design(pagoda_design(air: cold_sand(0))) == "----------------"
+expect in_design(pagoda_design(air: sand_at(0, warmth_aloft: 0))) == "----------------"
 expect in_design(pagoda_design(height: 10)) == "xxIIIIIIIIIIIIII"
-expect in_design(pagoda_design(air: cold_sand(4))) == "--SSSSS-----SSSS"
-expect in_design(pagoda_design(air: cold_sand(-3))) == "-------SSSSS----"
+expect in_design(pagoda_design(air: sand_at(0, warmth_aloft: 4))) == "--SSSSS-----SSSS"
+expect in_design(pagoda_design(air: sand_at(0, warmth_aloft: -3))) == "-------SSSSS----"
 expect in_design(pagoda_design(air: warm_dawn())) == "IIIIIFIIIIFFFFII"
 expect in_mirage(2) == "IIIIIIIIFFFFFFII"
 expect in_mirage(3) == "IIIIIFFFFFFFFIII"

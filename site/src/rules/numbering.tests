@@ -4,36 +4,22 @@
 import codec
 import sha256 { sha256 }
 import ./footings { Footing }
-import ./light { km }
+import ./samples { recorded_line }
 import ./setter { set_puzzle }
 import ./shapes { Shape }
 import ./towers { Tower }
 import ./weather { MirageNumber, last_mirage, weather_of }
 
-// Each line has a mirage's weather, its layers from the ground up, its tower, and its lineup in
-// order. A star marks the truth.
 const record: Str = embed "mirages.txt"
-
-fn line_for(number: MirageNumber) -> Text {
-  mirage = set_puzzle(number)
-  layers = mirage.air.layers.map(layer => "{layer.kind.name} {layer.warmth}° {layer.meters()}m")
-  towers = Tower.all.filter(tower => mirage.lineup.any(entry => entry.landmark.tower == tower))
-  lineup = mirage.lineup.map(entry => {
-    star = if entry == mirage.truth { "*" } else { "" }
-    "{star}{entry.landmark.footing.name} {entry.landmark.height}m {km(entry.distance)}km"
-  })
-
-  heading = "{number} {weather_of(number).name}"
-  [heading, layers.join(", "), towers.map(tower => tower.name).join(", "), lineup.join(", ")].join(
-    " | "
-  )
-}
 
 test "each of the 300 numbers means the puzzle that it always has" {
   set_time_limit(5m)
   lines = record.lines()
   expect lines.size == 300 and last_mirage == 300
-  for number in 1..=last_mirage { expect line_for(number) == lines[number - 1] }
+  for number in 1..=last_mirage {
+    name = "{number} {weather_of(number).name}"
+    expect recorded_line(name, set_puzzle(number)) == lines[number - 1]
+  }
 }
 
 // Corners are rounded, since the last digits of a sine can differ from one machine to another.

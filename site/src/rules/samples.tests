@@ -4,15 +4,23 @@ import ./air { Air, Layer }
 import ./design { Design, Height }
 import ./footings { Footing }
 import ./landmark { Landmark, Placed }
-import ./light { Distance }
+import ./light { Distance, km }
+import ./puzzle { Puzzle }
 import ./towers { Tower }
 
 pub fn still_air() -> Air { Air { layers: [] } }
 
-// The sand is 20 degrees warmer than the air from 5 m up.
-pub fn hot_sand() -> Air {
-  Air { layers: [Layer { kind: :ground, level: 10, warmth: 20 }] }
+// The sand is this many degrees warmer than the air from 5 m up. Any layer aloft is 10 m up.
+pub fn sand_at(warmth: Int, warmth_aloft: Int? = none) -> Air {
+  var layers: List<Layer> = [Layer { kind: :ground, level: 10, warmth }]
+  if warmth_aloft is some(degrees) {
+    layers.push(Layer { kind: :aloft, level: 20, warmth: degrees })
+  }
+
+  Air { layers }
 }
+
+pub fn hot_sand() -> Air { sand_at(20) }
 
 // One layer, from 8 m to 16 m.
 pub fn aloft(warmth: Int) -> Air { Air { layers: [Layer { kind: :aloft, level: 24, warmth }] } }
@@ -65,6 +73,20 @@ pub fn drawn_design(seed: Int) -> Design {
   (tower, footing) = (Tower.all[rng.below(6)], Footing.all[rng.below(8)])
   landmark = Landmark { tower, footing, height: 10 + rng.below(31) }
   Design { air: Air { layers }, truth: Placed { landmark, distance: 6 + rng.below(7) } }
+}
+
+// A puzzle as mirages.txt and challenges.txt record it, after its name. That's its layers from the
+// ground up, its tower, and its lineup in order. A star marks the truth.
+pub fn recorded_line(name: Str, puzzle: Puzzle) -> Text {
+  layers = puzzle.air.layers.map(layer => "{layer.kind.name} {layer.warmth}° {layer.meters()}m")
+  towers = Tower.all.filter(tower => puzzle.lineup.any(entry => entry.landmark.tower == tower))
+  lineup = puzzle.lineup.map(entry => {
+    star = if entry == puzzle.truth { "*" } else { "" }
+    "{star}{entry.landmark.footing.name} {entry.landmark.height}m {km(entry.distance)}km"
+  })
+
+  tower_names = towers.map(tower => tower.name)
+  "{name} | {layers.join(", ")} | {tower_names.join(", ")} | {lineup.join(", ")}"
 }
 
 // The journal's entry for a mirage that has been answered, with every field filled in.

@@ -1,7 +1,6 @@
 import ./fit { readings }
 import ./light { Eye, every_eye }
 import ./likeness { difference }
-import ./samples { lighthouse }
 import ./verdict { judge }
 import ./weather { last_mirage }
 
@@ -39,12 +38,4 @@ test "every mirage can be set, and no place in the lineup is a good bet" {
 
   expect wins.all(count => 30 <= count <= 70)
   expect distances.size == farthest - nearest + 1
-}
-
-// Saved surveys and shared links only have the number, so a change here would spoil them.
-test "a number always gives the same puzzle" {
-  expect set_puzzle(7) == set_puzzle(7)
-  sixth = set_puzzle(6)
-  expect sixth.truth == lighthouse(:elephant, height: 30, distance: 10)
-  expect sixth.air.layers.map(layer => (layer.level, layer.warmth)) == [(9, 23), (15, 2), (28, -4)]
 }
