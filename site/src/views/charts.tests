@@ -13,9 +13,40 @@ fn on_profile(tab: BrowserTab, degrees: F64, meters: F64) -> (F64, F64) {
   (box.width * (degrees + 9.0) / 38.0, (box.height - 22.0) * (1.0 - meters / 38.0))
 }
 
+// Where a range and a height are in the side view, whose mast is 40 pixels from the left.
+fn on_side(tab: BrowserTab, range: F64, meters: F64) -> (F64, F64) {
+  wait(50ms)
+  box = tab.bounding_box(css("#side"))
+  (40.0 + (box.width - 40.0) * range / 6.6, (box.height - 22.0) * (1.0 - meters / 38.0))
+}
+
 fn point_on_profile(tab: BrowserTab, degrees: F64, meters: F64) {
   (x, y) = on_profile(tab, degrees, meters)
   tab.point_at(css("#profile"), x, y)
+}
+
+// Presses on a canvas, moves and lets go. Both points are in pixels.
+fn drag_on(tab: BrowserTab, id: Str, from: (F64, F64), to: (F64, F64), by_finger: Bool = false) {
+  if by_finger {
+    tab.finger_down(css(id), from.0, from.1)
+    tab.finger_move(css(id), to.0, to.1)
+    tab.finger_up()
+  } else {
+    tab.point_at(css(id), from.0, from.1)
+    tab.pointer_down()
+    tab.point_at(css(id), to.0, to.1)
+    tab.pointer_up()
+  }
+}
+
+// Both points are in degrees and meters.
+fn drag_on_profile(tab: BrowserTab, from: (F64, F64), to: (F64, F64)) {
+  drag_on(tab, "#profile", on_profile(tab, from.0, from.1), on_profile(tab, to.0, to.1))
+}
+
+// Both heights are in meters.
+fn drag_eye(tab: BrowserTab, from: F64, to: F64, by_finger: Bool = false) {
+  drag_on(tab, "#side", on_side(tab, 0.0, from), on_side(tab, 0.0, to), by_finger: by_finger)
 }
 
 test "a layer follows its handle, stops at its limits, and stays when it's let go" {
@@ -32,13 +63,8 @@ test "a layer follows its handle, stops at its limits, and stays when it's let g
 
 test "each handle moves its own layer" {
   tab = open_tab("/?mirage=3")
-  for (from, degrees, to) in [(16.0, 4.0, 17.5), (10.0, -3.0, 8.5)] {
-    point_on_profile(tab, 0.0, from)
-    tab.pointer_down()
-    point_on_profile(tab, degrees, to)
-    tab.pointer_up()
-  }
-
+  drag_on_profile(tab, (0.0, 16.0), (4.0, 17.5))
+  drag_on_profile(tab, (0.0, 10.0), (-3.0, 8.5))
   expect layer_figures(tab) == ["0°", "4.0 m", "−3°", "8.5 m", "+4°", "17.5 m"]
 }
 
@@ -69,12 +95,64 @@ test "each handle bears the letter of the layer that it moves, even once they've
   tab = open_tab("/?mirage=3")
   tab.resize(1280, 800, pixel_ratio: 2.0)
   expect [4.0, 10.0, 16.0].map(meters => letter_at(tab, 0.0, meters)) == ["A", "B", "C"]
-  point_on_profile(tab, 0.0, 16.0)
-  tab.pointer_down()
-  point_on_profile(tab, 5.0, 7.0)
-  tab.pointer_up()
+  drag_on_profile(tab, (0.0, 16.0), (5.0, 7.0))
   expect tab.value("Height of layer C") == "14"
   expect letter_at(tab, 5.0, 7.0) == "C" and letter_at(tab, 0.0, 10.0) == "B"
+}
+
+test "where two handles lie on one point, a drag moves the one that shows" {
+  tab = open_tab("/?mirage=2")
+  tab.resize(1366, 768, pixel_ratio: 2.0)
+  drag_on_profile(tab, (0.0, 10.0), (0.0, 8.0))
+  drag_on_profile(tab, (0.0, 4.0), (0.0, 8.0))
+  expect layer_figures(tab) == ["0°", "8.0 m", "0°", "8.0 m"] and letter_at(tab, 0.0, 8.0) == "B"
+  drag_on_profile(tab, (0.0, 8.0), (3.0, 14.0))
+  expect layer_figures(tab) == ["0°", "8.0 m", "+3°", "14.0 m"]
+}
+
+test "where two handles partly overlap, a drag moves the one that shows at its start" {
+  (level, from, to, figures) = each(
+    (21, 10.0, (3.0, 14.0), "0° 10.0 m +3° 14.5 m"),
+    (24, 9.0, (-2.0, 7.0), "−2° 8.0 m 0° 12.0 m"),
+  )
+
+  tab = open_tab("/?mirage=3")
+  tab.resize(1366, 768)
+  tab.type("Height of layer C", "{level}")
+  drag_on_profile(tab, (0.0, from), to)
+  expect layer_figures(tab).join(" ") == "0° 4.0 m {figures}"
+}
+
+// The layers whose warmth changes when this point of the chart is dragged to the right.
+fn layers_moved_from(tab: BrowserTab, x: F64, y: F64, by_finger: Bool) -> List<Text> {
+  drag_on(tab, "#profile", (x, y), (x + 30.0, y), by_finger: by_finger)
+  letters: List<Text> = ["A", "B", "C"]
+  moved = letters.filter(letter => tab.value("Warmth of layer {letter}") != "0")
+  for letter in moved { tab.type("Warmth of layer {letter}", "0") }
+  moved
+}
+
+// The handles are 2 m apart, so each covers part of the one below. A line down them, clear of their
+// letters, crosses each one's amber face and then its dark rim.
+test "a press takes the handle whose pixels it's on, right up to the rim, by mouse or finger" {
+  set_time_limit(5m)
+  (width, by_finger) = each((1366, false), (1366, true), (360, true))
+  tab = open_tab(
+    "/?workshop=0_6_0_8_0_10&tower=pagoda&footing=ship&height=20&km=3&eye=2&site=6&pole=in"
+  )
+  tab.set_reduced_motion(true)
+  tab.resize(width, 768, pixel_ratio: 2.0)
+  (middle, top) = on_profile(tab, 0.0, 10.0)
+  x = middle - 6.0
+  is_amber = List.filled_by(90, i => tab.color_at(css("#profile"), x, top + 0.5 * F64(i)).r > 200)
+  rims = List.filled_by(89, i => i + 1).filter(i => is_amber[i - 1] and not is_amber[i])
+  expect rims.size == 3
+  for i, letter in ["C", "B", "A"] {
+    // These are on the face, on the rim, and just past it.
+    y = top + 0.5 * F64(rims[i])
+    moved = [y - 1.0, y + 0.5, y + 2.5].map(at => layers_moved_from(tab, x, at, by_finger).join(""))
+    expect moved == ["{letter}", "{letter}", ["B", "A", "A"].map(next => "{next}")[i]]
+  }
 }
 
 test "a drag that starts away from the handles moves nothing" {
@@ -113,13 +191,6 @@ test "the sliders set a layer, and the chart draws its curve" {
   expect tab.color_at(css("#profile"), x + 12.0, y).b < 100
 }
 
-// Where a range and a height are in the side view, whose mast is 40 pixels from the left.
-fn on_side(tab: BrowserTab, range: F64, meters: F64) -> (F64, F64) {
-  wait(50ms)
-  box = tab.bounding_box(css("#side"))
-  (40.0 + (box.width - 40.0) * range / 6.6, (box.height - 22.0) * (1.0 - meters / 38.0))
-}
-
 fn is_green_at(tab: BrowserTab, range: F64, meters: F64) -> Bool {
   (x, y) = on_side(tab, range, meters)
   color = tab.color_at(css("#side"), x, y)
@@ -128,21 +199,14 @@ fn is_green_at(tab: BrowserTab, range: F64, meters: F64) -> Bool {
 
 test "the eye can be dragged up the mast, which costs no look" {
   tab = open_tab("/")
-  (from, to) = (on_side(tab, 0.0, 2.0), on_side(tab, 0.0, 11.0))
-  tab.point_at(css("#side"), from.0, from.1)
-  tab.pointer_down()
-  tab.point_at(css("#side"), to.0, to.1)
-  tab.pointer_up()
+  drag_eye(tab, 2.0, 11.0)
   expect tab.value("Eye height") == "11" and tab.is_visible("3 looks left")
 }
 
 test "a finger can drag the eye up the mast on a phone" {
   tab = open_tab("/")
   tab.resize(360, 740)
-  (from, to) = (on_side(tab, 0.0, 2.0), on_side(tab, 0.0, 14.0))
-  tab.finger_down(css("#side"), from.0, from.1)
-  tab.finger_move(css("#side"), to.0, to.1)
-  tab.finger_up()
+  drag_eye(tab, 2.0, 14.0, by_finger: true)
   expect tab.value("Eye height") == "14"
 }
 
@@ -154,17 +218,7 @@ fn after_drag(id: Str, across: F64, from: F64, to: F64, by_finger: Bool) -> (Tex
     if id == "#side" { on_side(tab, across, meters) } else { on_profile(tab, across, meters) }
   })
 
-  if by_finger {
-    tab.finger_down(css(id), ends[0].0, ends[0].1)
-    tab.finger_move(css(id), ends[1].0, ends[1].1)
-    tab.finger_up()
-  } else {
-    tab.point_at(css(id), ends[0].0, ends[0].1)
-    tab.pointer_down()
-    tab.point_at(css(id), ends[1].0, ends[1].1)
-    tab.pointer_up()
-  }
-
+  drag_on(tab, id, ends[0], ends[1], by_finger: by_finger)
   (tab.screen(), tab.bounding_box(css("h1")).y)
 }
 
@@ -390,94 +444,15 @@ test "in the workshop the layers and the eye can be dragged, and both charts fol
   tab = open_tab(
     "/?workshop=24_5_-3_7_0_16&tower=lighthouse&footing=mesa&height=28&km=5&eye=2&site=5.5&pole=out"
   )
-  point_on_profile(tab, 0.0, 16.0)
-  tab.pointer_down()
-  point_on_profile(tab, 4.0, 14.0)
-  tab.pointer_up()
+  drag_on_profile(tab, (0.0, 16.0), (4.0, 14.0))
   expect layer_figures(tab) == ["+24°", "5.0 m", "−3°", "7.0 m", "+4°", "14.0 m"]
   (x, y) = on_profile(tab, 4.0 * 0.75.powi(2), 16.0)
   expect tab.color_at(css("#profile"), x, y).b > 200
 
-  (from, to) = (on_side(tab, 0.0, 2.0), on_side(tab, 0.0, 16.0))
-  tab.finger_down(css("#side"), from.0, from.1)
-  tab.finger_move(css("#side"), to.0, to.1)
-  tab.finger_up()
+  drag_eye(tab, 2.0, 16.0, by_finger: true)
   expect tab.address().contains("&eye=16&")
   expect_rays(tab, 16, dawn_air())
   tab.type("How far", "8")
   (lamp_x, lamp_y) = on_side(tab, 4.0, 24.0)
   expect tab.color_at(css("#side"), lamp_x, lamp_y).g > 190
-}
-
-// Both points are in degrees and meters.
-fn drag_on_profile(tab: BrowserTab, from: (F64, F64), to: (F64, F64)) {
-  point_on_profile(tab, from.0, from.1)
-  tab.pointer_down()
-  point_on_profile(tab, to.0, to.1)
-  tab.pointer_up()
-}
-
-test "where two handles lie on one point, a drag moves the one that shows" {
-  tab = open_tab("/?mirage=2")
-  tab.resize(1366, 768, pixel_ratio: 2.0)
-  drag_on_profile(tab, (0.0, 10.0), (0.0, 8.0))
-  drag_on_profile(tab, (0.0, 4.0), (0.0, 8.0))
-  expect layer_figures(tab) == ["0°", "8.0 m", "0°", "8.0 m"] and letter_at(tab, 0.0, 8.0) == "B"
-  drag_on_profile(tab, (0.0, 8.0), (3.0, 14.0))
-  expect layer_figures(tab) == ["0°", "8.0 m", "+3°", "14.0 m"]
-}
-
-test "where two handles partly overlap, a drag moves the one that shows at its start" {
-  (level, from, to, figures) = each(
-    (21, 10.0, (3.0, 14.0), "0° 10.0 m +3° 14.5 m"),
-    (24, 9.0, (-2.0, 7.0), "−2° 8.0 m 0° 12.0 m"),
-  )
-
-  tab = open_tab("/?mirage=3")
-  tab.resize(1366, 768)
-  tab.type("Height of layer C", "{level}")
-  drag_on_profile(tab, (0.0, from), to)
-  expect layer_figures(tab).join(" ") == "0° 4.0 m {figures}"
-}
-
-// The layers whose warmth changes when this point of the chart is dragged to the right.
-fn layers_moved_from(tab: BrowserTab, x: F64, y: F64, by_finger: Bool) -> List<Text> {
-  if by_finger {
-    tab.finger_down(css("#profile"), x, y)
-    tab.finger_move(css("#profile"), x + 30.0, y)
-    tab.finger_up()
-  } else {
-    tab.point_at(css("#profile"), x, y)
-    tab.pointer_down()
-    tab.point_at(css("#profile"), x + 30.0, y)
-    tab.pointer_up()
-  }
-
-  letters: List<Text> = ["A", "B", "C"]
-  moved = letters.filter(letter => tab.value("Warmth of layer {letter}") != "0")
-  for letter in moved { tab.type("Warmth of layer {letter}", "0") }
-  moved
-}
-
-// The handles are 2 m apart, so each covers part of the one below. A line down them, clear of their
-// letters, crosses each one's amber face and then its dark rim.
-test "a press takes the handle whose pixels it's on, right up to the rim, by mouse or finger" {
-  set_time_limit(5m)
-  (width, by_finger) = each((1366, false), (1366, true), (360, true))
-  tab = open_tab(
-    "/?workshop=0_6_0_8_0_10&tower=pagoda&footing=ship&height=20&km=3&eye=2&site=6&pole=in"
-  )
-  tab.set_reduced_motion(true)
-  tab.resize(width, 768, pixel_ratio: 2.0)
-  (middle, top) = on_profile(tab, 0.0, 10.0)
-  x = middle - 6.0
-  is_amber = List.filled_by(90, i => tab.color_at(css("#profile"), x, top + 0.5 * F64(i)).r > 200)
-  rims = List.filled_by(89, i => i + 1).filter(i => is_amber[i - 1] and not is_amber[i])
-  expect rims.size == 3
-  for i, letter in ["C", "B", "A"] {
-    // These are on the face, on the rim, and just past it.
-    y = top + 0.5 * F64(rims[i])
-    moved = [y - 1.0, y + 0.5, y + 2.5].map(at => layers_moved_from(tab, x, at, by_finger).join(""))
-    expect moved == ["{letter}", "{letter}", ["B", "A", "A"].map(next => "{next}")[i]]
-  }
 }
