@@ -38,6 +38,9 @@ pub fn level_sliders(tab: BrowserTab) -> List<Text> {
 // The warmth and then the level of each layer.
 pub fn layer_figures(tab: BrowserTab) -> List<Text> { tab.texts(css(".layer .figure")) }
 
+// The kind of mirage that the telescope names, or "" if there's no name.
+pub fn kind_named(tab: BrowserTab) -> Text { tab.texts(css(".real .kind")).join(", ") }
+
 // A pixel of a canvas, as in "#f0ae55".
 pub fn color_on(tab: BrowserTab, id: Str, x: F64, y: F64) -> Text {
   color = tab.color_at(css(id), x, y)

@@ -1,4 +1,3 @@
-import ./air { Air, Layer }
 import ./landmark { Landmark }
 import ./light { Distance }
 import ./likeness { difference }

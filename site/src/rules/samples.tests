@@ -60,6 +60,22 @@ pub fn warm_dawn() -> Air {
 pub const noon_link = "/?challenge=qv4ymkvfo433xhh"
 pub const dawn_link = "/?challenge=wpddy2fp3isgozt"
 
+// A pagoda of this height in this air shows the kind of mirage in `title`, from `eye`.
+pub data KindSample { title: Text, air: Text, height: Int, eye: Int }
+
+pub const kind_samples: List<KindSample> = [
+  KindSample { title: "Out of sight", air: "20_5", height: 10, eye: 1 },
+  KindSample { title: "No mirage", air: "0_5", height: 25, eye: 2 },
+  KindSample { title: "Inferior mirage", air: "20_5", height: 25, eye: 2 },
+  KindSample { title: "Superior mirage", air: "0_5_4_10", height: 25, eye: 5 },
+  KindSample { title: "Fata Morgana", air: "20_5_2_10_3_16", height: 25, eye: 6 },
+]
+
+pub fn address_of(sample: KindSample, eye: Int, pole: Str) -> Text {
+  landmark = "tower=pagoda&footing=elephant&height={sample.height}&km=4.5"
+  "/?workshop={sample.air}&{landmark}&eye={eye}&site=4&pole={pole}"
+}
+
 // Every setting is drawn evenly from all that the workshop allows.
 pub fn drawn_design(seed: Int) -> Design {
   var rng = random.new(seed)

@@ -1,6 +1,6 @@
-import test_tabs { BrowserTab, css, open_tab }
-import ../rules/samples { dawn_link }
-import ../steps { give_answer }
+import test_tabs { BrowserTab, css, open_tab, wait }
+import ../rules/samples { address_of, dawn_link, kind_samples }
+import ../steps { give_answer, kind_named }
 
 with test_tabs
 
@@ -27,6 +27,48 @@ fn marks_read(tab: BrowserTab) -> List<Text> {
   } else {
     "{from} to {to} m: {kind}"
   })
+}
+
+test "the telescope names the true mirage from each look, whatever the model and the pick are" {
+  tab = open_tab("/?mirage=2")
+  expect kind_named(tab) == "Inferior mirage"
+  tab.type("Eye height", "11")
+  expect kind_named(tab) == ""
+  tab.click("Look from 11 m")
+  expect kind_named(tab) == "Fata Morgana" and tab.is_visible("2 looks left")
+  tab.type("Warmth of layer A", "26")
+  tab.click("Windmill on an elephant, 31 m tall")
+  tab.type("How far", "6")
+  expect kind_named(tab) == "Fata Morgana"
+  tab.click("Return to 2 m")
+  expect kind_named(tab) == "Inferior mirage"
+}
+
+// A ride climbs 0.36 m in each of these frames, so it's seen on both sides of each whole meter.
+test "during a ride, the name changes just as the mast's figure does" {
+  set_time_limit(2m)
+  tab = open_tab(
+    each(
+      "/?mirage=2",
+      "/?workshop=18_4_-3_11.5&tower=windmill&footing=mesa&height=28&km=5.5&eye=2&site=4&pole=in",
+    )
+  )
+  tab.set_frame_rate(5)
+  if tab.count(css(".answer")) == 1 { give_answer(tab, "Windmill on an elephant, 31 m tall") }
+
+  tab.type("Eye height", "7")
+  tab.click("Ride the mast")
+  var figures = Set<Text>()
+  for _ in 0..26 {
+    wait(200ms)
+    figure = tab.texts(css(".mast output"))[0]
+    is_fata = figure.strip_suffix(" m")?.to_int() is some(9..=14)
+    expect (figure, kind_named(tab))
+      == (figure, if is_fata { "Fata Morgana" } else { "Inferior mirage" })
+    figures.add(figure)
+  }
+
+  expect [8, 9, 14, 15].all(height => figures.has("{height} m"))
 }
 
 test "in the workshop, the name and the marks follow the air and the landmark" {
@@ -172,11 +214,7 @@ test "the guide's key has each kind, with a shape of its own that's the same as 
   set_time_limit(2m)
   tab = open_tab("/?workshop")
   tab.click("How to play")
-  titles: List<Text> = [
-    "Out of sight", "No mirage", "Inferior mirage", "Superior mirage", "Fata Morgana",
-  ]
-
-  expect tab.texts(css(".key dt")) == titles
+  expect tab.texts(css(".key dt")) == kind_samples.map(sample => sample.title)
   sentences = tab.texts(css(".key dd"))
   for i, words in [
     "hairline",
@@ -190,16 +228,8 @@ test "the guide's key has each kind, with a shape of its own that's the same as 
 
   shapes = List.filled_by(5, i => outlines(tab, ".key dt:nth-of-type({i + 1})"))
   expect Set.of(shapes).size == 5
-  for i, (air, height, eye) in [
-    ("20_5", 10, 1),
-    ("0_5", 25, 2),
-    ("20_5", 25, 2),
-    ("0_5_4_10", 25, 5),
-    ("20_5_2_10_3_16", 25, 6),
-  ] {
-    tab.visit(
-      "/?workshop={air}&tower=pagoda&footing=elephant&height={height}&km=4.5&eye=2&site=4&pole=in"
-    )
-    expect outlines(tab, ".marks [aria-label='{eye} m: {titles[i]}']") == shapes[i]
+  for i, sample in kind_samples {
+    tab.visit(address_of(sample, eye: 2, pole: "in"))
+    expect outlines(tab, ".marks [aria-label='{sample.eye} m: {sample.title}']") == shapes[i]
   }
 }
