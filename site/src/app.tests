@@ -4,6 +4,22 @@ import ./steps { give_answer, layer_figures, level_sliders, look_from }
 
 with test_tabs
 
+test "README.md's example plays as it's written" {
+  set_time_limit(2m)
+  tab = open_tab("/?mirage=7")
+  expect tab.value("Pole at") == "8"
+  tab.click("Send the pole")
+  look_from(tab, 11)
+  expect tab.is_visible("Striped pole at 4.0 km")
+  expect tab.texts(css(".misses li")) == ["from 2 m 9.0 m", "from 11 m 2.5 m"]
+  tab.type("Warmth of layer A", "24")
+  expect layer_figures(tab) == ["+24°", "4.0 m"]
+  expect tab.texts(css(".misses li")) == ["from 2 m 0.5 m", "from 11 m 0.3 m ✓"]
+  give_answer(tab, "Windmill on a tortoise, 27 m tall", 9)
+  expect tab.texts(css(".star")) == ["★", "★", "★"] and tab.is_visible("Your air misses by 0.2 m")
+  expect tab.texts(css(".true-air li")) == ["Layer A was +25° and 4.0 m deep."]
+}
+
 test "a reload keeps the work, and gives no look back" {
   tab = open_tab("/?mirage=2")
   look_from(tab, 9)

@@ -1,4 +1,4 @@
-import test_tabs { BrowserTab, css, open_tab, wait }
+import test_tabs { BrowserTab, css, open_blank_tab, open_tab, wait }
 import ./rules/code { code_of }
 import ./rules/samples {
   dawn_link, noon_link, pagoda_design, saved_survey, saved_text, saved_trial, with_each_field_as,
@@ -238,7 +238,63 @@ test "a link that's cut short, changed or unfair shows a message and a way back,
   expect tab.is_visible("No. 4") and (saved_journal(tab), saved_challenges(tab)) == before
 }
 
+test "of an address's parts, the workshop comes before a challenge, and that before a mirage" {
+  set_time_limit(2m)
+  tab = open_tab("/?mirage=5&challenge=qv4ymkvfo433xhh")
+  look_from(tab, 9)
+  expect tab.is_visible("A challenge") and tab.stored_keys(:local) == ["challenges"]
+  tab.visit("/?mirage=5&challenge=zzz")
+  expect tab.is_visible("This link doesn't lead to a challenge")
+  tab.visit("/?mirage=5&challenge=qv4ymkvfo433xhh&workshop")
+  opening = open_tab("/?workshop").texts(css("main"))
+  expect tab.texts(css("main")) == opening and tab.is_visible("Shape the air")
+  expect notices(tab) == []
+}
+
+test "a challenge is saved as this text, and a pick that's not in its lineup costs only the trial" {
+  set_time_limit(2m)
+  tab = open_tab(noon_link)
+  look_from(tab, 9)
+  tab.click("Pagoda on a fort, 28 m tall")
+  tab.type("How far", "10")
+  tab.type("Pole at", "6")
+  expect saved_challenges(tab)
+    == `{"surveys":[[{"text":"qv4ymkvfo433xhh"},`
+      + `{"looks":[2,9],"model":{"layers":[{"kind":"ground","level":8,"warmth":0}]}}]],`
+      + `"trials":[[{"text":"qv4ymkvfo433xhh"},`
+      + `{"pick":{"tower":"pagoda","footing":"fort","height":28},"distance":10,"pole_site":6}]]}`
+
+  tab.store(:local, "challenges", saved_challenges(tab).replace("fort", "ship"), is_heard: false)
+  tab.reload()
+  expect tab.texts(css(".looks button")) == ["2 m", "9 m"] and notices(tab) == []
+  expect tab.count(css(".suspect[aria-pressed=true]")) == 0
+  expect tab.value("How far") == "12" and tab.value("Pole at") == "8"
+}
+
 const challenge_lost = "Your saved progress on a challenge couldn't be read, so it starts afresh."
+
+const all_challenges_lost =
+  "Your saved progress on challenges couldn't be read, so each starts afresh."
+
+test "each key has its own notice, and its text is kept aside only when that key is next saved" {
+  set_time_limit(2m)
+  tab = open_blank_tab()
+  tab.store(:local, "journal", "[oops")
+  tab.store(:local, "challenges", "[oops too")
+  tab.visit(noon_link)
+  expect notices(tab) == [all_challenges_lost, all_lost]
+  tab.click("Send the pole")
+  expect tab.stored(:local, "challenges.unread") == "[oops too"
+  expect saved_journal(tab) == "[oops" and tab.stored(:local, "journal.unread") is none
+  tab.reload()
+  expect notices(tab) == [all_lost]
+
+  tab.store(:local, "challenges", "[again", is_heard: false)
+  tab.reload()
+  tab.click("Send the pole")
+  expect tab.stored(:local, "challenges.unread.2") == "[again"
+  expect tab.stored(:local, "challenges.unread") == "[oops too"
+}
 
 test "a damaged challenge costs only itself, and the page says so" {
   set_time_limit(2m)

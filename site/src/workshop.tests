@@ -84,6 +84,22 @@ test "an answered mirage opens in the workshop, which leaves it as it was" {
   expect tab.stored(:local, "journal") == journal
 }
 
+test "the workshop and a round each have their own eye, and moving one doesn't count as playing" {
+  set_time_limit(2m)
+  tab = open_tab("/?mirage=5")
+  tab.click(css(".suspect:first-child"))
+  tab.visit("/?mirage=8")
+  tab.type("Eye height", "9")
+  tab.click("Workshop")
+  tab.type("Eye height", "12")
+  tab.click("Mirages")
+  expect tab.address() == "/?mirage=5" and tab.value("Eye height") == "2"
+  expect tab.is_visible("3 looks left") and tab.count(css(".marks .mark")) == 1
+  tab.back()
+  expect settings_in(tab) == opening_settings.replace("| 2 m", "| 12 m")
+  expect tab.count(css(".marks .mark")) == 16
+}
+
 test "a ride starts from the address's height, moves it along, and ends on leaving" {
   set_time_limit(2m)
   tab = open_tab("/?mirage=1")

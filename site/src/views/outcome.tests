@@ -3,6 +3,7 @@
 import test_tabs { BrowserTab, css, open_tab, wait }
 import ../rules/landmark { Placed }
 import ../rules/likeness { difference }
+import ../rules/samples { noon_link }
 import ../rules/setter { set_puzzle }
 import ../steps { give_answer, look_from }
 
@@ -106,6 +107,22 @@ test "the likeness is for the height and the distance that are being tried" {
     percent = 100 - difference(first.air, eye, first.truth, Placed { ..first.lineup[2], distance })
     expect tab.texts(css(".likeness")) == ["From {eye} m, this looks {percent}% like the truth."]
   }
+}
+
+test "an answered challenge has no next mirage, and a decoy's own distance outlasts a reload" {
+  set_time_limit(2m)
+  tab = open_tab(noon_link)
+  give_answer(tab, "Pagoda on a fort, 25 m tall")
+  expect tab.texts(css(".star")) == ["☆", "☆", "☆"] and tab.is_visible("Your air misses by 3.8 m")
+  expect tab.count("Next mirage") == 0
+  tab.click("Pagoda on a mesa, 28 m tall")
+  expect tab.value("How far") == "10"
+  expect tab.texts(css(".likeness")) == ["From 2 m, this looks 85% like the truth."]
+  tab.type("Eye height", "16")
+  expect tab.texts(css(".likeness")) == ["From 16 m, this looks 4% like the truth."]
+  tab.reload()
+  expect tab.value("How far") == "10"
+  expect tab.texts(css(".likeness")) == ["From 2 m, this looks 85% like the truth."]
 }
 
 test headline {

@@ -160,6 +160,21 @@ test "the prediction is traced on the telescope, until that's turned off" {
   expect tab.count(css("#tracing")) == 0
 }
 
+test "the tracing stays off in other mirages and after the workshop, until a reload" {
+  set_time_limit(2m)
+  tab = open_tab("/?mirage=1")
+  tab.click("Lighthouse on a mesa, 28 m tall")
+  tab.click("Trace on telescope")
+  tab.click("Dusk")
+  tab.click("Windmill on a mesa, 28 m tall")
+  expect tab.count(css("#tracing")) == 0
+  tab.click("Workshop")
+  tab.back()
+  expect tab.is_visible("No. 2") and tab.count(css("#tracing")) == 0
+  tab.reload()
+  expect tab.count(css("#tracing")) == 1
+}
+
 // From 14 m, that same edge is 6.7 m below the eye and 8 m to the right.
 test "the prediction and its outline shrink with distance, and follow the eye" {
   tab = open_tab("/")
