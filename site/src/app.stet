@@ -34,9 +34,9 @@ view Round() {
   <main>
     <Viewer/>
     <Charts/>
-    if not game.notes.is_over() { <Kit/> }
+    if not game.survey.is_over() { <Kit/> }
     <Lineup/>
-    if game.notes.verdict is some(ruling) { <Outcome ruling={ruling}/> }
+    if game.survey.verdict is some(verdict) { <Outcome verdict={verdict}/> }
   </main>
 }
 
@@ -57,7 +57,7 @@ view BadLink() {
         "It may have been cut short or changed on its way, or its scene can't be made into a fair "
         "puzzle. Ask whoever sent it for the link again."
       </p>
-      <a class="button primary" href="?mirage={game.book.latest}">"Back to the mirages"</a>
+      <a class="button primary" href="?mirage={game.journal.latest}">"Back to the mirages"</a>
     </section>
   </main>
 }

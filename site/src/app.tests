@@ -161,8 +161,8 @@ test "nothing names the truth until this mirage's own answer is in" {
 
 test "each weather has its own number of layers" {
   tab = open_tab("/")
-  for (sky, layers) in [("Dawn", 3), ("Dusk", 2), ("Noon", 1)] {
-    tab.click(sky)
+  for (weather, layers) in [("Dawn", 3), ("Dusk", 2), ("Noon", 1)] {
+    tab.click(weather)
     expect tab.count(css(".layer")) == layers
   }
 }

@@ -43,13 +43,13 @@ live asked_for = MirageNumber.of(router.query("mirage")?.to_int() else 0)
 live asked_code = code_in_address()
 live linked = challenge_for(@asked_code)
 
-pub live book = @saved.value
-live number = @asked_for else @book.latest
+pub live journal = @saved.value
+live number = @asked_for else @journal.latest
 
 pub live place: Place = if workshop.is_open {
   :workshop
-} else if @linked is some((made, _)) {
-  :challenge(made)
+} else if @linked is some((design, _)) {
+  :challenge(design)
 } else if @asked_code is not none {
   :bad_link
 } else {
@@ -57,35 +57,35 @@ pub live place: Place = if workshop.is_open {
 }
 
 // The round that's being played, which is either a challenge or a numbered mirage.
-pub live mirage = @linked?.1 else set_puzzle(@number)
+pub live puzzle = @linked?.1 else set_puzzle(@number)
 
-pub live notes = match @place {
-  :challenge(made) => @saved_logbook.value.survey_of(made)
-  else => @book.survey_of(@number)
+pub live survey = match @place {
+  :challenge(design) => @saved_logbook.value.survey_of(design)
+  else => @journal.survey_of(@number)
 }
 
 live saved_trial = match @place {
-  :challenge(made) => @saved_logbook.value.trial_of(made)
-  else => @book.trial_of(@number)
+  :challenge(design) => @saved_logbook.value.trial_of(design)
+  else => @journal.trial_of(@number)
 }
 
-pub live trial = @saved_trial.within(@mirage.lineup)
+pub live trial = @saved_trial.within(@puzzle.lineup)
 pub live guess = @trial.guess()
-pub live prediction = @notes.prediction(@mirage, @guess)
+pub live prediction = @survey.prediction(@puzzle, @guess)
 
 // The mast and the telescope serve the workshop too.
-pub live sky = match @place {
-  :workshop => workshop.made.sky()
-  :challenge(made) => made.sky()
+pub live weather = match @place {
+  :workshop => workshop.design.weather()
+  :challenge(design) => design.weather()
   else => weather_of(@number)
 }
 
-pub live eye = if workshop.is_open { workshop.settings.eye } else { eye_near(@mast_height) }
+pub live eye = if workshop.is_open { workshop.bench.eye } else { eye_near(@mast_height) }
 
 // What the telescope is given at each height, from the lowest up. The marks come from nothing else,
 // so they wait for a look or the answer as the picture does.
 live scenes = every_eye.map(height => {
-  if workshop.is_open { some(workshop.settings.scene()) } else { @notes.telescope(@mirage, height) }
+  if workshop.is_open { some(workshop.bench.scene()) } else { @survey.telescope(@puzzle, height) }
 })
 
 // The pole changes no mark, so dragging it needn't trace all 16 heights again.
@@ -93,9 +93,9 @@ live scenes_without_pole = @scenes.map(scene => scene.map(shown => Scene { ..sho
 
 pub live marks = marks_for(@scenes_without_pole)
 pub live telescope = @scenes[@eye - lowest_eye]
-pub live kind = @marks[@eye - lowest_eye]
+pub live mirage_kind = @marks[@eye - lowest_eye]
 
-live are_looks_free = workshop.is_open or @notes.is_over()
+live are_looks_free = workshop.is_open or @survey.is_over()
 
 // The eye is only between two whole meters during a ride.
 pub live eye_height = if @is_riding and @are_looks_free { @mast_height } else { F64(@eye) }
@@ -138,8 +138,8 @@ fn code_in_address() -> Code? {
 }
 
 fn challenge_for(code: Code?) -> (Design, Puzzle)? {
-  made = try (try code).design()
-  (made, set_challenge(made) catch _ { return none })
+  design = try (try code).design()
+  (design, set_challenge(design) catch _ { return none })
 }
 
 // Follows the text that's saved under `key`, and tells of any survey that's lost from it.
@@ -184,7 +184,7 @@ fn save_logbook(change: pure fn(edit Logbook)) {
 fn save_survey(change: pure fn(edit Survey)) {
   match @place {
     :mirage(current) => save(it => change(edit it.open(current)))
-    :challenge(made) => save_logbook(it => change(edit it.open(made)))
+    :challenge(design) => save_logbook(it => change(edit it.open(design)))
     :workshop | :bad_link => {}
   }
 }
@@ -203,7 +203,7 @@ pub fn move_eye(to: Eye) {
 
 // An entry's own distance is a secret until the answer.
 pub fn choose(entry: Placed) {
-  distance = if @notes.is_over() { entry.distance } else { @trial.distance }
+  distance = if @survey.is_over() { entry.distance } else { @trial.distance }
   keep_trial(Trial { ..@trial, pick: entry.landmark, distance })
 }
 
@@ -214,7 +214,7 @@ pub fn move_pole_site(to: Distance) { keep_trial(Trial { ..@trial, pole_site: to
 fn keep_trial(changed: Trial) {
   match @place {
     :mirage(current) => save(it => it.keep_trial(current, changed))
-    :challenge(made) => save_logbook(it => it.keep_trial(made, changed))
+    :challenge(design) => save_logbook(it => it.keep_trial(design, changed))
     :workshop | :bad_link => {}
   }
 }
@@ -231,12 +231,12 @@ pub fn send_pole() {
 
 pub fn move_layer(index: Int, meters: F64, degrees: F64) {
   // Most of a drag's moves are too small to change anything, and needn't be saved.
-  layer = @notes.model.layers.get(index) else return
+  layer = @survey.model.layers.get(index) else return
   if layer.moved_to(meters, degrees) == layer { return }
   save_survey(it => it.move_layer(index, meters, degrees))
 }
 
 pub fn answer() {
-  (asked, placed) = (@mirage, @guess else return)
+  (asked, placed) = (@puzzle, @guess else return)
   save_survey(it => it.answer(asked, placed))
 }

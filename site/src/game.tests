@@ -299,7 +299,7 @@ test "each key has its own notice, and its text is kept aside only when that key
 test "a damaged challenge costs only itself, and the page says so" {
   set_time_limit(2m)
   tab = open_with_first_answered()
-  journal = saved_journal(tab)
+  before = saved_journal(tab)
   for (link, height) in [(noon_link, 9), (dawn_link, 5)] {
     tab.visit(link)
     look_from(tab, height)
@@ -312,7 +312,7 @@ test "a damaged challenge costs only itself, and the page says so" {
   tab.visit(noon_link)
   expect notices(tab) == [challenge_lost] and tab.is_visible("3 looks left")
   look_from(tab, 7)
-  expect tab.stored(:local, "challenges.unread") == damaged and saved_journal(tab) == journal
+  expect tab.stored(:local, "challenges.unread") == damaged and saved_journal(tab) == before
   tab.visit(dawn_link)
   expect notices(tab) == [] and tab.is_visible("2 looks left") and tab.is_visible("★ 2")
 }

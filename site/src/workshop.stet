@@ -7,8 +7,8 @@ import ./rules/light { Distance, Eye }
 
 pub live is_open = router.query("workshop") is not none
 live asked_for = bench_at(name => router.query(name))
-pub live settings = @asked_for else opening
-pub live made = @settings.design
+pub live bench = @asked_for else opening
+pub live design = @bench.design
 
 task mend_address {
   run while @is_open and @asked_for is none
@@ -19,19 +19,19 @@ task mend_address {
 }
 
 fn change_to(changed: Bench) {
-  if @is_open and changed != @settings { router.replace(changed.address()) }
+  if @is_open and changed != @bench { router.replace(changed.address()) }
 }
 
-pub fn redesign(design: Design) { change_to(Bench { ..@settings, design }) }
+pub fn redesign(design: Design) { change_to(Bench { ..@bench, design }) }
 
 pub fn move_layer(index: Int, meters: F64, degrees: F64) {
-  redesign(@made.with_layer_moved(index, meters, degrees))
+  redesign(@design.with_layer_moved(index, meters, degrees))
 }
 
-pub fn move_eye(eye: Eye) { change_to(Bench { ..@settings, eye }) }
+pub fn move_eye(eye: Eye) { change_to(Bench { ..@bench, eye }) }
 
-pub fn move_pole(pole_site: Distance) { change_to(Bench { ..@settings, pole_site }) }
+pub fn move_pole(pole_site: Distance) { change_to(Bench { ..@bench, pole_site }) }
 
 pub fn send_or_fetch_pole() {
-  change_to(Bench { ..@settings, is_pole_out: not @settings.is_pole_out })
+  change_to(Bench { ..@bench, is_pole_out: not @bench.is_pole_out })
 }

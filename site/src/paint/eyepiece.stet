@@ -43,14 +43,14 @@ fn paint_reticle(pen: CanvasRenderingContext2D, extent: Extent) {
 }
 
 // A closed line round each separate image of the scene's landmark, in CSS pixels.
-pub fn outlines_of(desert: Scene, eye_height: F64, extent: Extent) -> List<List<Point>> {
-  placed = desert.subject else return []
+pub fn outlines_of(scene: Scene, eye_height: F64, extent: Extent) -> List<List<Point>> {
+  placed = scene.subject else return []
   parts = placed.landmark.shapes()
   scale = extent.height / (2.0 * half_field * km(placed.distance))
   var images: List<List<Point>> = [[]]
   for row, angle in row_angles(extent.rows()) {
     spans =
-      desert.sightline(eye_height, angle).at_subject.map(height => slice(parts, height)) else []
+      scene.sightline(eye_height, angle).at_subject.map(height => slice(parts, height)) else []
     edges = spans.flat_map(span => [span.left, span.right]).map(x => extent.width / 2.0 + x * scale)
     if (edges.min(), edges.max()) is (some(left), some(right)) {
       y = (F64(row) + 0.5) / extent.density

@@ -21,21 +21,21 @@ type Plate { pen: OffscreenCanvasRenderingContext2D, extent: Extent, lines: List
 // companion is a photograph that takes a sketch's place.
 pub type Style = photograph(Weather) | sketch | companion(Weather)
 
-pub fn expose(desert: Scene, eye_height: F64, style: Style, extent: Extent) -> OffscreenCanvas {
+pub fn expose(scene: Scene, eye_height: F64, style: Style, extent: Extent) -> OffscreenCanvas {
   canvas = OffscreenCanvas(extent.columns(), extent.rows())
   pen = canvas.get_context("2d") else return canvas
-  lines = row_angles(extent.rows()).map(angle => desert.sightline(eye_height, angle))
+  lines = row_angles(extent.rows()).map(angle => scene.sightline(eye_height, angle))
   plate = Plate { pen, extent, lines }
 
   match style {
-    :photograph(sky) | :companion(sky) => {
-      plate.paint_scenery(sky)
-      plate.paint_ripples(sky)
+    :photograph(weather) | :companion(weather) => {
+      plate.paint_scenery(weather)
+      plate.paint_ripples(weather)
     }
     :sketch => plate.paint_paper()
   }
 
-  if desert.subject is some(placed) { plate.paint_landmark(placed) }
+  if scene.subject is some(placed) { plate.paint_landmark(placed) }
 
   // The player measures by the pole, so it goes over even a landmark that's nearer. The two plates
   // are shown side by side, and their poles meet at the seam.
@@ -68,8 +68,8 @@ fn Plate.paint_span(self, row: Int, span: Span, range: F64, color: Str) {
   )
 }
 
-fn Plate.paint_scenery(self, sky: Weather) {
-  (colors, parts) = (colors_of(sky), backdrop(sky))
+fn Plate.paint_scenery(self, weather: Weather) {
+  (colors, parts) = (colors_of(weather), backdrop(weather))
   for row, line in @lines {
     @paint_row(row, css_color(line.at_hills.map(height => colors.sky_at(height)) else colors.sand))
     height = line.at_hills else continue
@@ -82,10 +82,10 @@ fn Plate.paint_scenery(self, sky: Weather) {
 }
 
 // Streaks in the sand, which grow toward the viewer and fray the edge of the false lake.
-fn Plate.paint_ripples(self, sky: Weather) {
+fn Plate.paint_ripples(self, weather: Weather) {
   shore = F64(@lines.find_last_where(line => line.at_hills is not none) else return)
   (width, depth) = (F64(@extent.columns()), F64(@lines.size) - shore)
-  colors = colors_of(sky)
+  colors = colors_of(weather)
   var rng = random.new(1)
   for _ in 0..140 {
     nearness = rng.float().powi(2)

@@ -5,8 +5,8 @@ import ../rules/weather { Weather }
 
 pub data Colors { horizon: Int, sky: Int, cloud: Int, sun: Int, far: Int, near: Int, sand: Int }
 
-pub fn colors_of(sky: Weather) -> Colors {
-  match sky {
+pub fn colors_of(weather: Weather) -> Colors {
+  match weather {
     :noon => Colors {
       horizon: 0xcbe2ea,
       sky: 0x4f9fdc,
@@ -50,9 +50,9 @@ pub fn mix(from: Int, to: Int, share: F64) -> Int {
 pub fn Colors.sky_at(self, height: F64) -> Int { mix(@horizon, @sky, (height - 18.0) / 46.0) }
 
 // The shapes are in meters, as far off as the hills. The weather's color replaces their paint.
-pub fn backdrop(sky: Weather) -> List<(List<Shape>, Int)> {
-  colors = colors_of(sky)
-  sun: List<Shape> = if sky == :noon { [] } else { [oval(:gold, -36, 35, 12, 12, sides: 72)] }
+pub fn backdrop(weather: Weather) -> List<(List<Shape>, Int)> {
+  colors = colors_of(weather)
+  sun: List<Shape> = if weather == :noon { [] } else { [oval(:gold, -36, 35, 12, 12, sides: 72)] }
   [(sun, colors.sun), (clouds, colors.cloud), (far_hills, colors.far), (near_hills, colors.near)]
 }
 

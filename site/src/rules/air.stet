@@ -5,23 +5,23 @@ import json { Json }
 pub const layer_reach = 4.0
 
 // Each kind of layer has its own limits. Levels are in half meters, and warmth is in degrees.
-pub table Kind | lowest: Int | highest: Int | coolest: Int | warmest: Int {
-  ground       | 4           | 16           | 0            | 26
-  aloft        | 12          | 36           | -6           | 6
+pub table LayerKind | lowest: Int | highest: Int | coolest: Int | warmest: Int {
+  ground            | 4           | 16           | 0            | 26
+  aloft             | 12          | 36           | -6           | 6
 }
 
 // `level` is the top of a layer on the ground, or the middle of one aloft.
-pub data Layer { kind: Kind, level: Int, warmth: Int }
+pub data Layer { kind: LayerKind, level: Int, warmth: Int }
   where kind.lowest <= level <= kind.highest and kind.coolest <= warmth <= kind.warmest
 
 pub data Air { layers: List<Layer> }
 
-Kind is Json
+LayerKind is Json
 Layer is Json
 Air is Json
 
 // This is none if it would be outside its kind's limits.
-pub fn Layer.checked(kind: Kind, level: Int, warmth: Int) -> Layer? {
+pub fn Layer.checked(kind: LayerKind, level: Int, warmth: Int) -> Layer? {
   if not kind.lowest <= level <= kind.highest { return none }
   if not kind.coolest <= warmth <= kind.warmest { return none }
   Layer { kind, level, warmth }

@@ -1,5 +1,5 @@
 // All that's set in the workshop, and the address that holds it.
-import ./air { Air, Kind, Layer }
+import ./air { Air, LayerKind, Layer }
 import ./design { Design, Height }
 import ./footings { Footing }
 import ./landmark { Landmark, Placed }
@@ -76,7 +76,7 @@ fn air_in(text: Str) -> Air? {
   var layers = List<Layer>()
   for pair in text.split('_').list().chunks(2) {
     [warmth, meters] = pair else return none
-    kind = if layers.is_empty() { Kind.ground } else { :aloft }
+    kind = if layers.is_empty() { LayerKind.ground } else { :aloft }
     layers.push(try Layer.checked(kind, try in_halves(meters), try warmth.to_int()))
   }
 

@@ -19,48 +19,48 @@ import ./puzzle { Puzzle, differs_somewhere, least_for_unlike, most_for_alike }
 
 pub type Refusal = out_of_sight | footing_shows | no_fair_lineup
 
-pub fn set_challenge(made: Design) -> Puzzle {
-  claim if succeeds { result.air == made.air and result.truth == made.truth }
+pub fn set_challenge(design: Design) -> Puzzle {
+  claim if succeeds { result.air == design.air and result.truth == design.truth }
   claim if succeeds {
     every entry in result.lineup {
-      entry == made.truth or is_given_away(made.air, made.truth, entry)
+      entry == design.truth or is_given_away(design.air, design.truth, entry)
     }
   }
 
-  claim if fails why { reason_against(made) == why } else { reason_against(made) is none }
+  claim if fails why { reason_against(design) == why } else { reason_against(design) is none }
 
-  var album = Album(made.air)
-  lineup = lineup_for(edit album, made)
-  Puzzle.checked(made.air, lineup, made.truth) else panic("each entry was found to be fair")
+  var album = Album(design.air)
+  lineup = lineup_for(edit album, design)
+  Puzzle.checked(design.air, lineup, design.truth) else panic("each entry was found to be fair")
 }
 
 // `offer` is the nearest height that would be accepted, and the taller of two that are as near.
 pub data Objection { why: Refusal, offer: Height? }
 
 // This is none if the design would be accepted.
-pub fn objection_to(made: Design) -> Objection? {
-  claim result?.why == reason_against(made)
-  claim if result?.offer is some(height) { would_do(made, height) }
+pub fn objection_to(design: Design) -> Objection? {
+  claim result?.why == reason_against(design)
+  claim if result?.offer is some(height) { would_do(design, height) }
   claim if result is some(found) {
     every rival: Height {
-      not would_do(made, rival)
-        or found.offer is some(height) and not is_better(made, rival, height)
+      not would_do(design, rival)
+        or found.offer is some(height) and not is_better(design, rival, height)
     }
   }
 
   // Every height is compared with the same sizes, so each of those is only drawn once.
-  var album = Album(made.air)
-  for size in every_size(made.truth) { album.keep(first_eye, size) }
-  why = try refusal_of(edit album, made)
-  own = made.truth.landmark.height
+  var album = Album(design.air)
+  for size in every_size(design.truth) { album.keep(first_eye, size) }
+  why = try refusal_of(edit album, design)
+  own = design.truth.landmark.height
   for gap in 0..=tallest - shortest {
-    invariant every tried: Height { (tried - own).abs() >= gap or not would_do(made, tried) }
+    invariant every tried: Height { (tried - own).abs() >= gap or not would_do(design, tried) }
 
-    if accepted_at(edit album, made, own + gap) is some(height) {
+    if accepted_at(edit album, design, own + gap) is some(height) {
       return Objection { why, offer: height }
     }
 
-    if accepted_at(edit album, made, own - gap) is some(height) {
+    if accepted_at(edit album, design, own - gap) is some(height) {
       return Objection { why, offer: height }
     }
   }
@@ -68,44 +68,44 @@ pub fn objection_to(made: Design) -> Objection? {
   Objection { why, offer: none }
 }
 
-fn accepted_at(edit album: Album, made: Design, meters: Int) -> Height? {
-  proved require album.air == made.air
-  claim album.air == made.air
-  claim if result is some(height) { height == meters and would_do(made, height) }
-  claim if result is none and 10 <= meters <= 40 { not would_do(made, meters) }
+fn accepted_at(edit album: Album, design: Design, meters: Int) -> Height? {
+  proved require album.air == design.air
+  claim album.air == design.air
+  claim if result is some(height) { height == meters and would_do(design, height) }
+  claim if result is none and 10 <= meters <= 40 { not would_do(design, meters) }
 
   height = try Height.of(meters)
-  if refusal_of(edit album, made.with_height(height)) is none { height } else { none }
+  if refusal_of(edit album, design.with_height(height)) is none { height } else { none }
 }
 
-fn refusal_of(edit album: Album, made: Design) -> Refusal? {
-  proved require album.air == made.air
-  claim album.air == made.air and result == reason_against(made)
+fn refusal_of(edit album: Album, design: Design) -> Refusal? {
+  proved require album.air == design.air
+  claim album.air == design.air and result == reason_against(design)
 
-  _ = lineup_for(edit album, made) catch why { return why }
+  _ = lineup_for(edit album, design) catch why { return why }
   none
 }
 
-fn lineup_for(edit album: Album, made: Design) -> List<Placed> {
-  proved require album.air == made.air
-  claim album.air == made.air
+fn lineup_for(edit album: Album, design: Design) -> List<Placed> {
+  proved require album.air == design.air
+  claim album.air == design.air
   claim if succeeds {
     every entry in result {
-      entry == made.truth or is_given_away(made.air, made.truth, entry)
+      entry == design.truth or is_given_away(design.air, design.truth, entry)
     }
   }
 
-  claim if fails why { reason_against(made) == why } else { reason_against(made) is none }
+  claim if fails why { reason_against(design) == why } else { reason_against(design) is none }
 
-  truth = made.truth
+  truth = design.truth
   album.keep(first_eye, truth)
-  if is_blank_at_first(album, made) { fail Refusal.out_of_sight }
-  var footings = footings_alike(album, made)
+  if is_blank_at_first(album, design) { fail Refusal.out_of_sight }
+  var footings = footings_alike(album, design)
   if footings.size < 2 { fail Refusal.footing_shows }
   var sizes = sizes_alike(album, truth)
 
   // The choice is left to chance, so that nothing about the lineup itself points to the truth.
-  var rng = random.new(made.seed())
+  var rng = random.new(design.seed())
   rng.shuffle(edit sizes)
   rng.shuffle(edit footings)
   if sizes.is_empty() { fail Refusal.no_fair_lineup }
@@ -114,25 +114,26 @@ fn lineup_for(edit album: Album, made: Design) -> List<Placed> {
   lay_out(edit rng, truth, other, one, another)
 }
 
-fn is_blank_at_first(album: Album, made: Design) -> Bool {
-  proved require album.air == made.air
-  claim result == is_out_of_sight(made)
+fn is_blank_at_first(album: Album, design: Design) -> Bool {
+  proved require album.air == design.air
+  claim result == is_out_of_sight(design)
 
-  album.picture(first_eye, made.truth).is_blank()
+  album.picture(first_eye, design.truth).is_blank()
 }
 
 // The other footings that pass for the true one at first.
-fn footings_alike(album: Album, made: Design) -> List<Footing> {
-  proved require album.air == made.air
-  claim (result.size < 2) == shows_its_footing(made)
+fn footings_alike(album: Album, design: Design) -> List<Footing> {
+  proved require album.air == design.air
+  claim (result.size < 2) == shows_its_footing(design)
   claim every footing: Footing {
     result.has(footing)
-      or footing == made.truth.landmark.footing
-      or not is_alike(made.air, made.truth, made.truth.on(footing))
+      or footing == design.truth.landmark.footing
+      or not is_alike(design.air, design.truth, design.truth.on(footing))
   }
 
   Footing.all.filter(footing => {
-    footing != made.truth.landmark.footing and resembles(album, made.truth, made.truth.on(footing))
+    footing != design.truth.landmark.footing
+      and resembles(album, design.truth, design.truth.on(footing))
   })
 }
 

@@ -4,7 +4,7 @@
 // which Stet keeps the same in every release.
 import json { Json }
 import random
-import ./air { Air, Kind, Layer }
+import ./air { Air, LayerKind, Layer }
 import ./design { Design, shortest }
 import ./footings { Footing }
 import ./landmark { Landmark, Placed }
@@ -17,13 +17,13 @@ Code is Json
 
 // A code has four letters for a key, ten for the design's digits under that key's mask, and one to
 // check them. The key comes from the whole design, so similar scenes don't get similar codes.
-pub fn code_of(made: Design) -> Code {
-  claim unmasked(result) == made.digits()
+pub fn code_of(design: Design) -> Code {
+  claim unmasked(result) == design.digits()
   claim is_sound(result)
 
-  var rng = random.new(made.seed())
+  var rng = random.new(design.seed())
   key: List<Int> = [rng.below(32), rng.below(32), rng.below(32), rng.below(32)]
-  (digits, mask) = (made.digits(), mask_of(key[0], key[1], key[2], key[3]))
+  (digits, mask) = (design.digits(), mask_of(key[0], key[1], key[2], key[3]))
   body = key + List.filled_by(10, i => (digits[i] + mask[i]) % 32)
   spelled(body + [body.sum() % 32])
 }
@@ -64,10 +64,10 @@ fn unmasked(code: Code) -> List<Int>? {
 
 // This is none unless it's a design's code, to the letter.
 pub fn Code.design(self) -> Design? {
-  claim if result is some(made) { code_of(made) == self }
+  claim if result is some(design) { code_of(design) == self }
 
-  made = try design_from(try unmasked(self))
-  if code_of(made) == self { made } else { none }
+  design = try design_from(try unmasked(self))
+  if code_of(design) == self { design } else { none }
 }
 
 // This undoes `Design.digits`.
@@ -80,12 +80,12 @@ fn design_from(digits: [Int]) -> Design? {
   Design.checked(Air { layers }, Placed { landmark, distance: try Distance.of(digits[3]) })
 }
 
-fn layer_from(kind: Kind, level: Int, warmth: Int) -> Layer? {
+fn layer_from(kind: LayerKind, level: Int, warmth: Int) -> Layer? {
   Layer.checked(kind, kind.lowest + level - 1, kind.coolest + warmth)
 }
 
 // So a link holds exactly its maker's design.
-pub proof fn reads_back(made: Design) { claim code_of(made).design() == made }
+pub proof fn reads_back(design: Design) { claim code_of(design).design() == design }
 
 // No change to one letter of a code gives another.
 pub proof fn shows_any_change(one: Code, other: Code, at: Int) {

@@ -2,8 +2,8 @@ import ./samples { drawn_design, pagoda_design }
 
 test "a code gives back its design" {
   for seed in 0..5000 {
-    made = drawn_design(seed)
-    expect code_of(made).design() == made
+    design = drawn_design(seed)
+    expect code_of(design).design() == design
   }
 }
 

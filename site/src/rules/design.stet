@@ -26,22 +26,22 @@ fn has_a_weather(air: Air) -> Bool {
 
 // This is none if the workshop couldn't have made it.
 pub fn Design.checked(air: Air, truth: Placed) -> Design? {
-  claim if result is some(made) { made.air == air and made.truth == truth }
+  claim if result is some(design) { design.air == air and design.truth == truth }
 
   if not has_a_weather(air) or Height.of(truth.landmark.height) is none { return none }
   Design { air, truth }
 }
 
-pub fn Design.sky(self) -> Weather { Weather.all[@air.layers.size - 1] }
+pub fn Design.weather(self) -> Weather { Weather.all[@air.layers.size - 1] }
 
-pub fn Design.with_sky(self, sky: Weather) -> Design {
+pub fn Design.with_weather(self, weather: Weather) -> Design {
   // The layers that remain keep their settings, and added ones start as in an untouched model.
-  claim result.truth == @truth and result.air.layers.size == 1 + sky.layers_aloft
+  claim result.truth == @truth and result.air.layers.size == 1 + weather.layers_aloft
   claim every i, layer in result.air.layers {
-    layer == if i < @air.layers.size { @air.layers[i] } else { sky.blank_air().layers[i] }
+    layer == if i < @air.layers.size { @air.layers[i] } else { weather.blank_air().layers[i] }
   }
 
-  var layers = sky.blank_air().layers
+  var layers = weather.blank_air().layers
   for i in 0..min(layers.size, @air.layers.size) { layers[i] = @air.layers[i] }
   Design { ..self, air: Air { layers } }
 }

@@ -1,15 +1,15 @@
 import ./samples { dawn_air, pagoda_design }
 
-fn settings(made: Design) -> List<(Int, Int)> {
-  made.air.layers.map(layer => (layer.warmth, layer.level))
+fn settings(design: Design) -> List<(Int, Int)> {
+  design.air.layers.map(layer => (layer.warmth, layer.level))
 }
 
 test "a change of weather keeps the layers that remain, and adds untouched ones" {
   dawn = pagoda_design(air: dawn_air())
-  expect dawn.sky() == :dawn and dawn.with_sky(:dawn) == dawn
-  expect settings(dawn.with_sky(:dusk)) == [(24, 10), (-3, 14)]
-  expect settings(dawn.with_sky(:dusk).with_sky(:dawn)) == [(24, 10), (-3, 14), (0, 32)]
-  expect settings(dawn.with_sky(:noon).with_sky(:dawn)) == [(24, 10), (0, 20), (0, 32)]
+  expect dawn.weather() == :dawn and dawn.with_weather(:dawn) == dawn
+  expect settings(dawn.with_weather(:dusk)) == [(24, 10), (-3, 14)]
+  expect settings(dawn.with_weather(:dusk).with_weather(:dawn)) == [(24, 10), (-3, 14), (0, 32)]
+  expect settings(dawn.with_weather(:noon).with_weather(:dawn)) == [(24, 10), (0, 20), (0, 32)]
 }
 
 test "a layer moves alone, and stops at its limits" {

@@ -9,9 +9,9 @@ import ./light { Distance, Eye }
 import ./likeness { Viewpoint, cells_covered, difference, measured }
 import ./puzzle { differs_somewhere }
 
-pub spec fn is_out_of_sight(made: Design) -> Bool {
+pub spec fn is_out_of_sight(design: Design) -> Bool {
   opaque
-  seen = Viewpoint(made.air, 2).picture(made.truth)
+  seen = Viewpoint(design.air, 2).picture(design.truth)
   cells_covered(seen, seen) == 0
 }
 
@@ -20,11 +20,11 @@ pub spec fn is_alike(air: Air, truth: Placed, other: Placed) -> Bool {
   measured(air, 2, truth, other) is some(percent) and percent <= 20
 }
 
-pub spec fn shows_its_footing(made: Design) -> Bool {
+pub spec fn shows_its_footing(design: Design) -> Bool {
   opaque
   Footing.all.count(footing => {
-    footing != made.truth.landmark.footing
-      and is_alike(made.air, made.truth, made.truth.on(footing))
+    footing != design.truth.landmark.footing
+      and is_alike(design.air, design.truth, design.truth.on(footing))
   }) < 2
 }
 
@@ -77,32 +77,33 @@ pub spec fn is_another_size(truth: Placed, other: Placed) -> Bool {
     and other.distance != truth.distance
 }
 
-pub spec fn has_fair_lineup(made: Design) -> Bool {
+pub spec fn has_fair_lineup(design: Design) -> Bool {
   any other: Placed {
     any one: Footing {
       any another: Footing {
-        is_another_size(made.truth, other)
-          and is_fair_choice(made.air, made.truth, other, one, another)
+        is_another_size(design.truth, other)
+          and is_fair_choice(design.air, design.truth, other, one, another)
       }
     }
   }
 }
 
-pub spec fn reason_against(made: Design) -> Refusal? {
+pub spec fn reason_against(design: Design) -> Refusal? {
   opaque
-  if is_out_of_sight(made) { return :out_of_sight }
-  if shows_its_footing(made) { return :footing_shows }
-  if has_fair_lineup(made) { none } else { :no_fair_lineup }
+  if is_out_of_sight(design) { return :out_of_sight }
+  if shows_its_footing(design) { return :footing_shows }
+  if has_fair_lineup(design) { none } else { :no_fair_lineup }
 }
 
 // Whether the design would be accepted at this height.
-pub spec fn would_do(made: Design, height: Height) -> Bool {
+pub spec fn would_do(design: Design, height: Height) -> Bool {
   opaque
-  reason_against(Design { ..made, truth: made.truth.resized(height, made.truth.distance) }) is none
+  reason_against(Design { ..design, truth: design.truth.resized(height, design.truth.distance) })
+    is none
 }
 
-pub spec fn is_better(made: Design, rival: Height, offer: Height) -> Bool {
-  own = made.truth.landmark.height
+pub spec fn is_better(design: Design, rival: Height, offer: Height) -> Bool {
+  own = design.truth.landmark.height
   (rival - own).abs() < (offer - own).abs()
     or ((rival - own).abs() == (offer - own).abs() and rival > offer)
 }

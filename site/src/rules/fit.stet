@@ -34,9 +34,9 @@ pub fn earns_tick(tenths: Int, pole: Distance) -> Bool {
 pub data Reading { angle: F64, height: F64, stripe: Stripe }
 
 pub fn readings(air: Air, eye_height: F64, distance: Distance) -> List<Reading> {
-  desert = Scene { air, pole: distance }
+  scene = Scene { air, pole: distance }
   row_angles(rows).filter_map(angle => {
-    height = try desert.sightline(eye_height, angle).at_pole
+    height = try scene.sightline(eye_height, angle).at_pole
     some(Reading { angle, height, stripe: try stripe_at(height) })
   })
 }

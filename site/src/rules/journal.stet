@@ -38,7 +38,7 @@ pub fn Journal.keep_trial(edit self, number: MirageNumber, trial: Trial) {
 }
 
 pub fn Journal.stars(self) -> Int {
-  @surveys.values().sum(notes => notes.verdict?.stars() else 0)
+  @surveys.values().sum(survey => survey.verdict?.stars() else 0)
 }
 
 fn Journal.unanswered(self) -> List<MirageNumber> {
@@ -46,8 +46,8 @@ fn Journal.unanswered(self) -> List<MirageNumber> {
   numbers.filter(number => @surveys.get(number)?.is_over() != true)
 }
 
-pub fn Journal.first_unanswered(self, sky: Weather) -> MirageNumber? {
-  @unanswered().first_where(number => weather_of(number) == sky)
+pub fn Journal.first_unanswered(self, weather: Weather) -> MirageNumber? {
+  @unanswered().first_where(number => weather_of(number) == weather)
 }
 
 // After the last mirage, this goes back to any that were skipped.

@@ -2,18 +2,18 @@ import ./landmark { Placed }
 import ./light { Distance }
 import ./setter { set_puzzle }
 
-fn answer_rightly(edit book: Journal, number: MirageNumber) {
-  mirage = set_puzzle(number)
-  book.open(number).answer(mirage, mirage.truth)
+fn answer_rightly(edit journal: Journal, number: MirageNumber) {
+  puzzle = set_puzzle(number)
+  journal.open(number).answer(puzzle, puzzle.truth)
 }
 
 test "answered mirages are counted and passed over, but one that's only begun isn't" {
-  var book = Journal {}
-  for number in [1, 3, 300] { answer_rightly(edit book, number) }
-  book.open(2).look(9)
-  expect book.stars() == 6
-  expect book.first_unanswered(:noon) == 4 and book.first_unanswered(:dusk) == 2
-  expect book.next_after(2) == 4 and book.next_after(299) == 2
+  var journal = Journal {}
+  for number in [1, 3, 300] { answer_rightly(edit journal, number) }
+  journal.open(2).look(9)
+  expect journal.stars() == 6
+  expect journal.first_unanswered(:noon) == 4 and journal.first_unanswered(:dusk) == 2
+  expect journal.next_after(2) == 4 and journal.next_after(299) == 2
 }
 
 // With few mirages and heights, generated moves often meet.
@@ -37,24 +37,24 @@ fn PlainSurvey.play(edit self, move: Move) {
 
 test "a move touches only its own mirage, and saving loses nothing" (moves: Moves) {
   set_time_limit(2m)
-  mirages = [set_puzzle(1), set_puzzle(2)]
-  var book = Journal {}, plain = [PlainSurvey {}, PlainSurvey {}]
+  puzzles = [set_puzzle(1), set_puzzle(2)]
+  var journal = Journal {}, plain = [PlainSurvey {}, PlainSurvey {}]
   for (number, move) in moves {
-    mirage = mirages[number - 1]
+    puzzle = puzzles[number - 1]
     match move {
-      :look(eye) => book.open(number).look(eye)
-      :send_pole(distance) => book.open(number).send_pole(distance)
-      :warm_sand => book.open(number).move_layer(0, 4.0, 20.0)
-      :answer(distance) => book.open(number).answer(mirage, Placed { ..mirage.truth, distance })
-      :reload => book = json.decode<Journal>(json.encode(book))
+      :look(eye) => journal.open(number).look(eye)
+      :send_pole(distance) => journal.open(number).send_pole(distance)
+      :warm_sand => journal.open(number).move_layer(0, 4.0, 20.0)
+      :answer(distance) => journal.open(number).answer(puzzle, Placed { ..puzzle.truth, distance })
+      :reload => journal = json.decode<Journal>(json.encode(journal))
     }
 
     plain[number - 1].play(move)
     for i, expected in plain {
-      notes = book.survey_of(i + 1)
-      expect notes.looks == expected.looks and notes.pole == expected.pole
-      expect notes.model.layers[0].warmth == expected.sand
-      expect notes.verdict?.guess.distance == expected.said
+      survey = journal.survey_of(i + 1)
+      expect survey.looks == expected.looks and survey.pole == expected.pole
+      expect survey.model.layers[0].warmth == expected.sand
+      expect survey.verdict?.guess.distance == expected.said
     }
   }
 }

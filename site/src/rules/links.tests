@@ -11,7 +11,7 @@ test "each recorded code means the challenge that it always has" {
   lines = record.lines()
   expect lines.size == 100
   for line in lines {
-    made = Code { text: line.cut(' ').0 }.design() else panic("it's no longer a code")
-    expect recorded_line(code_of(made).text, set_challenge(made)) == line
+    design = Code { text: line.cut(' ').0 }.design() else panic("it's no longer a code")
+    expect recorded_line(code_of(design).text, set_challenge(design)) == line
   }
 }

@@ -11,25 +11,27 @@ pub data Logbook { surveys: Map<Code, Survey> = Map(), trials: Map<Code, Trial> 
 
 Logbook is Json
 
-fn blank_survey(made: Design) -> Survey { Survey(made.sky().blank_air()) }
+fn blank_survey(design: Design) -> Survey { Survey(design.weather().blank_air()) }
 
-pub fn Logbook.survey_of(self, made: Design) -> Survey {
-  @surveys.get(code_of(made)) else blank_survey(made)
+pub fn Logbook.survey_of(self, design: Design) -> Survey {
+  @surveys.get(code_of(design)) else blank_survey(design)
 }
 
 // The survey to write a move in.
-pub fn Logbook.open(edit self, made: Design) -> edit Survey {
-  @surveys.get_or_insert(code_of(made), blank_survey(made))
+pub fn Logbook.open(edit self, design: Design) -> edit Survey {
+  @surveys.get_or_insert(code_of(design), blank_survey(design))
 }
 
-pub fn Logbook.trial_of(self, made: Design) -> Trial { @trials.get(code_of(made)) else Trial {} }
+pub fn Logbook.trial_of(self, design: Design) -> Trial {
+  @trials.get(code_of(design)) else Trial {}
+}
 
-pub fn Logbook.keep_trial(edit self, made: Design, trial: Trial) {
+pub fn Logbook.keep_trial(edit self, design: Design, trial: Trial) {
   // Trying something out changes no survey, and no other challenge's trial.
   claim identical(@surveys, old @surveys)
   claim every code: Code {
-    @trials.get(code) == if code == code_of(made) { some(trial) } else { old @trials.get(code) }
+    @trials.get(code) == if code == code_of(design) { some(trial) } else { old @trials.get(code) }
   }
 
-  @trials[code_of(made)] = trial
+  @trials[code_of(design)] = trial
 }

@@ -16,11 +16,11 @@ fn up_the_mast(air: Air, truth: Placed) -> Text {
   every_eye.map(eye => "{letter(kind_seen(air, eye, truth))}").join("")
 }
 
-fn in_design(made: Design) -> Text { up_the_mast(made.air, made.truth) }
+fn in_design(design: Design) -> Text { up_the_mast(design.air, design.truth) }
 
 fn in_mirage(number: Int) -> Text {
-  mirage = set_puzzle(number)
-  up_the_mast(mirage.air, mirage.truth)
+  puzzle = set_puzzle(number)
+  up_the_mast(puzzle.air, puzzle.truth)
 }
 
 expect in_design(pagoda_design()) == "IIIIIIIIIIIIIIII"
@@ -97,10 +97,10 @@ test "100 drawn scenes are named from every height as the plain version says" {
   set_time_limit(2m)
   var seen = Set<MirageKind>()
   for seed in 0..100 {
-    made = drawn_design(seed)
+    design = drawn_design(seed)
     for eye in every_eye {
-      kind = kind_seen(made.air, eye, made.truth)
-      expect (seed, eye, kind.title) == (seed, eye, plain_title(made.air, eye, made.truth))
+      kind = kind_seen(design.air, eye, design.truth)
+      expect (seed, eye, kind.title) == (seed, eye, plain_title(design.air, eye, design.truth))
       seen.add(kind)
     }
   }

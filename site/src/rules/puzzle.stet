@@ -49,8 +49,8 @@ pub proof fn limits_in_cells(air: Air, eye: Eye, truth: Placed, other: Placed) {
 
 // This is none if the puzzle wouldn't be fair.
 pub fn Puzzle.checked(air: Air, lineup: [Placed], truth: Placed) -> Puzzle? {
-  claim if result is some(fair) {
-    fair.air == air and fair.lineup == lineup and fair.truth == truth
+  claim if result is some(puzzle) {
+    puzzle.air == air and puzzle.lineup == lineup and puzzle.truth == truth
   }
 
   if not lineup.has(truth) { return none }

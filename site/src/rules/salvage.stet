@@ -84,20 +84,21 @@ fn read_entry<K: Json + Owned, T: Json + Owned>(raw: RawJson) -> Entry<K, T> {
 // A survey whose layers aren't those of its mirage's weather is damaged, or is another mirage's.
 fn read_survey(raw: RawJson) -> MirageEntry {
   entry = read_entry<MirageNumber, Survey>(raw)
-  (some(number), some(notes)) = (entry.name, entry.value) else return entry
-  if suits(notes, weather_of(number)) { entry } else { Entry { ..entry, value: none } }
+  (some(number), some(survey)) = (entry.name, entry.value) else return entry
+  if suits(survey, weather_of(number)) { entry } else { Entry { ..entry, value: none } }
 }
 
 // A code has its own check, so damage can't make it another challenge's.
 fn read_challenge(raw: RawJson) -> Entry<Code, Survey> {
   entry = read_entry<Code, Survey>(raw)
-  (some(code), some(notes)) = (entry.name, entry.value) else return entry
-  if code.design() is some(made) and suits(notes, made.sky()) { return entry }
+  (some(code), some(survey)) = (entry.name, entry.value) else return entry
+  if code.design() is some(design) and suits(survey, design.weather()) { return entry }
   Entry { ..entry, value: none }
 }
 
-fn suits(notes: Survey, sky: Weather) -> Bool {
-  notes.model.layers.map(layer => layer.kind) == sky.blank_air().layers.map(layer => layer.kind)
+fn suits(survey: Survey, weather: Weather) -> Bool {
+  survey.model.layers.map(layer => layer.kind)
+    == weather.blank_air().layers.map(layer => layer.kind)
 }
 
 // A damaged number can leave one mirage with two surveys, and then an answer shows whose it is.
@@ -108,9 +109,9 @@ fn likeliest_first(entries: [MirageEntry]) -> List<MirageEntry> {
 
 // Setting a puzzle is slow, so that's only done for a number that's disputed.
 fn doubt_about(entry: MirageEntry, entries: [MirageEntry]) -> Int {
-  (some(number), some(ruling)) = (entry.name, entry.value?.verdict) else return 1
+  (some(number), some(verdict)) = (entry.name, entry.value?.verdict) else return 1
   if entries.count(other => other.name == number) == 1 { return 1 }
-  if ruling.truth == set_puzzle(number).truth { 0 } else { 2 }
+  if verdict.truth == set_puzzle(number).truth { 0 } else { 2 }
 }
 
 // Gives what's kept under each name, and the name on each entry that's left out.

@@ -76,10 +76,10 @@ test "an entry that isn't a mirage's number and its survey is reported, and disp
 }
 
 fn played(number: MirageNumber, is_answered: Bool) -> Survey {
-  var notes = Survey(weather_of(number).blank_air())
-  notes.look(4 + number)
-  if is_answered { notes.answer(set_puzzle(number), set_puzzle(number).truth) }
-  notes
+  var survey = Survey(weather_of(number).blank_air())
+  survey.look(4 + number)
+  if is_answered { survey.answer(set_puzzle(number), set_puzzle(number).truth) }
+  survey
 }
 
 // Mirages 1 and 4 are both at noon.
@@ -88,8 +88,8 @@ test "a survey whose number became another's doesn't displace it, if either is a
   (is_own_answered, is_stray_answered) = each((true, true), (true, false), (false, true))
   (own, stray) = (played(4, is_own_answered), played(1, is_stray_answered))
   listed: List<Survey> = each([own, stray], [stray, own])
-  text = saved_text(listed.map(notes => "[4,{json.encode(notes)}]"), [])
-  expect_damaged(text, Journal { surveys: Map.of([own], notes => (4, notes)) }, :surveys([none]))
+  text = saved_text(listed.map(survey => "[4,{json.encode(survey)}]"), [])
+  expect_damaged(text, Journal { surveys: Map.of([own], survey => (4, survey)) }, :surveys([none]))
 }
 
 test "of two surveys that could be the same mirage's, the first is kept and the other reported" {
@@ -156,9 +156,9 @@ fn expect_damaged_logbook(text: Str, journal: Logbook, loss: Loss?) {
 }
 
 test "a sound logbook is read whole" {
-  book = each(Logbook {}, logbook_of([1, 0], [0, 1]))
-  expect salvage_logbook(json.encode(book)) == Salvage { journal: book, loss: none }
-  expect undamaged_logbook(json.encode(book)) == book
+  logbook = each(Logbook {}, logbook_of([1, 0], [0, 1]))
+  expect salvage_logbook(json.encode(logbook)) == Salvage { journal: logbook, loss: none }
+  expect undamaged_logbook(json.encode(logbook)) == logbook
 }
 
 // The first field is the code, and then there's no telling whose trial to forget.

@@ -29,22 +29,22 @@ pub fn set_puzzle(number: MirageNumber) -> Puzzle {
       footings.map(footing => Placed { ..size, landmark: Landmark { ..size.landmark, footing } })
     })
 
-    fair = Puzzle.checked(air, lineup, lineup[rng.below(lineup.size)]) else continue
-    if needs_no_luck(fair) { return fair }
+    puzzle = Puzzle.checked(air, lineup, lineup[rng.below(lineup.size)]) else continue
+    if needs_no_luck(puzzle) { return puzzle }
   }
 }
 
 // With only three looks to spend, a decoy that few heights give away would come down to luck.
-fn needs_no_luck(fair: Puzzle) -> Bool {
+fn needs_no_luck(puzzle: Puzzle) -> Bool {
   spread: List<Eye> = [16, 11, 6]
-  fair.lineup.filter(entry => entry != fair.truth).all(decoy => {
-    spread.any(eye => difference(fair.air, eye, fair.truth, decoy) >= least_for_unlike)
+  puzzle.lineup.filter(entry => entry != puzzle.truth).all(decoy => {
+    spread.any(eye => difference(puzzle.air, eye, puzzle.truth, decoy) >= least_for_unlike)
   })
 }
 
 fn between(edit rng: Rng, low: Int, high: Int) -> Int { low + rng.below(high - low + 1) }
 
-fn random_air(edit rng: Rng, sky: Weather) -> Air {
+fn random_air(edit rng: Rng, weather: Weather) -> Air {
   ground = Layer {
     kind: :ground,
     level: between(edit rng, 7, 13),
@@ -52,7 +52,7 @@ fn random_air(edit rng: Rng, sky: Weather) -> Air {
   }
 
   sign = if rng.float() < 0.5 { 1 } else { -1 }
-  above: List<Layer> = match sky {
+  above: List<Layer> = match weather {
     :noon => []
     :dusk => [random_aloft(edit rng, 16, 28, sign)]
     :dawn => [random_aloft(edit rng, 14, 20, sign), random_aloft(edit rng, 28, 34, -sign)]

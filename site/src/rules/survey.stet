@@ -81,52 +81,52 @@ pub fn Survey.move_layer(edit self, index: Int, meters: F64, degrees: F64) {
   @model.layers[index] = layer.moved_to(meters, degrees)
 }
 
-pub fn Survey.answer(edit self, mirage: Puzzle, guess: Placed) {
+pub fn Survey.answer(edit self, puzzle: Puzzle, guess: Placed) {
   // The first answer is final.
   claim if old @verdict is not none { identical(self, old self) }
-  claim if old @verdict is none { @verdict?.guess == guess and @verdict?.truth == mirage.truth }
-  claim if old @verdict is none { @verdict == judge(mirage, @model, guess) }
+  claim if old @verdict is none { @verdict?.guess == guess and @verdict?.truth == puzzle.truth }
+  claim if old @verdict is none { @verdict == judge(puzzle, @model, guess) }
   claim identical(self, Survey { ..old self, verdict: @verdict })
 
-  if not @is_over() { @verdict = judge(mirage, @model, guess) }
+  if not @is_over() { @verdict = judge(puzzle, @model, guess) }
 }
 
 // What the telescope shows from this height, or none if it's capped there.
-pub fn Survey.telescope(self, mirage: Puzzle, eye: Eye) -> Scene? {
+pub fn Survey.telescope(self, puzzle: Puzzle, eye: Eye) -> Scene? {
   claim (result is not none) == (@looks.has(eye) or @verdict is not none)
   claim if result is some(shown) {
-    shown.air == mirage.air and shown.subject == mirage.truth and shown.pole == @pole
+    shown.air == puzzle.air and shown.subject == puzzle.truth and shown.pole == @pole
   }
 
   if not @is_over() and not @looks.has(eye) { return none }
-  Scene { air: mirage.air, subject: mirage.truth, pole: @pole }
+  Scene { air: puzzle.air, subject: puzzle.truth, pole: @pole }
 }
 
 // What the player expects to see. After the answer, the lineup is tried out in the true air.
-pub fn Survey.prediction(self, mirage: Puzzle, guess: Placed?) -> Scene {
+pub fn Survey.prediction(self, puzzle: Puzzle, guess: Placed?) -> Scene {
   // Until the answer, nothing in it comes from the puzzle.
-  claim result.air == if @verdict is none { @model } else { mirage.air }
+  claim result.air == if @verdict is none { @model } else { puzzle.air }
   claim result.subject == guess and result.pole == @pole
 
-  Scene { air: if @is_over() { mirage.air } else { @model }, subject: guess, pole: @pole }
+  Scene { air: if @is_over() { puzzle.air } else { @model }, subject: guess, pole: @pole }
 }
 
 // How far the model misses the pole in the look from this height, in tenths of a meter.
-pub fn Survey.miss_from(self, mirage: Puzzle, eye: Eye) -> Int? {
+pub fn Survey.miss_from(self, puzzle: Puzzle, eye: Eye) -> Int? {
   // A miss is a clue to the true air, so it takes both the pole and a look.
   claim (result is not none) == (@pole is not none and @looks.has(eye))
   claim if result is some(tenths) and @pole is some(distance) {
-    tenths == average_miss(mirage.air, @model, [eye], distance)
+    tenths == average_miss(puzzle.air, @model, [eye], distance)
   }
 
   if not @looks.has(eye) { return none }
-  average_miss(mirage.air, @model, [eye], try @pole)
+  average_miss(puzzle.air, @model, [eye], try @pole)
 }
 
 // A challenge's air can hide the whole pole from a look, and then any model would miss by nothing.
-pub fn Survey.shows_stripes(self, mirage: Puzzle, eye: Eye) -> Bool {
+pub fn Survey.shows_stripes(self, puzzle: Puzzle, eye: Eye) -> Bool {
   claim if result { @pole is not none and @looks.has(eye) }
 
   distance = @pole else return false
-  @looks.has(eye) and not readings(mirage.air, F64(eye), distance).is_empty()
+  @looks.has(eye) and not readings(puzzle.air, F64(eye), distance).is_empty()
 }

@@ -13,17 +13,17 @@ pub data Verdict { guess: Placed, truth: Placed, air_miss: Int }
 
 Verdict is Json
 
-pub fn judge(mirage: Puzzle, model: Air, guess: Placed) -> Verdict {
-  claim result.names_landmark() == (guess.landmark == mirage.truth.landmark)
-  claim result.names_distance() == (guess.distance == mirage.truth.distance)
+pub fn judge(puzzle: Puzzle, model: Air, guess: Placed) -> Verdict {
+  claim result.names_landmark() == (guess.landmark == puzzle.truth.landmark)
+  claim result.names_distance() == (guess.distance == puzzle.truth.distance)
 
   // The air is tried from every height, on a pole at 4 km. The numbers are README.md's, and are
   // written out so that a changed constant is caught.
   claim result.air_miss
-    == average_miss(mirage.air, model, [1, 2, 3, 4, 5, 6, 7, 8, 9, 10, 11, 12, 13, 14, 15, 16], 8)
+    == average_miss(puzzle.air, model, [1, 2, 3, 4, 5, 6, 7, 8, 9, 10, 11, 12, 13, 14, 15, 16], 8)
 
-  air_miss = average_miss(mirage.air, model, every_eye, checking_distance)
-  Verdict { guess, truth: mirage.truth, air_miss }
+  air_miss = average_miss(puzzle.air, model, every_eye, checking_distance)
+  Verdict { guess, truth: puzzle.truth, air_miss }
 }
 
 pub fn Verdict.names_landmark(self) -> Bool { @guess.landmark == @truth.landmark }

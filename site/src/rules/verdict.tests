@@ -3,9 +3,9 @@ import ./setter { set_puzzle }
 
 // The first mirage's air is 20 degrees warm and 11 half meters deep.
 fn judged_air(level: Int, warmth: Int) -> (Int, Bool) {
-  mirage = set_puzzle(1)
-  outcome = judge(mirage, Air { layers: [Layer { kind: :ground, level, warmth }] }, mirage.truth)
-  (outcome.air_miss, outcome.fits_air())
+  puzzle = set_puzzle(1)
+  verdict = judge(puzzle, Air { layers: [Layer { kind: :ground, level, warmth }] }, puzzle.truth)
+  (verdict.air_miss, verdict.fits_air())
 }
 
 // Each comment has the textbook's miss at 4 km. On a pole at 3 km, all but the last would earn it.

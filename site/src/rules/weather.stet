@@ -11,7 +11,7 @@ pub table Weather | title: Str | layers_aloft: Int | forecast: Str {
 }
 
 // A challenge's layers may be of any warmth, so its forecast only counts them.
-pub table challenge_forecast(sky: Weather) -> Str {
+pub table challenge_forecast(weather: Weather) -> Str {
   :noon => "There is one layer."
   :dusk => "There are two layers."
   :dawn => "There are three layers."

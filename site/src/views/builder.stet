@@ -9,8 +9,8 @@ import ./sharing { Sharing }
 
 pub view Builder() {
   var is_sharing = false
-  made = workshop.made
-  landmark = made.truth.landmark
+  design = workshop.design
+  landmark = design.truth.landmark
 
   <section class="panel naming" aria-labelledby="build-title">
     <header><h2 id="build-title">"Build what's there"</h2></header>
@@ -19,14 +19,14 @@ pub view Builder() {
       <select
         aria-label="Tower"
         value={landmark.tower}
-        on.change={workshop.redesign(workshop.made.with_tower(value))}
+        on.change={workshop.redesign(workshop.design.with_tower(value))}
       >
         for tower in Tower.all { <option value={tower.name}>{tower.title}</option> }
       </select>
       <select
         aria-label="Footing"
         value={landmark.footing}
-        on.change={workshop.redesign(workshop.made.with_footing(value))}
+        on.change={workshop.redesign(workshop.design.with_footing(value))}
       >
         for footing in Footing.all { <option value={footing.name}>{footing.phrase}</option> }
       </select>
@@ -39,14 +39,14 @@ pub view Builder() {
         min={shortest}
         max={tallest}
         setting={landmark.height}
-        on.slide={workshop.redesign(workshop.made.with_height(value))}
+        on.slide={workshop.redesign(workshop.design.with_height(value))}
       />
       <span class="figure">"{landmark.height} m"</span>
     </label>
     <DistanceSlider
       label="How far"
-      distance={made.truth.distance}
-      on.slide={workshop.redesign(workshop.made.with_distance(value))}
+      distance={design.truth.distance}
+      on.slide={workshop.redesign(workshop.design.with_distance(value))}
     />
     <button class="primary" on.click={@is_sharing = true}>"Set as a challenge"</button>
   </section>

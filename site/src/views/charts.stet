@@ -17,17 +17,17 @@ pub view Charts() {
       <h2 id="fit-title">"Fit the air"</h2>
       <p class="muted forecast">
         if game.place is :challenge(_) {
-          {challenge_forecast(game.sky)}
+          {challenge_forecast(game.weather)}
         } else {
-          "{game.sky.title}. {game.sky.forecast}"
+          "{game.weather.title}. {game.weather.forecast}"
         }
       </p>
     </header>
     <div class="charts">
-      <SideView shown={game.prediction} looks={game.notes.looks} pole_site={game.trial.pole_site}/>
+      <SideView shown={game.prediction} looks={game.survey.looks} pole_site={game.trial.pole_site}/>
       <Profile
         air={game.prediction.air}
-        attempt={if game.notes.is_over() { game.notes.model } else { none }}
+        attempt={if game.survey.is_over() { game.survey.model } else { none }}
         on.move={game.move_layer(value.index, value.meters, value.degrees)}
       />
     </div>
@@ -41,13 +41,9 @@ pub view WorkshopCharts() {
       <p class="muted">"Drag the lettered layers, or use their sliders."</p>
     </header>
     <div class="charts">
-      <SideView
-        shown={workshop.settings.scene()}
-        looks={[]}
-        pole_site={workshop.settings.pole_site}
-      />
+      <SideView shown={workshop.bench.scene()} looks={[]} pole_site={workshop.bench.pole_site}/>
       <Profile
-        air={workshop.made.air}
+        air={workshop.design.air}
         on.move={workshop.move_layer(value.index, value.meters, value.degrees)}
       />
     </div>
@@ -59,8 +55,8 @@ view SideView(shown: Scene, looks: [Eye], pole_site: Distance) {
   live chart = side_view.side_plot(@extent)
 
   // The pole can only be read while the telescope is open.
-  live seen = if game.telescope is some(desert) and desert.pole is some(distance) {
-    band_middles(readings(desert.air, game.eye_height, distance))
+  live seen = if game.telescope is some(scene) and scene.pole is some(distance) {
+    band_middles(readings(scene.air, game.eye_height, distance))
   } else {
     []
   }

@@ -11,8 +11,8 @@ import ./controls { DistanceSlider, LayerMove, Slider }
 
 pub view Kit() {
   <section class="panel kit" aria-label="Field kit" tabindex="-1">
-    if game.notes.pole is some(distance) { <Misses distance={distance}/> } else { <PoleOrder/> }
-    for i, layer in game.notes.model.layers key i {
+    if game.survey.pole is some(distance) { <Misses distance={distance}/> } else { <PoleOrder/> }
+    for i, layer in game.survey.model.layers key i {
       <LayerSliders
         index={i}
         layer={layer}
@@ -30,18 +30,18 @@ pub view WorkshopKit() {
     <header>
       <h3>"Weather"</h3>
       <div class="segmented" role="group" aria-label="Weather">
-        for sky in Weather.all {
+        for weather in Weather.all {
           <button
             class="small"
-            aria-pressed={sky == game.sky}
-            on.click={workshop.redesign(workshop.made.with_sky(sky))}
+            aria-pressed={weather == game.weather}
+            on.click={workshop.redesign(workshop.design.with_weather(weather))}
           >
-            {sky.title}
+            {weather.title}
           </button>
         }
       </div>
     </header>
-    for i, layer in workshop.made.air.layers key i {
+    for i, layer in workshop.design.air.layers key i {
       <LayerSliders
         index={i}
         layer={layer}
@@ -51,12 +51,12 @@ pub view WorkshopKit() {
     <header class="ruled">
       <h3>"Striped pole"</h3>
       <button class="small" on.click={workshop.send_or_fetch_pole()}>
-        if workshop.settings.is_pole_out { "Take the pole in" } else { "Send the pole" }
+        if workshop.bench.is_pole_out { "Take the pole in" } else { "Send the pole" }
       </button>
     </header>
     <DistanceSlider
       label="Pole at"
-      distance={workshop.settings.pole_site}
+      distance={workshop.bench.pole_site}
       on.slide={workshop.move_pole(value)}
     />
   </section>
@@ -84,9 +84,9 @@ view Misses(distance: Distance) {
   </header>
   <p class="muted">"Bend each ray onto the stripe of its own color. On average, yours miss by:"</p>
   <ul class="misses">
-    for eye in game.notes.looks.sorted() {
-      miss = game.notes.miss_from(game.mirage, eye) else continue
-      is_measured = game.notes.shows_stripes(game.mirage, eye)
+    for eye in game.survey.looks.sorted() {
+      miss = game.survey.miss_from(game.puzzle, eye) else continue
+      is_measured = game.survey.shows_stripes(game.puzzle, eye)
       has_tick = is_measured and earns_tick(miss, distance)
       <li class.good={has_tick}>
         <small>"from {eye} m "</small>

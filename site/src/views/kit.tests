@@ -92,9 +92,9 @@ test "a look that shows none of the pole gets no miss and no tick" {
   }
 
   landmark = Landmark { tower: :pagoda, footing: :tortoise, height: 27 }
-  made = Design { air, truth: Placed { landmark, distance: 10 } }
+  design = Design { air, truth: Placed { landmark, distance: 10 } }
   expect textbook.bands(air, 1, 6.0) == [] and textbook.bands(air, 2, 6.0) != []
-  tab = open_tab("/?challenge={code_of(made).text}")
+  tab = open_tab("/?challenge={code_of(design).text}")
   tab.type("Pole at", "12")
   tab.click("Send the pole")
   look_from(tab, 1)

@@ -6,12 +6,12 @@ import ../rules/likeness { difference }
 import ./controls { DistanceSlider }
 
 pub view Lineup() {
-  live tallest = game.mirage.lineup.map(entry => entry.landmark.height).max() else 1
+  live tallest = game.puzzle.lineup.map(entry => entry.landmark.height).max() else 1
 
   <section class="panel naming" aria-labelledby="name-title">
     <header><h2 id="name-title">"Name what's there"</h2></header>
     <div class="lineup" role="group" aria-label="The lineup">
-      for i, entry in game.mirage.lineup key i {
+      for i, entry in game.puzzle.lineup key i {
         <button
           class="plain suspect"
           aria-label={entry.landmark.description()}
@@ -21,7 +21,7 @@ pub view Lineup() {
           <Portrait subject={entry.landmark} frame={@tallest}/>
           <span>{entry.landmark.footing.phrase}</span>
           <b>"{entry.landmark.height} m"</b>
-          if game.notes.verdict?.truth == entry { <mark>"True"</mark> }
+          if game.survey.verdict?.truth == entry { <mark>"True"</mark> }
         </button>
       }
     </div>
@@ -30,7 +30,7 @@ pub view Lineup() {
       distance={game.trial.distance}
       on.slide={game.move_guess(value)}
     />
-    if game.notes.is_over() { <Likeness/> } else { <AnswerButton/> }
+    if game.survey.is_over() { <Likeness/> } else { <AnswerButton/> }
   </section>
 }
 
@@ -55,7 +55,7 @@ view AnswerButton() {
 view Likeness() {
   <p class="likeness">
     if game.guess is some(placed) {
-      percent = 100 - difference(game.mirage.air, game.eye, game.mirage.truth, placed)
+      percent = 100 - difference(game.puzzle.air, game.eye, game.puzzle.truth, placed)
       "From {game.eye} m, this looks " <strong>"{percent}%"</strong> " like the truth."
     } else {
       "Pick a decoy to see what gives it away."

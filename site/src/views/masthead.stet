@@ -17,7 +17,7 @@ pub view Masthead() {
         <Weathers current={number}/>
       } else {
         if game.place is :challenge(_) { <span class="serial">"A challenge"</span> }
-        <a href="?mirage={game.book.latest}">"Mirages"</a>
+        <a href="?mirage={game.journal.latest}">"Mirages"</a>
       }
       // A link here would undo the maker's work, and be a second step for Back.
       if workshop.is_open {
@@ -25,7 +25,7 @@ pub view Masthead() {
       } else {
         <a href="?workshop">"Workshop"</a>
       }
-      <span class="tally">"★ {game.book.stars()}"</span>
+      <span class="tally">"★ {game.journal.stars()}"</span>
       <button class="small" on.click={@is_guide_open = true}>"How to play"</button>
     </nav>
   </header>
@@ -34,10 +34,14 @@ pub view Masthead() {
 
 view Weathers(current: MirageNumber) {
   <span class="serial">"No. {current}"</span>
-  for sky in Weather.all {
-    number = if sky == game.sky { current } else { game.book.first_unanswered(sky) else continue }
-    <a href="?mirage={number}" aria-current={if sky == game.sky { "page" }}>
-      {sky.title}
+  for weather in Weather.all {
+    number = if weather == game.weather {
+      current
+    } else {
+      game.journal.first_unanswered(weather) else continue
+    }
+    <a href="?mirage={number}" aria-current={if weather == game.weather { "page" }}>
+      {weather.title}
     </a>
   }
 }

@@ -14,39 +14,39 @@ table headline(stars: Int) -> Str {
   else => "The desert wins this one"
 }
 
-pub view Outcome(ruling: Verdict) {
+pub view Outcome(verdict: Verdict) {
   <section id="outcome" class="panel outcome" aria-label="The verdict" tabindex="-1">
     <header>
-      <h3>{headline(ruling.stars())}</h3>
-      if game.place is :mirage(current) and game.book.next_after(current) is some(number) {
+      <h3>{headline(verdict.stars())}</h3>
+      if game.place is :mirage(current) and game.journal.next_after(current) is some(number) {
         <a class="button primary small" href="?mirage={number}">"Next mirage"</a>
       }
     </header>
     <ul class="stars">
-      <Star is_earned={ruling.names_landmark()} fact={ruling.truth.landmark.description()}>
-        if ruling.names_landmark() {
+      <Star is_earned={verdict.names_landmark()} fact={verdict.truth.landmark.description()}>
+        if verdict.names_landmark() {
           "You named it."
         } else {
-          "You said {ruling.guess.landmark.footing.phrase}, {ruling.guess.landmark.height} m tall."
+          "You said {verdict.guess.landmark.footing.phrase}, {verdict.guess.landmark.height} m tall."
         }
       </Star>
-      <Star is_earned={ruling.names_distance()} fact="{in_km(ruling.truth.distance)} away">
-        "You said {in_km(ruling.guess.distance)}."
+      <Star is_earned={verdict.names_distance()} fact="{in_km(verdict.truth.distance)} away">
+        "You said {in_km(verdict.guess.distance)}."
       </Star>
-      <Star is_earned={ruling.fits_air()} fact="Your air misses by {in_meters(ruling.air_miss)}">
+      <Star is_earned={verdict.fits_air()} fact="Your air misses by {in_meters(verdict.air_miss)}">
         "That's over all eye heights, at {in_km(checking_distance)}. "
         "Up to {in_meters(good_miss)} earns the star."
       </Star>
     </ul>
     <ul class="true-air" aria-label="The true air">
-      for i, layer in game.mirage.air.layers key i {
+      for i, layer in game.puzzle.air.layers key i {
         place = if layer.kind == :ground { "deep" } else { "up" }
         <li>
           "Layer {layer_letter(i)} was {layer.warmth_text()} and {layer.level_text()} {place}."
         </li>
       }
     </ul>
-    if Design.checked(game.mirage.air, game.mirage.truth) is some(design) {
+    if Design.checked(game.puzzle.air, game.puzzle.truth) is some(design) {
       <a class="button small" href={Bench { design }.address()}>"Open in the workshop"</a>
     }
   </section>

@@ -14,8 +14,8 @@ table explanation(why: Refusal) -> Str {
 }
 
 pub view Sharing(on.close) {
-  live objection = objection_to(workshop.made)
-  truth = workshop.made.truth
+  live objection = objection_to(workshop.design)
+  truth = workshop.design.truth
 
   <dialog.Dialog class="sharing" aria-labelledby="sharing-title" on.close={on.close()}>
     <h2 id="sharing-title">
@@ -35,7 +35,7 @@ view Advice(objection: Objection) {
   <p class="reason">{explanation(objection.why)}</p>
   if objection.offer is some(height) {
     <p>"The nearest height that would do is {height} m."</p>
-    <button class="primary" on.click={workshop.redesign(workshop.made.with_height(height))}>
+    <button class="primary" on.click={workshop.redesign(workshop.design.with_height(height))}>
       "Make it {height} m tall"
     </button>
   } else {
@@ -45,7 +45,7 @@ view Advice(objection: Objection) {
 
 view Link(on.leave) {
   var status = ""
-  live code = code_of(workshop.made).text
+  live code = code_of(workshop.design).text
   live link = "{window.origin}{router.url.cut('?').0}?challenge={@code}"
 
   action copy_link() {

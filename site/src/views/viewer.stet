@@ -14,12 +14,12 @@ import ./marks { Marks }
 var is_tracing = true
 
 pub view Viewer() {
-  live is_first_sight = game.notes.looks == [game.eye] and not game.notes.is_over()
+  live is_first_sight = game.survey.looks == [game.eye] and not game.survey.is_over()
 
   <section class="panel viewer" aria-labelledby="look-title">
     <header>
       <h2 id="look-title">"Raise your eye"</h2>
-      if game.notes.is_over() { <Ride>"Looks are free now"</Ride> } else { <Looks/> }
+      if game.survey.is_over() { <Ride>"Looks are free now"</Ride> } else { <Looks/> }
     </header>
     <div class="instrument">
       <Mast/>
@@ -28,7 +28,7 @@ pub view Viewer() {
         if @is_first_sight { <p class="nudge">"◂ Drag up to climb the mast"</p> }
       </Telescope>
       // The telescope has the whole width until there's something to compare it with.
-      if game.guess is not none or game.notes.pole is not none { <Prediction/> }
+      if game.guess is not none or game.survey.pole is not none { <Prediction/> }
     </div>
   </section>
 }
@@ -44,8 +44,8 @@ pub view WorkshopViewer() {
       <Telescope/>
       <SecondEyepiece
         label="The same scene with no layers"
-        desert={workshop.settings.scene_without_layers()}
-        style={:companion(game.sky)}
+        scene={workshop.bench.scene_without_layers()}
+        style={:companion(game.weather)}
       >
         <figcaption>"With no layers"</figcaption>
       </SecondEyepiece>
@@ -55,7 +55,7 @@ pub view WorkshopViewer() {
 
 view Looks() {
   <div class="looks" role="group" aria-label="Your looks">
-    for height in game.notes.looks.sorted() {
+    for height in game.survey.looks.sorted() {
       <button
         class="small"
         aria-label="Return to {height} m"
@@ -65,7 +65,7 @@ view Looks() {
         "{height} m"
       </button>
     }
-    <span>"{game.notes.looks_left().with_noun("look", "looks")} left"</span>
+    <span>"{game.survey.looks_left().with_noun("look", "looks")} left"</span>
   </div>
 }
 
@@ -108,10 +108,11 @@ view Telescope(children: view()) {
   live extent = affordable(@measured, game.is_riding)
 
   task paint {
-    restart on @extent, game.telescope, game.eye_height, game.sky
+    restart on @extent, game.telescope, game.eye_height, game.weather
 
     pen = fresh_pen("telescope", @extent) else return
-    picture = expose(game.telescope else return, game.eye_height, :photograph(game.sky), @extent)
+    picture =
+      expose(game.telescope else return, game.eye_height, :photograph(game.weather), @extent)
     paint_still(pen, picture, @extent)
     while not Window.matches_media("(prefers-reduced-motion: reduce)") {
       now = await Window.next_frame()
@@ -126,7 +127,7 @@ view Telescope(children: view()) {
       extent={edit @measured}
     />
     children()
-    if game.kind is some(kind) { <p class="kind">{kind.title}</p> }
+    if game.mirage_kind is some(kind) { <p class="kind">{kind.title}</p> }
     <figcaption>"Telescope"</figcaption>
   </figure>
 }
@@ -147,15 +148,15 @@ view Tracing() {
   <FittedCanvas id="tracing" aria-label="The outline of your prediction" extent={edit @measured}/>
 }
 
-view SecondEyepiece(label: Str, desert: Scene, style: Style, children: view()) {
+view SecondEyepiece(label: Str, scene: Scene, style: Style, children: view()) {
   var measured = Extent {}
   live extent = affordable(@measured, game.is_riding)
 
   task paint {
-    restart on @extent, desert, style, game.eye_height
+    restart on @extent, scene, style, game.eye_height
 
     pen = fresh_pen("prediction", @extent) else return
-    paint_still(pen, expose(desert, game.eye_height, style, @extent), @extent)
+    paint_still(pen, expose(scene, game.eye_height, style, @extent), @extent)
   }
 
   <figure class="eyepiece predicted">
@@ -165,11 +166,7 @@ view SecondEyepiece(label: Str, desert: Scene, style: Style, children: view()) {
 }
 
 view Prediction() {
-  <SecondEyepiece
-    label="The view that your model predicts"
-    desert={game.prediction}
-    style={:sketch}
-  >
+  <SecondEyepiece label="The view that your model predicts" scene={game.prediction} style={:sketch}>
     if game.guess is none {
       <p class="prompt">"Pick one from the lineup to see how it would look through your air."</p>
     } else {
@@ -178,14 +175,14 @@ view Prediction() {
       </label>
     }
     <figcaption>
-      if game.notes.is_over() { "Through the true air" } else { "Through your air" }
+      if game.survey.is_over() { "Through the true air" } else { "Through your air" }
     </figcaption>
   </SecondEyepiece>
 }
 
 view LensCap() {
   <div class="lens-cap">
-    if game.notes.looks_left() > 0 {
+    if game.survey.looks_left() > 0 {
       <p>"You haven't looked from this height."</p>
       <button
         class="primary"
