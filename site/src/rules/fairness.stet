@@ -1,5 +1,5 @@
-// What makes a challenge fair, with README.md's numbers. None of this is run: it's what the search
-// in challenge.stet is proved against.
+// What makes a challenge fair, with README.md's numbers. None of this is run: it's what
+// challenge.stet, search.stet and offer.stet are proved against.
 import ./air { Air }
 import ./challenge { Refusal }
 import ./design { Design, Height }

@@ -62,14 +62,15 @@ pub fn Puzzle.checked(air: Air, lineup: [Placed], truth: Placed) -> Puzzle? {
       invariant distance <= entry.distance or entry == truth or differs_somewhere(air, truth, entry)
 
       answer = Placed { ..entry, distance }
-      if answer != truth and not can_tell_apart(air, truth, answer) { return none }
+      if answer != truth and not differs_somewhere_afresh(air, truth, answer) { return none }
     }
   }
 
   Puzzle { air, lineup, truth }
 }
 
-fn can_tell_apart(air: Air, truth: Placed, other: Placed) -> Bool {
+// This traces every ray again, and shares no album with the search that it checks.
+fn differs_somewhere_afresh(air: Air, truth: Placed, other: Placed) -> Bool {
   claim result == differs_somewhere(air, truth, other)
 
   // The highest look is the likeliest to settle it.

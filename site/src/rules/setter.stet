@@ -30,12 +30,12 @@ pub fn set_puzzle(number: MirageNumber) -> Puzzle {
     })
 
     puzzle = Puzzle.checked(air, lineup, lineup[rng.below(lineup.size)]) else continue
-    if needs_no_luck(puzzle) { return puzzle }
+    if is_every_decoy_given_away(puzzle) { return puzzle }
   }
 }
 
 // With only three looks to spend, a decoy that few heights give away would come down to luck.
-fn needs_no_luck(puzzle: Puzzle) -> Bool {
+fn is_every_decoy_given_away(puzzle: Puzzle) -> Bool {
   spread: List<Eye> = [16, 11, 6]
   puzzle.lineup.filter(entry => entry != puzzle.truth).all(decoy => {
     spread.any(eye => difference(puzzle.air, eye, puzzle.truth, decoy) >= least_for_unlike)

@@ -2,9 +2,10 @@
 import browser
 import router
 import widgets/dialog
-import ../rules/challenge { Objection, Refusal, objection_to }
+import ../rules/challenge { Refusal }
 import ../rules/code { code_of }
 import ../rules/light { in_km }
+import ../rules/offer { Objection, objection_to }
 import ../workshop
 
 table explanation(why: Refusal) -> Str {
