@@ -8,6 +8,7 @@
   --panel: #1b1e2e;
   --edge: #32374f;
   --amber: #f0ae55;
+  --cream: #f8dcae;
   --faint: #a9aec6;
   accent-color: var(--amber);
 }
@@ -60,7 +61,7 @@ main {
 .naming { grid-area: 1 / 2; }
 
 .bad-link { grid-column: 1 / -1; gap: 1rem; max-width: 32rem; margin: 3rem auto; padding: 1.5rem; }
-.bad-link h3 { margin: 0; font: 500 1.3rem var(--font-heading); color: #f8dcae; }
+.bad-link h3 { margin: 0; font: 500 1.3rem var(--font-heading); color: var(--cream); }
 
 canvas { position: absolute; width: 100%; height: 100%; }
 canvas.grabbable { cursor: grab; }

@@ -2,6 +2,7 @@
 import browser
 import math { tau }
 import ../rules/air { Air }
+import ../rules/grip { rim_width }
 import ../rules/shapes { Point }
 import ./surface { Extent, stroke_line }
 
@@ -60,7 +61,7 @@ pub fn paint_dot(pen: CanvasRenderingContext2D, at: Point, radius: F64, color: S
   pen.begin_path()
   pen.arc(at.0, at.1, radius, 0, tau)
   pen.stroke_style = "#11131f"
-  pen.line_width = 2
+  pen.line_width = 2.0 * rim_width  // The face covers the line's inner half.
   pen.stroke()
   pen.fill_style = color
   pen.fill()

@@ -33,7 +33,7 @@ pub fn paint_handles(pen: CanvasRenderingContext2D, chart: Plot, air: Air) {
       stroke_line(pen, [(left, handle.1), handle, (handle.0, bottom)], amber, dashes: [2.0, 3.0])
     }
 
-    paint_dot(pen, handle, F64(face_radius) / 100.0, amber)
+    paint_dot(pen, handle, face_radius, amber)
     paint_label(pen, handle, layer_letter(i), color: "#11131f")
   }
 }

@@ -3,7 +3,7 @@ import browser
 import ../rules/air { Air }
 import ../rules/fit { Reading }
 import ../rules/landmark { Placed }
-import ../rules/light { Distance, Eye, Ray, follow, highest_eye, km, steps_per_km }
+import ../rules/light { Distance, Eye, Ray, follow, highest_eye, km, steps_per_km, steps_to }
 import ../rules/pole { Stripe, pole_height, stripe_height }
 import ../rules/scene { row_angles }
 import ../rules/shapes { Point }
@@ -89,7 +89,7 @@ pub fn paint_readings(
 ) {
   for reading in seen {
     var path = path_of(chart, follow(air, eye_height, reading.angle))
-    path.truncate(distance * steps_per_km / 2 + 1)
+    path.truncate(steps_to(distance) + 1)
     stroke_line(pen, path, reading.stripe.color, width: 1.75)
     if path.last() is some(end) { paint_dot(pen, end, 3.5, reading.stripe.color) }
   }

@@ -27,7 +27,11 @@ pub fn Layer.checked(kind: LayerKind, level: Int, warmth: Int) -> Layer? {
   Layer { kind, level, warmth }
 }
 
-pub fn Layer.meters(self) -> F64 { F64(@level) / 2.0 }
+const levels_per_meter = 2.0
+
+pub fn level_in_meters(level: Int) -> F64 { F64(level) / levels_per_meter }
+
+pub fn Layer.meters(self) -> F64 { level_in_meters(@level) }
 
 pub fn Layer.level_text(self) -> Text { "{@meters().to_fixed(1)} m" }
 
@@ -42,7 +46,7 @@ pub fn Layer.moved_to(self, meters: F64, degrees: F64) -> Layer {
 
   Layer {
     kind: @kind,
-    level: (meters * 2.0).round().to_int_clamped(@kind.lowest, @kind.highest),
+    level: (meters * levels_per_meter).round().to_int_clamped(@kind.lowest, @kind.highest),
     warmth: degrees.round().to_int_clamped(@kind.coolest, @kind.warmest),
   }
 }

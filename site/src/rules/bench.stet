@@ -4,6 +4,7 @@ import ./design { Design, Height }
 import ./footings { Footing }
 import ./landmark { Landmark, Placed }
 import ./light { Distance, Eye, first_eye, km }
+import ./pole { first_pole_site }
 import ./scene { Scene }
 import ./towers { Tower }
 
@@ -11,7 +12,7 @@ import ./towers { Tower }
 pub data Bench {
   design: Design,
   eye: Eye = first_eye,
-  pole_site: Distance = 8,
+  pole_site: Distance = first_pole_site,
   is_pole_out: Bool = false,
 }
 

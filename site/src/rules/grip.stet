@@ -1,11 +1,18 @@
 // Which of a chart's handles a press takes hold of.
 
-// These are in hundredths of a CSS pixel. A handle hides what's under its face and its dark rim.
-pub const face_radius = 1000
-const rim_radius = face_radius + 100
-const grab_radius = 2400
+// These are in CSS pixels. A handle hides what's under its face and its dark rim, and is painted
+// from the same two numbers.
+pub const face_radius = 10.0
+pub const rim_width = 1.0
 
-// `gaps` has how far each handle's middle is from the press, in the order that they're painted.
+const rim_radius = hundredths(face_radius + rim_width)
+const grab_radius = hundredths(24.0)
+
+// The choice is made in whole hundredths of a pixel, so that a tie is exact.
+pub fn hundredths(pixels: F64) -> Int { (100.0 * pixels).round().to_int_clamped() }
+
+// `gaps` has how many hundredths each handle's middle is from the press, in the order that they're
+// painted.
 pub fn handle_taken(gaps: [Int]) -> Int? {
   claim (result is none) == (every gap in gaps { gap > grab_radius })
   claim if result is some(taken) { 0 <= taken < gaps.size and gaps[taken] <= grab_radius }

@@ -50,7 +50,10 @@ pub fn follow(air: Air, eye_height: F64, angle: F64) -> Ray {
   Ray { heights }
 }
 
+// How many steps a ray takes to get that far.
+pub fn steps_to(distance: Distance) -> Int { distance * steps_per_km / 2 }
+
 // This is none if the ray has met the sand by then.
-pub fn Ray.height_at(self, distance: Distance) -> F64? { @heights.get(distance * steps_per_km / 2) }
+pub fn Ray.height_at(self, distance: Distance) -> F64? { @heights.get(steps_to(distance)) }
 
 pub fn Ray.height_at_hills(self) -> F64? { @heights.get(hills_km * steps_per_km) }

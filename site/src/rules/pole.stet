@@ -1,8 +1,12 @@
 // The striped pole. Its stripes alternate between a color and white, and each color is used once,
 // so a color that's seen tells which part of the pole it is.
+import ./light { Distance }
 
 pub const pole_height = 30.0
 pub const stripe_height = 2.0
+
+// Where the pole would go until its slider is moved, in a round and in the workshop.
+pub const first_pole_site: Distance = 8
 
 // `bottom` is in meters.
 pub table Stripe | bottom: F64 | color: Literal {

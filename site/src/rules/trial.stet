@@ -2,9 +2,15 @@
 import json { Json }
 import ./landmark { Landmark, Placed }
 import ./light { Distance }
+import ./pole { first_pole_site }
 
 // `pole_site` is where the pole would go, until it has gone.
-pub data Trial { pick: Landmark? = none, distance: Distance = 12, pole_site: Distance = 8 }
+pub data Trial {
+  pick: Landmark? = none,
+  distance: Distance = 12,
+  pole_site: Distance = first_pole_site,
+}
+
 Trial is Json
 
 pub fn Trial.guess(self) -> Placed? {

@@ -3,7 +3,7 @@ import ../rules/design { shortest, tallest }
 import ../rules/footings { Footing }
 import ../rules/towers { Tower }
 import ../workshop
-import ./controls { DistanceSlider, Slider }
+import ./controls { DistanceSlider, SliderRow }
 import ./lineup { Portrait }
 import ./sharing { Sharing }
 
@@ -31,18 +31,14 @@ pub view Builder() {
         for footing in Footing.all { <option value={footing.name}>{footing.phrase}</option> }
       </select>
     </div>
-    <label class="slider">
-      <span>"How tall"</span>
-      <Slider
-        label="How tall"
-        reading="{landmark.height} m"
-        min={shortest}
-        max={tallest}
-        setting={landmark.height}
-        on.slide={workshop.redesign(workshop.design.with_height(value))}
-      />
-      <span class="figure">"{landmark.height} m"</span>
-    </label>
+    <SliderRow
+      label="How tall"
+      reading="{landmark.height} m"
+      min={shortest}
+      max={tallest}
+      setting={landmark.height}
+      on.slide={workshop.redesign(workshop.design.with_height(value))}
+    />
     <DistanceSlider
       label="How far"
       distance={design.truth.distance}

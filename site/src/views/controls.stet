@@ -1,7 +1,7 @@
 // Controls that more than one panel uses.
 import browser
 import ../paint/surface { Extent, extent_of }
-import ../rules/grip { handle_taken }
+import ../rules/grip { handle_taken, hundredths }
 import ../rules/light { Distance, farthest, in_km, nearest }
 import ../rules/shapes { Point }
 
@@ -52,19 +52,31 @@ pub view Slider(label: Str, reading: Str, min: Int, max: Int, setting: Int, on.s
   />
 }
 
-pub view DistanceSlider(label: Str, distance: Distance, on.slide: Distance) {
+// A slider on a row of its own, between its label and its reading.
+pub view SliderRow(label: Str, reading: Str, min: Int, max: Int, setting: Int, on.slide: Int) {
   <label class="slider">
     <span>{label}</span>
     <Slider
       label={label}
-      reading={in_km(distance)}
-      min={nearest}
-      max={farthest}
-      setting={distance}
+      reading={reading}
+      min={min}
+      max={max}
+      setting={setting}
       on.slide={on.slide(value)}
     />
-    <span class="figure">{in_km(distance)}</span>
+    <span class="figure">{reading}</span>
   </label>
+}
+
+pub view DistanceSlider(label: Str, distance: Distance, on.slide: Distance) {
+  <SliderRow
+    label={label}
+    reading={in_km(distance)}
+    min={nearest}
+    max={farthest}
+    setting={distance}
+    on.slide={on.slide(value)}
+  />
 }
 
 // Where a slider or a drag would put one of the air's layers.
@@ -99,8 +111,7 @@ pub view HandledCanvas(
 
   fn grip_at(event: PointerEvent) -> Grip? {
     offsets = handles.map(((x, y)) => (x - event.x, y - event.y))
-    gaps = offsets.map(((x, y)) => (100.0 * x.hypot(y)).round().to_int_clamped())
-    handle = try handle_taken(gaps)
+    handle = try handle_taken(offsets.map(((x, y)) => hundredths(x.hypot(y))))
     Grip { pointer: event.id, handle, offset: offsets[handle] }
   }
 

@@ -1,5 +1,5 @@
 .guide { width: min(38rem, 100vw - 2rem); max-width: none; background: var(--panel); }
-h2, h3 { font-family: var(--font-heading); font-weight: 500; color: #f8dcae; outline: none; }
+h2, h3 { font-family: var(--font-heading); font-weight: 500; color: var(--cream); outline: none; }
 h2 { font-size: 1.5rem; }
 h3 { font-size: 1.2rem; }
 ol { display: grid; gap: 0.5rem; padding-left: 1.3rem; }

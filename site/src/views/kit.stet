@@ -1,7 +1,7 @@
 // The field kit, which has the pole, and sliders for each layer of the model.
 import ../game
 import ../paint/profile { layer_letter }
-import ../rules/air { Layer }
+import ../rules/air { Layer, level_in_meters }
 import ../rules/fit { earns_tick, in_meters, tick_limit }
 import ../rules/light { Distance, in_km }
 import ../rules/verdict { checking_distance }
@@ -126,7 +126,7 @@ view LayerSliders(index: Int, layer: Layer, on.move: LayerMove) {
         setting={layer.level}
         on.slide={on.move(LayerMove {
           index,
-          meters: F64(value) / 2.0,
+          meters: level_in_meters(value),
           degrees: F64(layer.warmth),
         })}
       />

@@ -7,7 +7,7 @@
 
 .masthead { justify-content: space-between; margin-bottom: 0.6rem; }
 hgroup { align-items: baseline; }
-h1 { font-size: 1.6rem; font-weight: 500; color: #f8dcae; }
+h1 { font-size: 1.6rem; font-weight: 500; color: var(--cream); }
 p, .serial { margin: 0; color: var(--faint); }
 nav { gap: 0.2rem; }
 .serial { margin-right: 0.4rem; }
@@ -16,7 +16,7 @@ nav { gap: 0.2rem; }
 a, [aria-current] { padding: 0.25rem 0.6rem; border-radius: 1rem; }
 a { color: white; text-decoration: none; }
 a:hover { background: var(--edge); }
-nav [aria-current] { background: #f8dcae; color: var(--night); }
+nav [aria-current] { background: var(--cream); color: var(--night); }
 
 /* On a phone the guide's button moves up beside the title, so that the links fit on one row.
    A touch screen gets larger text, so that's capped at what fits the longest number and tally. */

@@ -1,5 +1,5 @@
 .outcome { outline: none; }
-h3 { margin: 0; font: 500 1.2rem var(--font-heading); color: #f8dcae; }
+h3 { margin: 0; font: 500 1.2rem var(--font-heading); color: var(--cream); }
 ul { display: grid; margin: 0; padding: 0; list-style: none; }
 li { margin: 0; }
 
