@@ -3,11 +3,10 @@ import browser
 import ../rules/light { km }
 import ../rules/scene { Scene, half_field, row_angles }
 import ../rules/shapes { Point, slice }
-import ./plate { pole_margin, pole_width }
+import ./pole_strip { pole_room, widest_sway }
 import ./surface { Extent, stroke_line }
 
 const strip_rows = 3
-const widest_sway = 2.0  // The shimmer is two waves, of up to a CSS pixel each.
 
 pub fn paint_still(pen: CanvasRenderingContext2D, plate: OffscreenCanvas, extent: Extent) {
   pen.draw_image(plate, 0, 0, extent.width, extent.height)
@@ -25,8 +24,8 @@ pub fn paint_shimmering(
   pen.reset_transform()
   for row in 0..plate.height by strip_rows {
     depth = F64(row) / F64(plate.height)
-    wave = (depth * 95.0 + seconds * 3.1).sin() + (depth * 41.0 - seconds * 1.9).sin()
-    sway = wave * depth * depth * extent.density
+    wave = ((depth * 95.0 + seconds * 3.1).sin() + (depth * 41.0 - seconds * 1.9).sin()) / 2.0
+    sway = widest_sway * wave * depth * depth * extent.density
     pen.draw_image(plate, 0, row, plate.width, strip_rows, sway, row, plate.width, strip_rows)
   }
 
@@ -74,6 +73,5 @@ pub fn paint_outlines(pen: CanvasRenderingContext2D, outlines: [List<Point>]) {
 
 // Wipes the strip of a tracing that lies over the telescope's pole.
 pub fn uncover_pole(pen: CanvasRenderingContext2D, extent: Extent) {
-  strip = pole_margin + pole_width + widest_sway
-  pen.clear_rect(extent.width - strip, 0, strip, extent.height)
+  pen.clear_rect(extent.width - pole_room, 0, pole_room, extent.height)
 }

@@ -8,39 +8,35 @@ import ../rules/pole { pole_height, stripe_at }
 import ../rules/scene { Scene, Sightline, half_field, row_angles }
 import ../rules/shapes { Span, slice }
 import ../rules/weather { Weather }
+import ./pole_strip { Side, pole_left, pole_width }
 import ./scenery { backdrop, colors_of, css_color, mix }
 import ./surface { Extent }
 
-// These are in CSS pixels. The pole is drawn wider than life, so that its colors can be read.
-pub const pole_width = 10.0
-pub const pole_margin = 2.0
-
 type Plate { pen: OffscreenCanvasRenderingContext2D, extent: Extent, lines: List<Sightline> }
 
-// A photograph shows the real desert. A sketch shows a prediction, and leaves out the scenery. A
-// companion is a photograph that takes a sketch's place.
-pub type Style = photograph(Weather) | sketch | companion(Weather)
+// The real desert is shown against its scenery, and a prediction is sketched on paper.
+pub type Background = scenery(Weather) | paper
 
-pub fn expose(scene: Scene, eye_height: F64, style: Style, extent: Extent) -> OffscreenCanvas {
+pub data Shot { scene: Scene, background: Background, pole_side: Side }
+
+pub fn expose(shot: Shot, eye_height: F64, extent: Extent) -> OffscreenCanvas {
   canvas = OffscreenCanvas(extent.columns(), extent.rows())
   pen = canvas.get_context("2d") else return canvas
-  lines = row_angles(extent.rows()).map(angle => scene.sightline(eye_height, angle))
+  lines = row_angles(extent.rows()).map(angle => shot.scene.sightline(eye_height, angle))
   plate = Plate { pen, extent, lines }
 
-  match style {
-    :photograph(weather) | :companion(weather) => {
+  match shot.background {
+    :scenery(weather) => {
       plate.paint_scenery(weather)
       plate.paint_ripples(weather)
     }
-    :sketch => plate.paint_paper()
+    :paper => plate.paint_paper()
   }
 
-  if scene.subject is some(placed) { plate.paint_landmark(placed) }
+  if shot.scene.subject is some(placed) { plate.paint_landmark(placed) }
 
-  // The player measures by the pole, so it goes over even a landmark that's nearer. The two plates
-  // are shown side by side, and their poles meet at the seam.
-  at_right_edge = extent.width - pole_margin - pole_width
-  plate.paint_pole(if style is :photograph(_) { at_right_edge } else { pole_margin })
+  // The player measures by the pole, so it goes over even a landmark that's nearer.
+  plate.paint_pole(pole_left(shot.pole_side, extent))
   canvas
 }
 

@@ -33,10 +33,10 @@ test "on a phone, an aqueduct hides no stripe, whether it's behind the pole or i
   tab.set_reduced_motion(true)
   tab.resize(360, 740)
   expect whole_stripes(tab, "#telescope") == textbook.stripe_colors
-  expect whole_stripes(tab, "#prediction") == textbook.stripe_colors
+  expect whole_stripes(tab, "#no-layers") == textbook.stripe_colors
   tab.type("Pole at", "12")
   expect whole_stripes(tab, "#telescope") == textbook.stripe_colors[1..]
-  expect whole_stripes(tab, "#prediction") == textbook.stripe_colors
+  expect whole_stripes(tab, "#no-layers") == textbook.stripe_colors
 }
 
 test "on a phone, a challenge's landmark hides no stripe, and its misses are as they were" {
@@ -61,7 +61,7 @@ test "in narrow eyepieces, both edges of the pole are as the textbook has them, 
     bench = Bench { design, eye: 16 - i, pole_site: 6 + i % 7, is_pole_out: true }
     tab.resize([320, 360, 280][i % 3], 740)
     tab.visit("/{bench.address()}")
-    for (id, air) in [("#telescope", design.air), ("#prediction", still_air())] {
+    for (id, air) in [("#telescope", design.air), ("#no-layers", still_air())] {
       sight = Sight { air, eye: bench.eye, range: 0.5 * F64(bench.pole_site) }
       rows = rows_of(tab, id, sight, height => textbook.pole_color(height))
       columns = pole_columns(tab, id)

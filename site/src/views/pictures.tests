@@ -207,12 +207,11 @@ test "the workshop opens on a pagoda and its reflection, beside the whole of it"
   bent = expect_landmark(tab, "#telescope", Sight { air: hot_sand(), eye: 2, range: 4.5 }, pagoda)
   fold = bent.min() else panic("some of it shows")
   expect fold >= 13.0 and bent[0] > fold + 3.0 and bent[bent.size - 1] > fold + 3.0
-  whole =
-    expect_landmark(tab, "#prediction", Sight { air: still_air(), eye: 2, range: 4.5 }, pagoda)
+  whole = expect_landmark(tab, "#no-layers", Sight { air: still_air(), eye: 2, range: 4.5 }, pagoda)
   expect whole.any(height => height < 6.0) and whole.any(height => height > 16.0)
-  expect landmark_rows(tab, "#telescope") != landmark_rows(tab, "#prediction")
+  expect landmark_rows(tab, "#telescope") != landmark_rows(tab, "#no-layers")
   tab.type("Warmth of layer A", "0")
-  expect landmark_rows(tab, "#telescope") == landmark_rows(tab, "#prediction")
+  expect landmark_rows(tab, "#telescope") == landmark_rows(tab, "#no-layers")
   expect landmark_rows(tab, "#telescope").size >= 15
 }
 
@@ -234,7 +233,7 @@ test "the workshop's pole and landmark follow its controls, through the same air
   }
 
   windmill = Landmark { tower: :windmill, footing: :ship, height: 32 }
-  for (id, air) in [("#telescope", dawn_air()), ("#prediction", still_air())] {
+  for (id, air) in [("#telescope", dawn_air()), ("#no-layers", still_air())] {
     expect_pole(tab, id, Sight { air, eye: 13, range: 3.5 })
     expect expect_landmark(tab, id, Sight { air, eye: 13, range: 5.5 }, windmill).size >= 10
   }

@@ -52,14 +52,14 @@
 .eyepiece { position: relative; margin: 0; overflow: hidden; }
 .real { border-radius: 0.5rem 0 0 0.5rem; }
 .real:last-child { border-radius: 0.5rem; }
-.predicted { border-radius: 0 0.5rem 0.5rem 0; }
+.second { border-radius: 0 0.5rem 0.5rem 0; }
 
 figcaption,
 .kind,
 .nudge,
 .trace {
   position: absolute;
-  max-width: calc(100% - 0.4rem - 14px); /* This leaves room for the pole. */
+  max-width: calc(100% - 0.4rem - var(--pole-room));
   margin: 0;
   padding: 0.1rem 0.5rem;
   border-radius: 0.6rem;
@@ -69,7 +69,7 @@ figcaption,
 }
 
 .real figcaption { top: 0.4rem; left: 0.4rem; }
-.predicted figcaption { top: 0.4rem; right: 0.4rem; }
+.second figcaption { top: 0.4rem; right: 0.4rem; }
 
 /* In a narrow telescope the name takes two lines, which keeps it left of the tower. */
 .kind { top: 1.9rem; left: 0.4rem; min-width: min-content; max-width: max(3rem, 50% - 2rem); }

@@ -1,14 +1,11 @@
-// The telescope, the mast that raises and lowers it, and the prediction to compare it with.
+// The telescope, the mast that raises and lowers it, and a second eyepiece to compare it with.
 import ../game
-import ../paint/eyepiece {
-  outlines_of, paint_outlines, paint_shimmering, paint_still, uncover_pole,
-}
-import ../paint/plate { Style, expose }
-import ../paint/surface { Extent, fresh_pen }
+import ../paint/plate { Background, Shot }
+import ../paint/pole_strip { pole_room }
 import ../rules/light { highest_eye, lowest_eye }
 import ../rules/scene { Scene }
 import ../workshop
-import ./controls { FittedCanvas }
+import ./eyepiece_canvas { Content, EyepieceCanvas }
 import ./marks { Marks }
 
 var is_tracing = true
@@ -21,15 +18,14 @@ pub view Viewer() {
       <h2 id="look-title">"Raise your eye"</h2>
       if game.survey.is_over() { <Ride>"Looks are free now"</Ride> } else { <Looks/> }
     </header>
-    <div class="instrument">
-      <Mast/>
+    <Instrument>
       <Telescope>
         if game.telescope is none { <LensCap/> } else if @is_tracing { <Tracing/> }
         if @is_first_sight { <p class="nudge">"◂ Drag up to climb the mast"</p> }
       </Telescope>
       // The telescope has the whole width until there's something to compare it with.
       if game.guess is not none or game.survey.pole is not none { <Prediction/> }
-    </div>
+    </Instrument>
   </section>
 }
 
@@ -39,17 +35,17 @@ pub view WorkshopViewer() {
       <h2 id="look-title">"Raise your eye"</h2>
       <Ride>"Looks are free"</Ride>
     </header>
-    <div class="instrument">
-      <Mast/>
+    <Instrument>
       <Telescope/>
       <SecondEyepiece
+        id="no-layers"
         label="The same scene with no layers"
         scene={workshop.bench.scene_without_layers()}
-        style={:companion(game.weather)}
+        background={:scenery(game.weather)}
       >
         <figcaption>"With no layers"</figcaption>
       </SecondEyepiece>
-    </div>
+    </Instrument>
   </section>
 }
 
@@ -81,6 +77,14 @@ view Ride(children: view()) {
   </div>
 }
 
+// The mast, with the eyepieces beside it.
+view Instrument(children: view()) {
+  <div class="instrument" style.--pole-room="{pole_room}px">
+    <Mast/>
+    children()
+  </div>
+}
+
 view Mast() {
   <div class="mast">
     <output>"{game.eye} m"</output>
@@ -98,75 +102,52 @@ view Mast() {
   </div>
 }
 
-// A ride traces every row again for each frame, so it does without a sharp screen's extra rows.
-fn affordable(extent: Extent, is_riding: Bool) -> Extent {
-  if is_riding { Extent { ..extent, density: 1.0 } } else { extent }
-}
-
+// Its pole is on the right, and the second eyepiece's is on the left, so they meet at the seam.
 view Telescope(children: view()) {
-  var measured = Extent {}
-  live extent = affordable(@measured, game.is_riding)
-
-  task paint {
-    restart on @extent, game.telescope, game.eye_height, game.weather
-
-    pen = fresh_pen("telescope", @extent) else return
-    picture =
-      expose(game.telescope else return, game.eye_height, :photograph(game.weather), @extent)
-    paint_still(pen, picture, @extent)
-    while not Window.matches_media("(prefers-reduced-motion: reduce)") {
-      now = await Window.next_frame()
-      paint_shimmering(pen, picture, @extent, now / 1000.0)
-    }
+  content: Content = match game.telescope {
+    some(scene) =>
+      :shimmering(Shot { scene, background: :scenery(game.weather), pole_side: :right })
+    none => :blank
   }
 
   <figure class="eyepiece real">
-    <FittedCanvas
-      id="telescope"
-      aria-label="The view through the telescope"
-      extent={edit @measured}
-    />
+    <EyepieceCanvas id="telescope" label="The view through the telescope" content={content}/>
     children()
     if game.mirage_kind is some(kind) { <p class="kind">{kind.title}</p> }
     <figcaption>"Telescope"</figcaption>
   </figure>
 }
 
-// The predicted landmark's outline, laid over the real one.
-view Tracing() {
-  var measured = Extent {}
-  live extent = affordable(@measured, game.is_riding)
+view SecondEyepiece(
+  id: Literal,
+  label: Str,
+  scene: Scene,
+  background: Background,
+  children: view(),
+) {
+  shot = Shot { scene, background, pole_side: :left }
 
-  task paint {
-    restart on @extent, game.prediction, game.eye_height
-
-    pen = fresh_pen("tracing", @extent) else return
-    paint_outlines(pen, outlines_of(game.prediction, game.eye_height, @extent))
-    if game.prediction.pole is not none { uncover_pole(pen, @extent) }
-  }
-
-  <FittedCanvas id="tracing" aria-label="The outline of your prediction" extent={edit @measured}/>
-}
-
-view SecondEyepiece(label: Str, scene: Scene, style: Style, children: view()) {
-  var measured = Extent {}
-  live extent = affordable(@measured, game.is_riding)
-
-  task paint {
-    restart on @extent, scene, style, game.eye_height
-
-    pen = fresh_pen("prediction", @extent) else return
-    paint_still(pen, expose(scene, game.eye_height, style, @extent), @extent)
-  }
-
-  <figure class="eyepiece predicted">
-    <FittedCanvas id="prediction" aria-label={label} extent={edit @measured}/>
+  <figure class="eyepiece second">
+    <EyepieceCanvas id={id} label={label} content={:still(shot)}/>
     children()
   </figure>
 }
 
+view Tracing() {
+  <EyepieceCanvas
+    id="tracing"
+    label="The outline of your prediction"
+    content={:tracing(game.prediction)}
+  />
+}
+
 view Prediction() {
-  <SecondEyepiece label="The view that your model predicts" scene={game.prediction} style={:sketch}>
+  <SecondEyepiece
+    id="prediction"
+    label="The view that your model predicts"
+    scene={game.prediction}
+    background={:paper}
+  >
     if game.guess is none {
       <p class="prompt">"Pick one from the lineup to see how it would look through your air."</p>
     } else {
