@@ -1,27 +1,21 @@
 // The page's state, and the moves that change it.
-import json { Json }
 import router
-import storage
-import widgets/toasts
+import ./progress
 import ./rules/challenge { set_challenge }
 import ./rules/code { Code }
 import ./rules/design { Design }
-import ./rules/journal { Journal }
 import ./rules/landmark { Placed }
 import ./rules/light { Distance, Eye, every_eye, eye_near, first_eye, highest_eye, lowest_eye }
-import ./rules/logbook { Logbook }
 import ./rules/mirage_kind { marks_for }
 import ./rules/puzzle { Puzzle }
-import ./rules/salvage { Salvage, salvage, salvage_logbook, undamaged, undamaged_logbook }
+import ./rules/records { Move }
+import ./rules/round { RoundName }
 import ./rules/scene { Scene }
 import ./rules/setter { set_puzzle }
-import ./rules/survey { Survey }
 import ./rules/trial { Trial }
 import ./rules/weather { MirageNumber, weather_of }
 import ./workshop
 
-const journal_key = "journal"
-const logbook_key = "challenges"
 const ride_meters_a_second = 1.8
 
 pub type Place = mirage(MirageNumber) | workshop | challenge(Design) | bad_link
@@ -29,21 +23,11 @@ pub type Place = mirage(MirageNumber) | workshop | challenge(Design) | bad_link
 var mast_height = F64(first_eye)
 pub var is_riding = false
 
-live journal_text = salvager(journal_key, Journal {}, salvage)
-live logbook_text = salvager(logbook_key, Logbook {}, salvage_logbook)
-
-// A slot keeps aside any text that it refused. So these refuse damaged text, and fall back on the
-// salvage.
-live saved = storage.slot(journal_key, @journal_text.salvaged.journal, from_text: undamaged)
-
-live saved_logbook =
-  storage.slot(logbook_key, @logbook_text.salvaged.journal, from_text: undamaged_logbook)
-
 live asked_for = MirageNumber.of(router.query("mirage")?.to_int() else 0)
 live asked_code = code_in_address()
 live linked = challenge_for(@asked_code)
 
-pub live journal = @saved.value
+pub live journal = progress.journal
 live number = @asked_for else @journal.latest
 
 pub live place: Place = if workshop.is_open {
@@ -59,17 +43,15 @@ pub live place: Place = if workshop.is_open {
 // The round that's being played, which is either a challenge or a numbered mirage.
 pub live puzzle = @linked?.1 else set_puzzle(@number)
 
-pub live survey = match @place {
-  :challenge(design) => @saved_logbook.value.survey_of(design)
-  else => @journal.survey_of(@number)
+live round_name: RoundName = if @place is :challenge(design) {
+  :challenge(design)
+} else {
+  :mirage(@number)
 }
 
-live saved_trial = match @place {
-  :challenge(design) => @saved_logbook.value.trial_of(design)
-  else => @journal.trial_of(@number)
-}
-
-pub live trial = @saved_trial.within(@puzzle.lineup)
+live saved = progress.of(@round_name)
+pub live survey = @saved.survey
+pub live trial = @saved.trial.within(@puzzle.lineup)
 pub live guess = @trial.guess()
 pub live prediction = @survey.prediction(@puzzle, @guess)
 
@@ -142,51 +124,8 @@ fn challenge_for(code: Code?) -> (Design, Puzzle)? {
   (design, set_challenge(design) catch _ { return none })
 }
 
-// Follows the text that's saved under `key`, and tells of any survey that's lost from it.
-helper salvager<T: Json + Copy + Owned>(key: Str, blank: T, read: fn(Str) -> Salvage<T>) {
-  // The text as this tab last read or saved it, and what it salvaged when it last read it.
-  var known_text = stored_text()
-  pub var salvaged = read(@known_text)
-  live other_tabs = storage.watch(key, on.outside_change: salvage_if_changed())
-
-  task tell_on_opening { tell_of_loss() }
-
-  fn stored_text() -> Text { Storage.get(:local, key) else json.encode(blank) }
-
-  pub fn salvage_if_changed() {
-    text = stored_text()
-    if text == @known_text { return }
-    @known_text = text
-    @salvaged = read(text)
-    tell_of_loss()
-  }
-
-  pub fn note_own_save() { @known_text = stored_text() }
-
-  fn tell_of_loss() {
-    if @salvaged.loss is some(loss) { toasts.show(loss.notice(), kind: :warning, duration: 0s) }
-  }
-}
-
-fn save(change: pure fn(edit Journal)) {
-  // The text may have been damaged without this tab hearing of it.
-  @journal_text.salvage_if_changed()
-  @saved.change(change)
-  @journal_text.note_own_save()
-}
-
-fn save_logbook(change: pure fn(edit Logbook)) {
-  @logbook_text.salvage_if_changed()
-  @saved_logbook.change(change)
-  @logbook_text.note_own_save()
-}
-
-fn save_survey(change: pure fn(edit Survey)) {
-  match @place {
-    :mirage(current) => save(it => change(edit it.open(current)))
-    :challenge(design) => save_logbook(it => change(edit it.open(design)))
-    :workshop | :bad_link => {}
-  }
+fn save(move: Move) {
+  if @place is :mirage(_) | :challenge(_) { progress.save(@round_name, move) }
 }
 
 pub fn start_ride() {
@@ -211,32 +150,17 @@ pub fn move_guess(to: Distance) { keep_trial(Trial { ..@trial, distance: to }) }
 
 pub fn move_pole_site(to: Distance) { keep_trial(Trial { ..@trial, pole_site: to }) }
 
-fn keep_trial(changed: Trial) {
-  match @place {
-    :mirage(current) => save(it => it.keep_trial(current, changed))
-    :challenge(design) => save_logbook(it => it.keep_trial(design, changed))
-    :workshop | :bad_link => {}
-  }
-}
+fn keep_trial(changed: Trial) { save(:try_out(changed)) }
 
-pub fn look() {
-  height = @eye
-  save_survey(it => it.look(height))
-}
+pub fn look() { save(:look(@eye)) }
 
-pub fn send_pole() {
-  site = @trial.pole_site
-  save_survey(it => it.send_pole(site))
-}
+pub fn send_pole() { save(:send_pole(@trial.pole_site)) }
 
 pub fn move_layer(index: Int, meters: F64, degrees: F64) {
   // Most of a drag's moves are too small to change anything, and needn't be saved.
   layer = @survey.model.layers.get(index) else return
   if layer.moved_to(meters, degrees) == layer { return }
-  save_survey(it => it.move_layer(index, meters, degrees))
+  save(:move_layer(index, meters, degrees))
 }
 
-pub fn answer() {
-  (asked, placed) = (@puzzle, @guess else return)
-  save_survey(it => it.answer(asked, placed))
-}
+pub fn answer() { save(:answer(@puzzle, @guess else return)) }

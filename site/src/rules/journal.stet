@@ -1,49 +1,43 @@
-// What the browser keeps of each mirage, so that a reload neither loses work nor gives looks back.
+// The records of the numbered mirages, and what they add up to.
+import format { Flat }
 import json { Json }
-import ./survey { Survey }
-import ./trial { Trial }
+import ./records { Move, Progress, Records }
 import ./weather { MirageNumber, Weather, last_mirage, weather_of }
 
-pub data Journal {
-  surveys: Map<Int, Survey> = Map(),
-  trials: Map<Int, Trial> = Map(),
-  latest: MirageNumber = 1,
-}
+// In the saved text, `latest` is written beside the records' own two fields.
+pub data Journal { records: Flat<Records<Int>> = Flat(Records<Int> {}), latest: MirageNumber = 1 }
 
 Journal is Json
 
-fn blank_survey(number: MirageNumber) -> Survey { Survey(weather_of(number).blank_air()) }
-
-pub fn Journal.survey_of(self, number: MirageNumber) -> Survey {
-  @surveys.get(number) else blank_survey(number)
+pub fn Journal.progress_of(self, number: MirageNumber) -> Progress {
+  @records.value.progress_of(number, weather_of(number))
 }
 
-// The survey to write a move in, which is also the one to come back to.
-pub fn Journal.open(edit self, number: MirageNumber) -> edit Survey {
-  @latest = number
-  @surveys.get_or_insert(number, blank_survey(number))
-}
+// The mirage that a move is made in is also the one to come back to.
+pub fn Journal.play(edit self, number: MirageNumber, move: Move) {
+  // What's tried out is read back for this mirage, and nothing else that's read back changes.
+  claim if move is :try_out(_) {
+    identical(@records.value.surveys, old @records.value.surveys)
+  }
 
-pub fn Journal.trial_of(self, number: MirageNumber) -> Trial { @trials.get(number) else Trial {} }
-
-pub fn Journal.keep_trial(edit self, number: MirageNumber, trial: Trial) {
-  // Trying something out changes no survey, and no other mirage's trial.
-  claim identical(@surveys, old @surveys)
-  claim every other: MirageNumber {
-    @trial_of(other) == if other == number { trial } else { (old self).trial_of(other) }
+  claim if move is :try_out(trial) {
+    every other: MirageNumber {
+      was = (old self).progress_of(other).trial
+      @progress_of(other).trial == if other == number { trial } else { was }
+    }
   }
 
   @latest = number
-  @trials[number] = trial
+  @records.value.play(number, weather_of(number), move)
 }
 
 pub fn Journal.stars(self) -> Int {
-  @surveys.values().sum(survey => survey.verdict?.stars() else 0)
+  @records.value.surveys.values().sum(survey => survey.verdict?.stars() else 0)
 }
 
 fn Journal.unanswered(self) -> List<MirageNumber> {
   numbers: List<MirageNumber> = List.filled_by(last_mirage, i => i + 1)
-  numbers.filter(number => @surveys.get(number)?.is_over() != true)
+  numbers.filter(number => @records.value.surveys.get(number)?.is_over() != true)
 }
 
 pub fn Journal.first_unanswered(self, weather: Weather) -> MirageNumber? {

@@ -4,29 +4,29 @@ import ./setter { set_puzzle }
 
 fn answer_rightly(edit journal: Journal, number: MirageNumber) {
   puzzle = set_puzzle(number)
-  journal.open(number).answer(puzzle, puzzle.truth)
+  journal.play(number, :answer(puzzle, puzzle.truth))
 }
 
 test "answered mirages are counted and passed over, but one that's only begun isn't" {
   var journal = Journal {}
   for number in [1, 3, 300] { answer_rightly(edit journal, number) }
-  journal.open(2).look(9)
+  journal.play(2, :look(9))
   expect journal.stars() == 6
   expect journal.first_unanswered(:noon) == 4 and journal.first_unanswered(:dusk) == 2
   expect journal.next_after(2) == 4 and journal.next_after(299) == 2
 }
 
-// With few mirages and heights, generated moves often meet.
+// With few mirages and heights, generated steps often meet.
 type FewMirages = Int where 1 <= it <= 2
 type FewEyes = Int where 1 <= it <= 6
-type Move = look(FewEyes) | send_pole(Distance) | warm_sand | answer(Distance) | reload
-type Moves = List<(FewMirages, Move)> where it.size <= 24
+type Step = look(FewEyes) | send_pole(Distance) | warm_sand | answer(Distance) | reload
+type Steps = List<(FewMirages, Step)> where it.size <= 24
 
 data PlainSurvey { looks: List<Int> = [2], pole: Int? = none, sand: Int = 0, said: Int? = none }
 
-fn PlainSurvey.play(edit self, move: Move) {
+fn PlainSurvey.play(edit self, step: Step) {
   if @said is not none { return }
-  match move {
+  match step {
     :look(eye) => if @looks.size < 4 and not @looks.has(eye) { @looks.push(eye) }
     :send_pole(distance) => @pole = @pole else distance
     :warm_sand => @sand = 20
@@ -35,23 +35,24 @@ fn PlainSurvey.play(edit self, move: Move) {
   }
 }
 
-test "a move touches only its own mirage, and saving loses nothing" (moves: Moves) {
+test "a move touches only its own mirage, and saving loses nothing" (steps: Steps) {
   set_time_limit(2m)
   puzzles = [set_puzzle(1), set_puzzle(2)]
   var journal = Journal {}, plain = [PlainSurvey {}, PlainSurvey {}]
-  for (number, move) in moves {
+  for (number, step) in steps {
     puzzle = puzzles[number - 1]
-    match move {
-      :look(eye) => journal.open(number).look(eye)
-      :send_pole(distance) => journal.open(number).send_pole(distance)
-      :warm_sand => journal.open(number).move_layer(0, 4.0, 20.0)
-      :answer(distance) => journal.open(number).answer(puzzle, Placed { ..puzzle.truth, distance })
+    match step {
+      :look(eye) => journal.play(number, :look(eye))
+      :send_pole(distance) => journal.play(number, :send_pole(distance))
+      :warm_sand => journal.play(number, :move_layer(0, 4.0, 20.0))
+      :answer(distance) =>
+        journal.play(number, :answer(puzzle, Placed { ..puzzle.truth, distance }))
       :reload => journal = json.decode<Journal>(json.encode(journal))
     }
 
-    plain[number - 1].play(move)
+    plain[number - 1].play(step)
     for i, expected in plain {
-      survey = journal.survey_of(i + 1)
+      survey = journal.progress_of(i + 1).survey
       expect survey.looks == expected.looks and survey.pole == expected.pole
       expect survey.model.layers[0].warmth == expected.sand
       expect survey.verdict?.guess.distance == expected.said

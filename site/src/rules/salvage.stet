@@ -1,9 +1,11 @@
 // Reads a saved journal or logbook an entry at a time, so that damage costs only the entry that
 // it's in.
+import format { Flat }
 import json { Json, RawJson }
 import ./code { Code }
 import ./journal { Journal }
 import ./logbook { Logbook }
+import ./records { Records }
 import ./setter { set_puzzle }
 import ./survey { Survey }
 import ./trial { Trial }
@@ -12,9 +14,9 @@ import ./weather { MirageNumber, Weather, weather_of }
 // `surveys` has an item for each one that was lost, which is its mirage if that's known.
 pub type Loss = everything | surveys(List<MirageNumber?>) | every_challenge | challenges(count: Int)
 
-pub data Salvage<T> { journal: T, loss: Loss? }
+pub data Salvage<T> { kept: T, loss: Loss? }
 
-// A journal's text, with its parts left unread. Every version of the page has saved `surveys`.
+// A saved text, with its parts left unread. Every version of the page has saved `surveys`.
 data Outline { surveys: List<RawJson>, trials: RawJson?, latest: RawJson? }
 Outline is Json
 
@@ -22,53 +24,54 @@ Outline is Json
 data Entry<K, T> { name: K?, value: T? }
 type MirageEntry = Entry<MirageNumber, Survey>
 
-pub fn salvage(text: Str) -> Salvage<Journal> {
+// Unlike a code, a number has no check of its own, so two surveys may dispute one.
+pub fn salvage_journal(text: Str) -> Salvage<Journal> {
   outline = json.try_decode<Outline>(text)
-    else return Salvage { journal: Journal {}, loss: :everything }
-  (surveys, left_out) = sort_out(likeliest_first(outline.surveys.map(read_survey)))
-
-  // If a mirage still has its survey, an entry that was left out had the wrong number.
-  lost = left_out.map(number => if number is some(n) and surveys.has(n) { none } else { number })
-  listed = part_as<List<RawJson>>(outline.trials) else []
-  var trials = sort_out(listed.map(raw => read_entry<MirageNumber, Trial>(raw))).0
-  trials.retain((number, _) => not lost.has(number))
+    else return Salvage { kept: Journal {}, loss: :everything }
+  surveys = outline.surveys.map(raw => read_survey<MirageNumber>(raw, number => weather_of(number)))
+  (records, lost) = salvage_records(likeliest_first(surveys), outline.trials)
   Salvage {
-    journal: Journal {
-      surveys: widened(surveys),
-      trials: widened(trials),
+    kept: Journal {
+      records: Flat(Records { surveys: widened(records.surveys), trials: widened(records.trials) }),
       latest: part_as<MirageNumber>(outline.latest) else 1,
     },
     loss: if lost.is_empty() { none } else { :surveys(lost) },
   }
 }
 
+pub fn salvage_logbook(text: Str) -> Salvage<Logbook> {
+  outline = json.try_decode<Outline>(text)
+    else return Salvage { kept: Logbook {}, loss: :every_challenge }
+  surveys = outline.surveys.map(raw => read_survey<Code>(raw, code => code.design()?.weather()))
+  (records, lost) = salvage_records(surveys, outline.trials)
+  Salvage { kept: records, loss: if lost.is_empty() { none } else { :challenges(lost.size) } }
+}
+
+// This is none if `salvage` would leave any of the text behind.
+pub fn undamaged<T: Json + Equal + Owned>(text: Str, salvage: fn(Str) -> Salvage<T>) -> T? {
+  whole = try json.try_decode<T>(text)
+  found = salvage(text)
+  if found.kept == whole and found.loss is none { whole } else { none }
+}
+
+// Gives what's kept, and an item for each survey that's lost, which is its name if that's known.
+fn salvage_records<K: Key + Copy + Json + Owned>(
+  entries: [Entry<K, Survey>],
+  unread_trials: RawJson?,
+) -> (Records<K>, List<K?>) {
+  (surveys, left_out) = sort_out(entries)
+
+  // If a round still has its survey, an entry that was left out had the wrong name.
+  lost = left_out.map(name => if name is some(known) and surveys.has(known) { none } else { name })
+  listed = part_as<List<RawJson>>(unread_trials) else []
+  var trials = sort_out(listed.map(raw => read_entry<K, Trial>(raw))).0
+  trials.retain((name, _) => not lost.has(name))
+  (Records { surveys, trials }, lost)
+}
+
 // A journal's keys have always been plain Ints.
 fn widened<T: Copy>(kept: Map<MirageNumber, T>) -> Map<Int, T> {
   Map.of(kept.entry_list(), (MapEntry { key: number, value }) => (Int(number), value))
-}
-
-// This is none if any of the text would be left behind.
-pub fn undamaged(text: Str) -> Journal? {
-  whole = try json.try_decode<Journal>(text)
-  if salvage(text) == (Salvage { journal: whole, loss: none }) { whole } else { none }
-}
-
-pub fn salvage_logbook(text: Str) -> Salvage<Logbook> {
-  outline = json.try_decode<Outline>(text)
-    else return Salvage { journal: Logbook {}, loss: :every_challenge }
-  (surveys, left_out) = sort_out(outline.surveys.map(read_challenge))
-  listed = part_as<List<RawJson>>(outline.trials) else []
-  var trials = sort_out(listed.map(raw => read_entry<Code, Trial>(raw))).0
-  trials.retain((code, _) => surveys.has(code) or not left_out.has(code))
-  Salvage {
-    journal: Logbook { surveys, trials },
-    loss: if left_out.is_empty() { none } else { :challenges(left_out.size) },
-  }
-}
-
-pub fn undamaged_logbook(text: Str) -> Logbook? {
-  whole = try json.try_decode<Logbook>(text)
-  if salvage_logbook(text) == (Salvage { journal: whole, loss: none }) { whole } else { none }
 }
 
 fn part_as<T: Json>(part: RawJson?) -> T? { json.try_decode<T>((try part).text()) }
@@ -81,18 +84,14 @@ fn read_entry<K: Json + Owned, T: Json + Owned>(raw: RawJson) -> Entry<K, T> {
   }
 }
 
-// A survey whose layers aren't those of its mirage's weather is damaged, or is another mirage's.
-fn read_survey(raw: RawJson) -> MirageEntry {
-  entry = read_entry<MirageNumber, Survey>(raw)
-  (some(number), some(survey)) = (entry.name, entry.value) else return entry
-  if suits(survey, weather_of(number)) { entry } else { Entry { ..entry, value: none } }
-}
-
-// A code has its own check, so damage can't make it another challenge's.
-fn read_challenge(raw: RawJson) -> Entry<Code, Survey> {
-  entry = read_entry<Code, Survey>(raw)
-  (some(code), some(survey)) = (entry.name, entry.value) else return entry
-  if code.design() is some(design) and suits(survey, design.weather()) { return entry }
+// A survey whose layers aren't those of its round's weather is damaged, or is another round's.
+fn read_survey<K: Json + Owned + Copy>(
+  raw: RawJson,
+  weather_for: fn(K) -> Weather?,
+) -> Entry<K, Survey> {
+  entry = read_entry<K, Survey>(raw)
+  (some(name), some(survey)) = (entry.name, entry.value) else return entry
+  if weather_for(name) is some(weather) and suits(survey, weather) { return entry }
   Entry { ..entry, value: none }
 }
 

@@ -10,16 +10,16 @@ fn journal_of(surveys: [Int], trials: [Int], latest: Str = "1") -> Journal {
 }
 
 fn expect_damaged(text: Str, journal: Journal, loss: Loss?) {
-  expect salvage(text) == Salvage { journal, loss }
-  expect undamaged(text) is none
+  expect salvage_journal(text) == Salvage { kept: journal, loss }
+  expect undamaged(text, salvage_journal) is none
 }
 
 test "a sound journal is read whole, with any field that a later version added skipped" {
   numbers = List.filled_by(each(0, 1, 300), i => 300 - i)
   journal = journal_of(numbers, numbers, latest: "7")
   text = json.encode(journal).replace(`"looks"`, each(`"looks"`, `"mood":1,"looks"`))
-  expect salvage(text) == Salvage { journal, loss: none }
-  expect undamaged(text) == journal
+  expect salvage_journal(text) == Salvage { kept: journal, loss: none }
+  expect undamaged(text, salvage_journal) == journal
 }
 
 // Some of these would stop a parser that read the whole text in one go.
@@ -89,7 +89,8 @@ test "a survey whose number became another's doesn't displace it, if either is a
   (own, stray) = (played(4, is_own_answered), played(1, is_stray_answered))
   listed: List<Survey> = each([own, stray], [stray, own])
   text = saved_text(listed.map(survey => "[4,{json.encode(survey)}]"), [])
-  expect_damaged(text, Journal { surveys: Map.of([own], survey => (4, survey)) }, :surveys([none]))
+  records = Records<Int> { surveys: Map.of([own], survey => (4, survey)) }
+  expect_damaged(text, Journal { records: Flat(records) }, :surveys([none]))
 }
 
 test "of two surveys that could be the same mirage's, the first is kept and the other reported" {
@@ -117,8 +118,8 @@ test "whichever character is dropped or changed, no survey goes without a word" 
   sound = saved_text([1, 2].map(saved_survey), [saved_trial(1)])
   put = each("", "0", "x", ",", "]", `"`)
   for at in 0..sound.size {
-    found = salvage("{sound[..at]}{put}{sound[at + 1..]}")
-    expect found.journal.surveys.size == 2 or found.loss is not none
+    found = salvage_journal("{sound[..at]}{put}{sound[at + 1..]}")
+    expect found.kept.records.value.surveys.size == 2 or found.loss is not none
   }
 }
 
@@ -150,15 +151,15 @@ fn logbook_of(surveys: [Int], trials: [Int]) -> Logbook {
   json.decode<Logbook>(saved_text(surveys.map(challenge_survey), trials.map(challenge_trial)))
 }
 
-fn expect_damaged_logbook(text: Str, journal: Logbook, loss: Loss?) {
-  expect salvage_logbook(text) == Salvage { journal, loss }
-  expect undamaged_logbook(text) is none
+fn expect_damaged_logbook(text: Str, logbook: Logbook, loss: Loss?) {
+  expect salvage_logbook(text) == Salvage { kept: logbook, loss }
+  expect undamaged(text, salvage_logbook) is none
 }
 
 test "a sound logbook is read whole" {
   logbook = each(Logbook {}, logbook_of([1, 0], [0, 1]))
-  expect salvage_logbook(json.encode(logbook)) == Salvage { journal: logbook, loss: none }
-  expect undamaged_logbook(json.encode(logbook)) == logbook
+  expect salvage_logbook(json.encode(logbook)) == Salvage { kept: logbook, loss: none }
+  expect undamaged(json.encode(logbook), salvage_logbook) == logbook
 }
 
 // The first field is the code, and then there's no telling whose trial to forget.
@@ -173,8 +174,8 @@ test "damage to any field of a challenge costs only what holds it" {
   for i, entry in with_each_field_as(challenge_trial(at), value) {
     text = saved_text([0, 1].map(challenge_survey), [entry, challenge_trial(1 - at)])
     found = salvage_logbook(text)
-    expect found.journal.surveys == logbook_of([0, 1], []).surveys and found.loss is none
-    expect codes().map(code => found.journal.trials.has(code)) == [at != 0, at != 1]
+    expect found.kept.surveys == logbook_of([0, 1], []).surveys and found.loss is none
+    expect codes().map(code => found.kept.trials.has(code)) == [at != 0, at != 1]
   }
 }
 
@@ -190,7 +191,7 @@ test "whichever character of a logbook is dropped or changed, no survey goes wit
   put = each("", "0", "x", ",", "]", `"`)
   for at in 0..sound.size {
     found = salvage_logbook("{sound[..at]}{put}{sound[at + 1..]}")
-    expect codes().all(code => found.journal.surveys.has(code)) or found.loss is not none
+    expect codes().all(code => found.kept.surveys.has(code)) or found.loss is not none
   }
 }
 
