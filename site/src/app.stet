@@ -1,5 +1,8 @@
 import widgets/toasts
 import ./game
+import ./place
+import ./progress
+import ./rules/round { Round }
 import ./views/builder { Builder }
 import ./views/charts { Charts, WorkshopCharts }
 import ./views/kit { Kit, WorkshopKit }
@@ -18,29 +21,32 @@ claim never uses Storage.set except [
   game.keep_trial,
 ]
 
+// This file's tasks start last, so these notices go above one about the workshop's address.
+task tell_on_opening { progress.tell_of_losses() }
+
 view Page() {
   <div class="page dark">
     <Masthead/>
-    match game.place {
-      :mirage(_) | :challenge(_) => <Round/>
-      :workshop => <Workshop/>
+    match place.current {
+      :round(name, puzzle) => <RoundPanels round={game.round_of(name, puzzle)}/>
+      :workshop => <WorkshopPanels/>
       :bad_link => <BadLink/>
     }
     <toasts.ToastList/>
   </div>
 }
 
-view Round() {
+view RoundPanels(round: Round) {
   <main>
-    <Viewer/>
-    <Charts/>
-    if not game.survey.is_over() { <Kit/> }
-    <Lineup/>
-    if game.survey.verdict is some(verdict) { <Outcome verdict={verdict}/> }
+    <Viewer round={round}/>
+    <Charts round={round}/>
+    if not round.survey.is_over() { <Kit round={round}/> }
+    <Lineup round={round}/>
+    if round.survey.verdict is some(verdict) { <Outcome round={round} verdict={verdict}/> }
   </main>
 }
 
-view Workshop() {
+view WorkshopPanels() {
   <main>
     <WorkshopViewer/>
     <WorkshopCharts/>
@@ -57,7 +63,7 @@ view BadLink() {
         "It may have been cut short or changed on its way, or its scene can't be made into a fair "
         "puzzle. Ask whoever sent it for the link again."
       </p>
-      <a class="button primary" href="?mirage={game.journal.latest}">"Back to the mirages"</a>
+      <a class="button primary" href="?mirage={progress.journal.latest}">"Back to the mirages"</a>
     </section>
   </main>
 }

@@ -47,14 +47,17 @@ pub fn save(name: RoundName, move: Move) {
   }
 }
 
+pub fn tell_of_losses() {
+  @journal_text.tell_of_loss()
+  @logbook_text.tell_of_loss()
+}
+
 // Follows the text that's saved under `key`, and tells of any survey that's lost from it.
 helper salvager<T: Json + Copy + Owned>(key: Str, blank: T, read: fn(Str) -> Salvage<T>) {
   // The text as this tab last read or saved it, and what it salvaged when it last read it.
   var known_text = stored_text()
   pub var salvaged = read(@known_text)
   live other_tabs = storage.watch(key, on.outside_change: salvage_if_changed())
-
-  task tell_on_opening { tell_of_loss() }
 
   fn stored_text() -> Text { Storage.get(:local, key) else json.encode(blank) }
 
@@ -74,7 +77,7 @@ helper salvager<T: Json + Copy + Owned>(key: Str, blank: T, read: fn(Str) -> Sal
     @known_text = stored_text()
   }
 
-  fn tell_of_loss() {
+  pub fn tell_of_loss() {
     if @salvaged.loss is some(loss) { toasts.show(loss.notice(), kind: :warning, duration: 0s) }
   }
 }

@@ -1,17 +1,17 @@
 // The workshop's state, which is all in the address. Each change replaces that, so Back leaves.
 import router
 import widgets/toasts
+import ./place
 import ./rules/bench { Bench, bench_at, opening }
 import ./rules/design { Design }
 import ./rules/light { Distance, Eye }
 
-pub live is_open = router.query("workshop") is not none
 live asked_for = bench_at(name => router.query(name))
 pub live bench = @asked_for else opening
 pub live design = @bench.design
 
 task mend_address {
-  run while @is_open and @asked_for is none
+  run while place.current is :workshop and @asked_for is none
 
   notice = "That workshop address couldn't be read, so this is the opening scene."
   toasts.show(notice, kind: :warning, duration: 0s)
@@ -19,7 +19,7 @@ task mend_address {
 }
 
 fn change_to(changed: Bench) {
-  if @is_open and changed != @bench { router.replace(changed.address()) }
+  if changed != @bench { router.replace(changed.address()) }
 }
 
 pub fn redesign(design: Design) { change_to(Bench { ..@bench, design }) }

@@ -1,4 +1,4 @@
-import test_tabs { BrowserTab, css, open_tab, wait }
+import test_tabs { BrowserTab, css, open_blank_tab, open_tab, wait }
 import ./steps { layer_figures }
 
 with test_tabs
@@ -126,4 +126,11 @@ test "a bad address gives the opening scene and a notice, and a good one gives n
   expect tab.has_text(css(".toast"), "That workshop address couldn't be read")
   tab.reload()
   expect settings_in(tab) == opening_settings and tab.count(css(".toast")) == 0
+}
+
+test "a notice of lost progress goes above one about a bad address" {
+  tab = open_blank_tab()
+  tab.store(:local, "journal", "[oops")
+  tab.visit("/?workshop=1")
+  expect tab.texts(css(".toast")).map(text => text.contains("workshop address")) == [false, true]
 }

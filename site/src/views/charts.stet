@@ -1,34 +1,41 @@
 // The air from the side, where the player drags its layers into place.
 import ../game
+import ../mast
 import ../paint/profile { layer_handles, paint_attempt, paint_handles, paint_profile, profile_plot }
 import ../paint/side_view
 import ../paint/surface { Extent, fresh_pen }
 import ../rules/air { Air }
 import ../rules/fit { band_middles, readings }
 import ../rules/light { Distance, Eye, eye_near }
+import ../rules/round { Round }
 import ../rules/scene { Scene }
 import ../rules/weather { challenge_forecast }
+import ../telescope
 import ../workshop
 import ./controls { Drag, HandledCanvas, LayerMove }
 
-pub view Charts() {
+pub view Charts(round: Round) {
   <section class="panel" aria-labelledby="fit-title">
     <header>
       <h2 id="fit-title">"Fit the air"</h2>
       <p class="muted forecast">
-        if game.place is :challenge(_) {
-          {challenge_forecast(game.weather)}
+        if round.name is :challenge(_) {
+          {challenge_forecast(round.weather())}
         } else {
-          "{game.weather.title}. {game.weather.forecast}"
+          "{round.weather().title}. {round.weather().forecast}"
         }
       </p>
     </header>
     <div class="charts">
-      <SideView shown={game.prediction} looks={game.survey.looks} pole_site={game.trial.pole_site}/>
+      <SideView
+        shown={round.prediction()}
+        looks={round.survey.looks}
+        pole_site={round.trial.pole_site}
+      />
       <Profile
-        air={game.prediction.air}
-        attempt={if game.survey.is_over() { game.survey.model } else { none }}
-        on.move={game.move_layer(value.index, value.meters, value.degrees)}
+        air={round.prediction().air}
+        attempt={if round.survey.is_over() { copy round.survey.model } else { none }}
+        on.move={game.move_layer(round, value.index, value.meters, value.degrees)}
       />
     </div>
   </section>
@@ -55,17 +62,17 @@ view SideView(shown: Scene, looks: [Eye], pole_site: Distance) {
   live chart = side_view.side_plot(@extent)
 
   // The pole can only be read while the telescope is open.
-  live seen = if game.telescope is some(scene) and scene.pole is some(distance) {
-    band_middles(readings(scene.air, game.eye_height, distance))
+  live seen = if telescope.shown is some(scene) and scene.pole is some(distance) {
+    band_middles(readings(scene.air, mast.eye_height, distance))
   } else {
     []
   }
 
   task paint {
-    restart on @extent, @seen, shown, game.eye_height, looks, pole_site
+    restart on @extent, @seen, shown, mast.eye_height, looks, pole_site
 
     pen = fresh_pen("side", @extent) else return
-    (air, eye_height) = (shown.air, game.eye_height)
+    (air, eye_height) = (shown.air, mast.eye_height)
     side_view.paint_desert(pen, @chart, air)
     if shown.subject is some(placed) { side_view.paint_landmark(pen, @chart, placed) }
     side_view.paint_fan(pen, @chart, air, eye_height, if @seen.is_empty() { 0.3 } else { 0.08 })
@@ -84,8 +91,8 @@ view SideView(shown: Scene, looks: [Eye], pole_site: Distance) {
       id="side"
       label="The rays from your eye, seen from the side"
       extent={edit @extent}
-      handles={[@chart.point(0.0, game.eye_height)]}
-      on.pull={game.move_eye(eye_near(@chart.value_at(value.to).1))}
+      handles={[@chart.point(0.0, mast.eye_height)]}
+      on.pull={mast.move_eye(eye_near(@chart.value_at(value.to).1))}
     />
     <figcaption>"Side view"</figcaption>
   </figure>

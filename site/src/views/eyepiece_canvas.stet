@@ -1,6 +1,6 @@
 // A canvas in an eyepiece, which is painted afresh as the eye moves.
 import browser
-import ../game
+import ../mast
 import ../paint/eyepiece {
   outlines_of, paint_outlines, paint_shimmering, paint_still, uncover_pole,
 }
@@ -16,18 +16,18 @@ pub view EyepieceCanvas(id: Literal, label: Str, content: Content) {
   var measured = Extent {}
 
   // A ride traces every row again for each frame, so it does without a sharp screen's extra rows.
-  live extent = if game.is_riding { Extent { ..@measured, density: 1.0 } } else { @measured }
+  live extent = if mast.is_riding { Extent { ..@measured, density: 1.0 } } else { @measured }
 
   task paint {
-    restart on @extent, content, game.eye_height
+    restart on @extent, content, mast.eye_height
 
     pen = fresh_pen(id, @extent) else return
     match content {
       :blank => {}
-      :still(shot) => paint_still(pen, expose(shot, game.eye_height, @extent), @extent)
-      :shimmering(shot) => await shimmer(pen, expose(shot, game.eye_height, @extent), @extent)
+      :still(shot) => paint_still(pen, expose(shot, mast.eye_height, @extent), @extent)
+      :shimmering(shot) => await shimmer(pen, expose(shot, mast.eye_height, @extent), @extent)
       :tracing(scene) => {
-        paint_outlines(pen, outlines_of(scene, game.eye_height, @extent))
+        paint_outlines(pen, outlines_of(scene, mast.eye_height, @extent))
         if scene.pole is not none { uncover_pole(pen, @extent) }
       }
     }

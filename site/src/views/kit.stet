@@ -4,19 +4,26 @@ import ../paint/profile { layer_letter }
 import ../rules/air { Layer, level_in_meters }
 import ../rules/fit { earns_tick, in_meters, tick_limit }
 import ../rules/light { Distance, in_km }
+import ../rules/puzzle { Puzzle }
+import ../rules/round { Round }
+import ../rules/survey { Survey }
 import ../rules/verdict { checking_distance }
 import ../rules/weather { Weather }
 import ../workshop
 import ./controls { DistanceSlider, LayerMove, Slider }
 
-pub view Kit() {
+pub view Kit(round: Round) {
   <section class="panel kit" aria-label="Field kit" tabindex="-1">
-    if game.survey.pole is some(distance) { <Misses distance={distance}/> } else { <PoleOrder/> }
-    for i, layer in game.survey.model.layers key i {
+    if round.survey.pole is some(distance) {
+      <Misses puzzle={round.puzzle} survey={round.survey} distance={distance}/>
+    } else {
+      <PoleOrder round={round}/>
+    }
+    for i, layer in round.survey.model.layers key i {
       <LayerSliders
         index={i}
         layer={layer}
-        on.move={game.move_layer(value.index, value.meters, value.degrees)}
+        on.move={game.move_layer(round, value.index, value.meters, value.degrees)}
       />
     }
     <p class="muted star-rule">
@@ -33,7 +40,7 @@ pub view WorkshopKit() {
         for weather in Weather.all {
           <button
             class="small"
-            aria-pressed={weather == game.weather}
+            aria-pressed={weather == workshop.design.weather()}
             on.click={workshop.redesign(workshop.design.with_weather(weather))}
           >
             {weather.title}
@@ -62,31 +69,31 @@ pub view WorkshopKit() {
   </section>
 }
 
-view PoleOrder() {
+view PoleOrder(round: Round) {
   <header>
     <h3>"Striped pole"</h3>
-    <button class="small" on.click={game.send_pole()}>"Send the pole"</button>
+    <button class="small" on.click={game.send_pole(round)}>"Send the pole"</button>
   </header>
   <p class="muted">
     "A known target, seen through the same air in all your looks. It can go out once."
   </p>
   <DistanceSlider
     label="Pole at"
-    distance={game.trial.pole_site}
-    on.slide={game.move_pole_site(value)}
+    distance={round.trial.pole_site}
+    on.slide={game.move_pole_site(round, value)}
   />
 }
 
-view Misses(distance: Distance) {
+view Misses(puzzle: Puzzle, survey: Survey, distance: Distance) {
   <header>
     <h3>"Striped pole at {in_km(distance)}"</h3>
     <p class="muted tick-rule">"Up to {in_meters(tick_limit(distance))} earns a tick."</p>
   </header>
   <p class="muted">"Bend each ray onto the stripe of its own color. On average, yours miss by:"</p>
   <ul class="misses">
-    for eye in game.survey.looks.sorted() {
-      miss = game.survey.miss_from(game.puzzle, eye) else continue
-      is_measured = game.survey.shows_stripes(game.puzzle, eye)
+    for eye in survey.looks.sorted() {
+      miss = survey.miss_from(puzzle, eye) else continue
+      is_measured = survey.shows_stripes(puzzle, eye)
       has_tick = is_measured and earns_tick(miss, distance)
       <li class.good={has_tick}>
         <small>"from {eye} m "</small>

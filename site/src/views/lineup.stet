@@ -1,49 +1,51 @@
 // The lineup, from which the player picks what's there and says how far off it is.
 import ../game
+import ../mast
 import ../rules/landmark { Landmark }
 import ../rules/light { in_km }
 import ../rules/likeness { difference }
+import ../rules/round { Round }
 import ./controls { DistanceSlider }
 
-pub view Lineup() {
-  live tallest = game.puzzle.lineup.map(entry => entry.landmark.height).max() else 1
+pub view Lineup(round: Round) {
+  live tallest = round.puzzle.lineup.map(entry => entry.landmark.height).max() else 1
 
   <section class="panel naming" aria-labelledby="name-title">
     <header><h2 id="name-title">"Name what's there"</h2></header>
     <div class="lineup" role="group" aria-label="The lineup">
-      for i, entry in game.puzzle.lineup key i {
+      for i, entry in round.puzzle.lineup key i {
         <button
           class="plain suspect"
           aria-label={entry.landmark.description()}
-          aria-pressed={game.trial.pick == entry.landmark}
-          on.click={game.choose(entry)}
+          aria-pressed={round.trial.pick == entry.landmark}
+          on.click={game.choose(round, entry)}
         >
           <Portrait subject={entry.landmark} frame={@tallest}/>
           <span>{entry.landmark.footing.phrase}</span>
           <b>"{entry.landmark.height} m"</b>
-          if game.survey.verdict?.truth == entry { <mark>"True"</mark> }
+          if round.survey.verdict?.truth == entry { <mark>"True"</mark> }
         </button>
       }
     </div>
     <DistanceSlider
       label="How far"
-      distance={game.trial.distance}
-      on.slide={game.move_guess(value)}
+      distance={round.trial.distance}
+      on.slide={game.move_guess(round, value)}
     />
-    if game.survey.is_over() { <Likeness/> } else { <AnswerButton/> }
+    if round.survey.is_over() { <Likeness round={round}/> } else { <AnswerButton round={round}/> }
   </section>
 }
 
-view AnswerButton() {
+view AnswerButton(round: Round) {
   <button
     class="primary answer"
-    disabled={game.guess is none}
+    disabled={round.trial.guess() is none}
     on.click={
-      game.answer()
+      game.answer(round)
       Window.focus("outcome")
     }
   >
-    if game.guess is some(placed) {
+    if round.trial.guess() is some(placed) {
       "Answer: {placed.landmark.footing.phrase}, {placed.landmark.height} m, "
       "at {in_km(placed.distance)}"
     } else {
@@ -52,11 +54,11 @@ view AnswerButton() {
   </button>
 }
 
-view Likeness() {
+view Likeness(round: Round) {
   <p class="likeness">
-    if game.guess is some(placed) {
-      percent = 100 - difference(game.puzzle.air, game.eye, game.puzzle.truth, placed)
-      "From {game.eye} m, this looks " <strong>"{percent}%"</strong> " like the truth."
+    if round.trial.guess() is some(placed) {
+      percent = 100 - difference(round.puzzle.air, mast.eye, round.puzzle.truth, placed)
+      "From {mast.eye} m, this looks " <strong>"{percent}%"</strong> " like the truth."
     } else {
       "Pick a decoy to see what gives it away."
     }

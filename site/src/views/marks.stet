@@ -1,8 +1,8 @@
 // The marks beside the mast, which say what kind of mirage is seen from each height.
 import icons { Icon }
-import ../game
 import ../rules/light { every_eye, highest_eye, lowest_eye }
 import ../rules/mirage_kind { MirageKind }
+import ../telescope
 
 table shape_of(kind: MirageKind) -> icons.Drawing {
   :out_of_sight => icons.x
@@ -15,7 +15,7 @@ table shape_of(kind: MirageKind) -> icons.Drawing {
 pub view Marks() {
   <div class="marks" role="group" aria-label="The kind of mirage from each height">
     for eye in every_eye {
-      kind = game.marks[eye - lowest_eye] else continue
+      kind = telescope.marks[eye - lowest_eye] else continue
       percent = 100.0 * F64(eye - lowest_eye) / F64(highest_eye - lowest_eye)
       <span role="img" aria-label="{eye} m: {kind.title}" style.bottom="{percent}%">
         <Mark kind={kind}/>

@@ -1,7 +1,7 @@
 // The title, and the way to the other mirages.
-import ../game
-import ../rules/weather { MirageNumber, Weather }
-import ../workshop
+import ../place
+import ../progress
+import ../rules/weather { MirageNumber, Weather, weather_of }
 import ./guide { Guide }
 
 pub view Masthead() {
@@ -13,19 +13,19 @@ pub view Masthead() {
       <p>"What is really out there, and how far off?"</p>
     </hgroup>
     <nav aria-label="Mirages">
-      if game.place is :mirage(number) {
+      if place.current is :round(:mirage(number), _) {
         <Weathers current={number}/>
       } else {
-        if game.place is :challenge(_) { <span class="serial">"A challenge"</span> }
-        <a href="?mirage={game.journal.latest}">"Mirages"</a>
+        if place.current is :round(:challenge(_), _) { <span class="serial">"A challenge"</span> }
+        <a href="?mirage={progress.journal.latest}">"Mirages"</a>
       }
       // A link here would undo the maker's work, and be a second step for Back.
-      if workshop.is_open {
+      if place.current is :workshop {
         <span aria-current="page">"Workshop"</span>
       } else {
         <a href="?workshop">"Workshop"</a>
       }
-      <span class="tally">"★ {game.journal.stars()}"</span>
+      <span class="tally">"★ {progress.journal.stars()}"</span>
       <button class="small" on.click={@is_guide_open = true}>"How to play"</button>
     </nav>
   </header>
@@ -35,12 +35,9 @@ pub view Masthead() {
 view Weathers(current: MirageNumber) {
   <span class="serial">"No. {current}"</span>
   for weather in Weather.all {
-    number = if weather == game.weather {
-      current
-    } else {
-      game.journal.first_unanswered(weather) else continue
-    }
-    <a href="?mirage={number}" aria-current={if weather == game.weather { "page" }}>
+    is_own = weather == weather_of(current)
+    number = if is_own { current } else { progress.journal.first_unanswered(weather) else continue }
+    <a href="?mirage={number}" aria-current={if is_own { "page" }}>
       {weather.title}
     </a>
   }

@@ -1,10 +1,11 @@
 // The verdict, which takes the field kit's place once the answer is in.
-import ../game
 import ../paint/profile { layer_letter }
+import ../progress
 import ../rules/bench { Bench }
 import ../rules/design { Design }
 import ../rules/fit { good_miss, in_meters }
 import ../rules/light { in_km }
+import ../rules/round { Round }
 import ../rules/verdict { Verdict, checking_distance }
 
 table headline(stars: Int) -> Str {
@@ -14,11 +15,11 @@ table headline(stars: Int) -> Str {
   else => "The desert wins this one"
 }
 
-pub view Outcome(verdict: Verdict) {
+pub view Outcome(round: Round, verdict: Verdict) {
   <section id="outcome" class="panel outcome" aria-label="The verdict" tabindex="-1">
     <header>
       <h3>{headline(verdict.stars())}</h3>
-      if game.place is :mirage(current) and game.journal.next_after(current) is some(number) {
+      if round.name is :mirage(current) and progress.journal.next_after(current) is some(number) {
         <a class="button primary small" href="?mirage={number}">"Next mirage"</a>
       }
     </header>
@@ -39,14 +40,14 @@ pub view Outcome(verdict: Verdict) {
       </Star>
     </ul>
     <ul class="true-air" aria-label="The true air">
-      for i, layer in game.puzzle.air.layers key i {
+      for i, layer in round.puzzle.air.layers key i {
         place = if layer.kind == :ground { "deep" } else { "up" }
         <li>
           "Layer {layer_letter(i)} was {layer.warmth_text()} and {layer.level_text()} {place}."
         </li>
       }
     </ul>
-    if Design.checked(game.puzzle.air, game.puzzle.truth) is some(design) {
+    if Design.checked(round.puzzle.air, round.puzzle.truth) is some(design) {
       <a class="button small" href={Bench { design }.address()}>"Open in the workshop"</a>
     }
   </section>

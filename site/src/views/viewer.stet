@@ -1,30 +1,44 @@
 // The telescope, the mast that raises and lowers it, and a second eyepiece to compare it with.
 import ../game
+import ../mast
 import ../paint/plate { Background, Shot }
 import ../paint/pole_strip { pole_room }
 import ../rules/light { highest_eye, lowest_eye }
+import ../rules/round { Round }
 import ../rules/scene { Scene }
+import ../rules/weather { Weather }
+import ../telescope
 import ../workshop
 import ./eyepiece_canvas { Content, EyepieceCanvas }
 import ./marks { Marks }
 
 var is_tracing = true
 
-pub view Viewer() {
-  live is_first_sight = game.survey.looks == [game.eye] and not game.survey.is_over()
+pub view Viewer(round: Round) {
+  live is_first_sight = round.survey.looks == [mast.eye] and not round.survey.is_over()
 
   <section class="panel viewer" aria-labelledby="look-title">
     <header>
       <h2 id="look-title">"Raise your eye"</h2>
-      if game.survey.is_over() { <Ride>"Looks are free now"</Ride> } else { <Looks/> }
+      if round.survey.is_over() {
+        <Ride>"Looks are free now"</Ride>
+      } else {
+        <Looks round={round}/>
+      }
     </header>
     <Instrument>
-      <Telescope>
-        if game.telescope is none { <LensCap/> } else if @is_tracing { <Tracing/> }
+      <Telescope weather={round.weather()}>
+        if telescope.shown is none {
+          <LensCap round={round}/>
+        } else if @is_tracing {
+          <Tracing round={round}/>
+        }
         if @is_first_sight { <p class="nudge">"◂ Drag up to climb the mast"</p> }
       </Telescope>
       // The telescope has the whole width until there's something to compare it with.
-      if game.guess is not none or game.survey.pole is not none { <Prediction/> }
+      if round.trial.guess() is not none or round.survey.pole is not none {
+        <Prediction round={round}/>
+      }
     </Instrument>
   </section>
 }
@@ -36,12 +50,12 @@ pub view WorkshopViewer() {
       <Ride>"Looks are free"</Ride>
     </header>
     <Instrument>
-      <Telescope/>
+      <Telescope weather={workshop.design.weather()}/>
       <SecondEyepiece
         id="no-layers"
         label="The same scene with no layers"
         scene={workshop.bench.scene_without_layers()}
-        background={:scenery(game.weather)}
+        background={:scenery(workshop.design.weather())}
       >
         <figcaption>"With no layers"</figcaption>
       </SecondEyepiece>
@@ -49,19 +63,19 @@ pub view WorkshopViewer() {
   </section>
 }
 
-view Looks() {
+view Looks(round: Round) {
   <div class="looks" role="group" aria-label="Your looks">
-    for height in game.survey.looks.sorted() {
+    for height in round.survey.looks.sorted() {
       <button
         class="small"
         aria-label="Return to {height} m"
-        aria-pressed={height == game.eye}
-        on.click={game.move_eye(height)}
+        aria-pressed={height == mast.eye}
+        on.click={mast.move_eye(height)}
       >
         "{height} m"
       </button>
     }
-    <span>"{game.survey.looks_left().with_noun("look", "looks")} left"</span>
+    <span>"{round.survey.looks_left().with_noun("look", "looks")} left"</span>
   </div>
 }
 
@@ -69,9 +83,9 @@ view Ride(children: view()) {
   <div class="looks">
     <button
       class="small"
-      on.click={if game.is_riding { game.move_eye(game.eye) } else { game.start_ride() }}
+      on.click={if mast.is_riding { mast.move_eye(mast.eye) } else { mast.start_ride() }}
     >
-      if game.is_riding { "Stop here" } else { "Ride the mast" }
+      if mast.is_riding { "Stop here" } else { "Ride the mast" }
     </button>
     <span>children()</span>
   </div>
@@ -87,33 +101,32 @@ view Instrument(children: view()) {
 
 view Mast() {
   <div class="mast">
-    <output>"{game.eye} m"</output>
+    <output>"{mast.eye} m"</output>
     <input
       id="mast"
       type="range"
       aria-label="Eye height"
-      aria-valuetext="{game.eye} m"
+      aria-valuetext="{mast.eye} m"
       min={lowest_eye}
       max={highest_eye}
-      value={game.eye}
-      on.input={game.move_eye(value)}
+      value={mast.eye}
+      on.input={mast.move_eye(value)}
     />
     <Marks/>
   </div>
 }
 
 // Its pole is on the right, and the second eyepiece's is on the left, so they meet at the seam.
-view Telescope(children: view()) {
-  content: Content = match game.telescope {
-    some(scene) =>
-      :shimmering(Shot { scene, background: :scenery(game.weather), pole_side: :right })
+view Telescope(weather: Weather, children: view()) {
+  content: Content = match telescope.shown {
+    some(scene) => :shimmering(Shot { scene, background: :scenery(weather), pole_side: :right })
     none => :blank
   }
 
   <figure class="eyepiece real">
     <EyepieceCanvas id="telescope" label="The view through the telescope" content={content}/>
     children()
-    if game.mirage_kind is some(kind) { <p class="kind">{kind.title}</p> }
+    if telescope.kind_shown is some(kind) { <p class="kind">{kind.title}</p> }
     <figcaption>"Telescope"</figcaption>
   </figure>
 }
@@ -133,22 +146,22 @@ view SecondEyepiece(
   </figure>
 }
 
-view Tracing() {
+view Tracing(round: Round) {
   <EyepieceCanvas
     id="tracing"
     label="The outline of your prediction"
-    content={:tracing(game.prediction)}
+    content={:tracing(round.prediction())}
   />
 }
 
-view Prediction() {
+view Prediction(round: Round) {
   <SecondEyepiece
     id="prediction"
     label="The view that your model predicts"
-    scene={game.prediction}
+    scene={round.prediction()}
     background={:paper}
   >
-    if game.guess is none {
+    if round.trial.guess() is none {
       <p class="prompt">"Pick one from the lineup to see how it would look through your air."</p>
     } else {
       <label class="trace">
@@ -156,23 +169,23 @@ view Prediction() {
       </label>
     }
     <figcaption>
-      if game.survey.is_over() { "Through the true air" } else { "Through your air" }
+      if round.survey.is_over() { "Through the true air" } else { "Through your air" }
     </figcaption>
   </SecondEyepiece>
 }
 
-view LensCap() {
+view LensCap(round: Round) {
   <div class="lens-cap">
-    if game.survey.looks_left() > 0 {
+    if round.survey.looks_left() > 0 {
       <p>"You haven't looked from this height."</p>
       <button
         class="primary"
         on.click={
-          game.look()
+          game.look(round, mast.eye)
           Window.focus("mast")
         }
       >
-        "Look from {game.eye} m"
+        "Look from {mast.eye} m"
       </button>
     } else {
       <p>"Your looks are spent, but you can return to any of them."</p>
