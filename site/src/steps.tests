@@ -46,3 +46,15 @@ pub fn color_on(tab: BrowserTab, id: Str, x: F64, y: F64) -> Text {
   color = tab.color_at(css(id), x, y)
   "#{color.r.hex(2)}{color.g.hex(2)}{color.b.hex(2)}"
 }
+
+pub fn saved_journal(tab: BrowserTab) -> Text {
+  tab.stored(:local, "journal") else panic("it's saved")
+}
+
+pub fn saved_challenges(tab: BrowserTab) -> Text {
+  tab.stored(:local, "challenges") else panic("it's saved")
+}
+
+pub fn notices(tab: BrowserTab) -> List<Text> {
+  tab.texts(css(".toast")).map(text => "{text.replace("×", "").trim()}")
+}
